@@ -1,0 +1,104 @@
+// A case is one purchase, with everything that's been said and paid about it. The money is kept
+// with the purchase and not with a claim, so that writing in twice can't get anyone paid twice.
+import json { Json }
+import ./decision { Decision }
+import ./policy { Plan, Price, Usd }
+import ./service { Outage }
+import ./span { Minute, Span }
+
+pub data Purchase {
+  receipt: Text,
+  passenger: Text,
+  seat: Text,
+  plan: Plan,
+  price: Price,
+  session: Span,
+}
+
+// A passenger's claim. `reported` is when they say that the internet was down.
+pub data Complaint { id: Text, received: Minute, message: Text, reported: Span? = none }
+
+pub type Event =
+  | wrote(Complaint)
+  | outage_found(at: Minute, outage: Outage)
+  | queued_by_agent(at: Minute)
+  | decided(Decision)
+
+// A buyer is `quiet` until they write in or are queued.
+pub type Status = quiet | open | decided
+
+pub type Refusal = not_open | over_price | no_reason | nothing_to_keep
+
+pub type Case { pub readonly purchase: Purchase, pub readonly history: List<Event> }
+  // Refunds and credits together never exceed the price paid.
+  claim 0 <= @history.sum(given_by) <= @purchase.price
+
+pub Case is Json
+
+fn given_by(event: Event) -> Usd {
+  :decided(decision) = event else return 0
+  match decision.outcome {
+    :refund(amount) | :credit(amount) => amount
+    :decline(_) | :unchanged => 0
+  }
+}
+
+pub fn Case.new(purchase: Purchase) -> Case { Case { purchase, history: [] } }
+
+pub fn Case.status(self) -> Status {
+  latest = @history.last() else return :quiet
+  if latest is :decided(_) { :decided } else { :open }
+}
+
+// The refunds and credits so far.
+pub fn Case.given(self) -> Usd { @history.sum(given_by) }
+
+// The most that can still be given.
+pub fn Case.remaining(self) -> Usd { @purchase.price - @given() }
+
+pub fn Case.has_complained(self) -> Bool { @history.any(event => event is :wrote(_)) }
+
+pub fn Case.complaints(self) -> List<Complaint> {
+  @history.filter_map(event => if event is :wrote(complaint) { some(complaint) } else { none })
+}
+
+pub fn Case.decisions(self) -> List<Decision> {
+  @history.filter_map(event => if event is :decided(decision) { some(decision) } else { none })
+}
+
+// Puts the case in the queue, with the event that brought it there.
+pub fn Case.open(edit self, why: Event) {
+  proved require why is not :decided(_)
+  claim @status() == :open and @given() == old @given()
+  claim @purchase == old @purchase and @history == old @history + [why]
+
+  @history.push(why)
+}
+
+// Returns why a decision can't be made, or none if it can.
+pub fn Case.refusal(self, decision: Decision) -> Refusal? {
+  if @status() != :open { return :not_open }
+  if given_by(:decided(decision)) > @remaining() { return :over_price }
+  if decision.lacks_reason() { return :no_reason }
+  if decision.outcome == :unchanged and @decisions().is_empty() { return :nothing_to_keep }
+  none
+}
+
+pub fn Case.decide(edit self, decision: Decision) {
+  claim if fails {
+    identical(self, old self)
+  } else {
+    @purchase == old @purchase and @history == old @history + [Event.decided(decision)]
+  }
+
+  // A case is decided once each time that it's queued, so a second press pays nothing.
+  claim if succeeds { old @status() == :open and @status() == :decided }
+
+  // An open case takes any payment that fits in the price.
+  claim if decision.outcome is :refund(amount) | :credit(amount) {
+    succeeds == (old @status() == :open and old @given() + amount <= @purchase.price)
+  }
+
+  if @refusal(decision) is some(refusal) { fail refusal }
+  @history.push(:decided(decision))
+}

@@ -1,0 +1,43 @@
+import ./fixtures { complaint, decided, purchase }
+
+fn open_case() -> Case {
+  var case = Case(purchase("R-1", fixtures.span(0, 600)))
+  case.open(:wrote(complaint("C-1")))
+  case
+}
+
+test "a refund and a credit share one price, however often the passenger writes" {
+  var case = open_case()
+  case.decide(decided(:refund(10.00)))
+  case.open(:wrote(complaint("C-2")))
+  expect case.decide(decided(:credit(14.01))) fails Refusal.over_price
+  case.decide(decided(:credit(14.00)))
+  expect (case.given(), case.remaining()) == (24.00, 0)
+}
+
+test "only a case in the queue can be decided" {
+  var quiet = Case(purchase("R-1", fixtures.span(0, 600))), case = open_case()
+  expect quiet.decide(decided(:refund(1.00))) fails Refusal.not_open
+  case.decide(decided(:refund(1.00)))
+  expect case.decide(decided(:refund(1.00))) fails Refusal.not_open
+}
+
+test "a decline needs a reason" {
+  var case = open_case()
+  expect case.decide(decided(:decline(:other), note: " \u{a0}")) fails Refusal.no_reason
+  case.decide(decided(:decline(:other), note: "The card was charged back."))
+  expect case.status() == :decided and case.given() == 0
+}
+
+test "there has to be an earlier decision to keep" {
+  var case = open_case()
+  expect case.decide(decided(:unchanged)) fails Refusal.nothing_to_keep
+}
+
+test "a saved case that was edited to exceed its price isn't read" {
+  var case = open_case()
+  case.decide(decided(:refund(10.00)))
+  saved = json.encode(case)
+  expect json.try_decode<Case>(saved) == case
+  expect json.try_decode<Case>(saved.replace("10.00", "24.01")) is none
+}
