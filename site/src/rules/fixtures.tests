@@ -1,6 +1,7 @@
 // Values that the rules' tests share.
 import ./case { Complaint, Purchase }
 import ./decision { Decision, Outcome }
+import ./flight { Flight }
 import ./span { Minute, Span }
 
 pub fn span(from: Minute, to: Minute) -> Span { Span { from, to } }
@@ -16,4 +17,8 @@ pub fn complaint(id: Str, reported: Span? = none) -> Complaint {
 
 pub fn decided(outcome: Outcome, note: Str = "") -> Decision {
   Decision { at: 3000, outcome, note }
+}
+
+pub fn empty_flight(id: Str = "F-1") -> Flight {
+  Flight { id, number: "ZQ 1", origin: "JFK", destination: "LHR", airborne: span(0, 600) }
 }

@@ -1,0 +1,134 @@
+// A flight has one service and many buyers, so what's learned about it applies to all of them.
+import json { Json }
+import ./case { Case, Purchase }
+import ./policy { Price, Usd }
+import ./service { Outage, Service, Tally, is_advertised, is_lost, minutes_of }
+import ./span { Minute, Span }
+
+// `id` tells apart the days on which one `number` flew.
+pub data Flight {
+  id: Text,
+  number: Text,
+  origin: Text,
+  destination: Text,
+  airborne: Span,
+  service: Service = Service {},
+  cases: List<Case> = [],
+}
+
+pub Flight is Json
+
+// `suggested` is for all the time that was lost, and `due` is the part of it that's not yet given.
+pub data Assessment { minutes: Tally, suggested: Price, due: Usd }
+
+pub type OutageRefusal = outside_flight | nothing_new
+
+pub fn Flight.assess(self, case: Case) -> Assessment {
+  claim result.minutes == @service.tally(case.purchase.session)
+  claim result.suggested
+    == policy.suggest(case.purchase.plan, case.purchase.price, result.minutes.lost)
+
+  // Paying what's due brings the passenger up to the suggestion, and always fits in the price.
+  claim case.given() + result.due == max(case.given(), result.suggested)
+  claim 0 <= result.due <= case.remaining()
+
+  minutes = @service.tally(case.purchase.session)
+  suggested = policy.suggest(case.purchase.plan, case.purchase.price, minutes.lost)
+  Assessment { minutes, suggested, due: max(suggested - case.given(), 0) }
+}
+
+spec fn lost_time(flight: Flight, case: Case) -> Int {
+  minutes_of(case.purchase.session).count(minute => is_lost(flight.service, minute))
+}
+
+// This holds across flights, and whatever either passenger has written or been paid.
+pub proof fn same_loss_same_suggestion(flight_a: Flight, a: Case, flight_b: Flight, b: Case) {
+  spec is_same_purchase =
+    a.purchase.plan == b.purchase.plan and a.purchase.price == b.purchase.price
+  claim if is_same_purchase and lost_time(flight_a, a) == lost_time(flight_b, b) {
+    flight_a.assess(a).suggested == flight_b.assess(b).suggested
+  }
+}
+
+// Whether an outage covers a minute that this buyer paid for and was promised.
+spec fn is_affected(service: Service, case: Case, down: Span) -> Bool {
+  any minute in down.from..down.to {
+    case.purchase.session.has(minute) and not is_advertised(service, minute)
+  }
+}
+
+fn hits(service: Service, down: Span, session: Span) -> Bool {
+  claim result == any minute in down.from..down.to {
+    session.has(minute) and not is_advertised(service, minute)
+  }
+
+  for minute in max(down.from, session.from)..min(down.to, session.to) {
+    if service.state_at(minute) != :advertised { return true }
+  }
+
+  false
+}
+
+// Adds an outage that the log missed.
+pub fn Flight.confirm_outage(edit self, down: Span, cause: Str, now: Minute) {
+  claim if fails {
+    identical(self, old self)
+  } else {
+    @service.outages == old @service.outages + [Outage { span: down, source: :confirmed, cause }]
+  }
+
+  claim @service.gaps == old @service.gaps and @cases.size == old @cases.size
+
+  // Every claim from the flight is open, so is every affected buyer, and the rest are left alone.
+  claim if succeeds {
+    every i, before in old @cases {
+      if before.has_complained() or is_affected(old @service, before, down) {
+        @cases[i].status() == :open
+      } else {
+        @cases[i] == before
+      }
+    }
+  }
+
+  // Reopening a case never forgets what it has been paid.
+  claim every i, before in old @cases {
+    @cases[i].purchase == before.purchase and @cases[i].given() == before.given()
+  }
+
+  if @airborne.overlap(down) != down { fail OutageRefusal.outside_flight }
+  if @service.tally(down).usable == 0 { fail OutageRefusal.nothing_new }
+
+  outage = Outage { span: down, source: :confirmed, cause }
+  for edit case in @cases {
+    if case.has_complained() or hits(@service, down, case.purchase.session) {
+      case.open(:outage_found(now, outage))
+    }
+  }
+
+  @service.outages.push(outage)
+}
+
+// Adds a line of the aircraft's log. One that arrives late reopens the cases that it costs time.
+pub fn Flight.log_outage(edit self, down: Span, cause: Str, now: Minute) {
+  outage = Outage { span: down, source: :logged, cause }
+  for edit case in @cases {
+    shared = down.overlap(case.purchase.session) else continue
+    if case.status() != :quiet and @service.tally(shared).usable > 0 {
+      case.open(:outage_found(now, outage))
+    }
+  }
+
+  @service.outages.push(outage)
+}
+
+// A buyer who's loaded after an outage was confirmed is queued, just as if they'd been there.
+pub fn Flight.add_purchase(edit self, purchase: Purchase, now: Minute) {
+  var case = Case(purchase)
+  for outage in @service.outages {
+    if outage.source == :confirmed and hits(@service, outage.span, purchase.session) {
+      case.open(:outage_found(now, outage))
+    }
+  }
+
+  @cases.push(case)
+}

@@ -1,0 +1,65 @@
+import ./fixtures { complaint, decided, purchase }
+import ./service { Gap }
+
+// The log has minutes 100 to 130, and 300 to 330 is an advertised gap.
+fn flight() -> Flight {
+  var made = fixtures.empty_flight()
+  made.log_outage(Span { from: 100, to: 130 }, "Modem reset", 0)
+  made.service.gaps.push(Gap { span: Span { from: 300, to: 330 }, area: "Ocean" })
+  for (name, from, to) in [
+    ("refunded", 0, 600),
+    ("declined", 0, 60),
+    ("silent", 250, 600),
+    ("only in the gap", 300, 330),
+    ("just before", 220, 280),
+  ] {
+    made.add_purchase(purchase(name, Span { from, to }), 0)
+  }
+
+  made.cases[0].open(:wrote(complaint("C-1")))
+  made.cases[0].decide(decided(:refund(3.00)))
+  made.cases[1].open(:wrote(complaint("C-2")))
+  made.cases[1].decide(decided(:decline(:no_outage)))
+  made
+}
+
+fn queued(on: Flight) -> List<Text> {
+  on.cases.filter(it => it.status() == :open).map(it => it.purchase.receipt)
+}
+
+test "confirming an outage reopens every claim, and queues just the buyers whom it hit" {
+  var on = flight()
+  on.confirm_outage(Span { from: 280, to: 320 }, "", 4000)
+  expect queued(on) == ["refunded", "declined", "silent"]
+}
+
+test "a reopened claim is due only the difference" {
+  var on = flight()
+  on.confirm_outage(Span { from: 120, to: 150 }, "", 4000)
+  assessment = on.assess(on.cases[0])
+  expect (assessment.minutes.lost, assessment.suggested, assessment.due) == (50, 5.00, 2.00)
+}
+
+test "an outage that's already known, or isn't during the flight, is refused" {
+  var on = flight()
+  expect on.confirm_outage(Span { from: 100, to: 130 }, "", 4000) fails OutageRefusal.nothing_new
+  expect on.confirm_outage(Span { from: 305, to: 325 }, "", 4000) fails OutageRefusal.nothing_new
+  expect on.confirm_outage(Span { from: 590, to: 601 }, "", 4000) fails OutageRefusal.outside_flight
+  on.confirm_outage(Span { from: 0, to: 600 }, "", 4000)
+}
+
+test "a late line of the log reopens only the claims that lost more" {
+  var on = flight()
+  on.log_outage(Span { from: 105, to: 125 }, "Modem reset", 4000)
+  expect queued(on) == []
+  on.log_outage(Span { from: 400, to: 420 }, "Antenna fault", 4000)
+  expect queued(on) == ["refunded"]
+}
+
+test "a buyer who's loaded after an outage was confirmed is queued if it hit them" {
+  var on = fixtures.empty_flight()
+  on.confirm_outage(Span { from: 280, to: 320 }, "", 4000)
+  on.add_purchase(purchase("hit", Span { from: 319, to: 600 }), 4001)
+  on.add_purchase(purchase("missed", Span { from: 320, to: 600 }), 4001)
+  expect queued(on) == ["hit"]
+}
