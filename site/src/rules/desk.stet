@@ -1,0 +1,106 @@
+// The desk is all that the page saves: every flight, with its cases. It finds things by their ids,
+// and sees that nothing is added twice. Each `add_` returns false for a record that it already has.
+import json { Json }
+import ./case { Case, Complaint, Purchase }
+import ./decision { Decision, Outcome }
+import ./flight { Flight }
+import ./service { Gap, Outage, Service }
+import ./span { Minute, Span }
+
+pub data Desk { flights: List<Flight> = [] }
+pub Desk is Json
+
+pub type Mismatch =
+  | unknown_flight(Text)
+  | unknown_receipt(Text)
+  | id_taken(Text)
+  | not_in_flight(Text)
+
+pub Mismatch is Shown {
+  fn text(self) -> LogLine {
+    match self {
+      :unknown_flight(id) => "there's no flight {id}"
+      :unknown_receipt(receipt) => "there's no purchase {receipt}"
+      :id_taken(id) => "{id} is already loaded, with different details"
+      :not_in_flight(id) => "that time isn't during flight {id}"
+    }
+  }
+}
+
+pub fn Desk.flight(self, id: Str) -> edit Flight? {
+  @flights[try @flights.find_where(flight => flight.id == id)]
+}
+
+// Returns the positions of a purchase's flight, and of its case in that flight.
+pub fn Desk.locate(self, receipt: Str) -> (Int, Int)? {
+  for i, flight in @flights {
+    if flight.cases.find_where(it => it.purchase.receipt == receipt) is some(j) { return (i, j) }
+  }
+
+  none
+}
+
+pub fn Desk.add_flight(edit self, flight: Flight) -> Bool {
+  if @flight(flight.id) is some(known) {
+    if Flight { ..known, service: Service {}, cases: [] } == flight { return false }
+    fail Mismatch.id_taken(flight.id)
+  }
+
+  @flights.push(flight)
+  true
+}
+
+pub fn Desk.add_gap(edit self, flight_id: Str, gap: Gap) -> Bool {
+  edit flight = @flight(flight_id) else fail Mismatch.unknown_flight(flight_id)
+  if flight.airborne.overlap(gap.span) is none { fail Mismatch.not_in_flight(flight_id) }
+  if flight.service.gaps.has(gap) { return false }
+  flight.service.gaps.push(gap)
+  true
+}
+
+pub fn Desk.add_outage(edit self, flight_id: Str, down: Span, cause: Str, now: Minute) -> Bool {
+  edit flight = @flight(flight_id) else fail Mismatch.unknown_flight(flight_id)
+  if flight.airborne.overlap(down) is none { fail Mismatch.not_in_flight(flight_id) }
+  if flight.service.outages.has(Outage { span: down, source: :logged, cause }) { return false }
+  flight.log_outage(down, cause, now)
+  true
+}
+
+pub fn Desk.add_purchase(edit self, flight_id: Str, purchase: Purchase, now: Minute) -> Bool {
+  // A second case for one receipt would let its price be given back twice.
+  claim if any flight in old @flights {
+    any case in flight.cases { case.purchase.receipt == purchase.receipt }
+  } {
+    identical(self, old self)
+  }
+
+  if @locate(purchase.receipt) is some((i, j)) {
+    if @flights[i].cases[j].purchase == purchase { return false }
+    fail Mismatch.id_taken(purchase.receipt)
+  }
+
+  edit flight = @flight(flight_id) else fail Mismatch.unknown_flight(flight_id)
+  flight.add_purchase(purchase, now)
+  true
+}
+
+pub fn Desk.add_complaint(edit self, receipt: Str, complaint: Complaint) -> Bool {
+  (i, j) = @locate(receipt) else fail Mismatch.unknown_receipt(receipt)
+  edit flight = @flights[i]
+  if complaint.reported is some(down) and flight.airborne.overlap(down) is none {
+    fail Mismatch.not_in_flight(flight.id)
+  }
+
+  earlier = flight.cases[j].complaints()
+  if earlier.has(complaint) { return false }
+  if earlier.any(it => it.id == complaint.id) { fail Mismatch.id_taken(complaint.id) }
+  flight.cases[j].open(:wrote(complaint))
+  true
+}
+
+pub fn Desk.decide(edit self, receipt: Str, outcome: Outcome, note: Str, now: Minute) {
+  (i, j) = @locate(receipt) else fail Mismatch.unknown_receipt(receipt)
+  edit flight = @flights[i]
+  lost = flight.assess(flight.cases[j]).minutes.lost
+  flight.cases[j].decide(Decision { at: now, outcome, note, lost })
+}
