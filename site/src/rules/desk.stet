@@ -17,7 +17,7 @@ pub type Mismatch =
   | not_in_flight(Text)
 
 pub Mismatch is Shown {
-  fn text(self) -> LogLine {
+  fn text(self) -> Text {
     match self {
       :unknown_flight(id) => "there's no flight {id}"
       :unknown_receipt(receipt) => "there's no purchase {receipt}"

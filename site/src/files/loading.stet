@@ -1,0 +1,79 @@
+// Loads CSV files onto the desk, and reports what became of every row.
+import csv
+import ../rules/desk { Desk }
+import ../rules/span { Minute }
+import ./rows { Kind }
+
+pub data Sheet { name: Text, text: Text }
+
+pub data Report {
+  name: Text,
+  kind: Kind?,
+  added: Int = 0,
+  already_loaded: Int = 0,
+  problems: List<Text> = [],
+}
+
+// The files may be in any order. A bad row is left out, and the good ones round it still load.
+pub fn load(edit desk: Desk, sheets: [Sheet], now: Minute) -> List<Report> {
+  var reports = List<Report>()
+  for sheet in sheets.sorted_by(it => kind_of(it).map(kind => Int(kind)) else 0) {
+    var report = Report { name: sheet.name, kind: kind_of(sheet) }
+    load_rows(edit desk, sheet, now, edit report) catch problem {
+      report.problems.push("The rest wasn't read, because {problem}.")
+    }
+
+    reports.push(report)
+  }
+
+  reports
+}
+
+fn open(sheet: Sheet) -> csv.Reader {
+  var reader = csv.named_reader(sheet.text, csv.guess_separator(sheet.text))
+  reader.rename_columns(name => name.trim().lower_ascii())
+  reader
+}
+
+fn kind_of(sheet: Sheet) -> Kind? {
+  reader = open(sheet) catch _ { return none }
+  Kind.all.first_where(kind => missing_columns(kind, reader.names).is_empty())
+}
+
+fn missing_columns(kind: Kind, names: [Text]) -> List<Text> {
+  kind.columns.split(' ').list().filter(column => not names.has(column)).map(column => "{column}")
+}
+
+fn load_rows(edit desk: Desk, sheet: Sheet, now: Minute, edit report: Report) {
+  var reader = open(sheet)
+  kind = report.kind else return report.problems.push(describe_header(reader.names))
+  while reader.next() {
+    is_new = rows.add(edit desk, kind, reader, now) catch problem {
+      why = match problem {
+        csv.RecordError(cell) => describe_cell(cell)
+        else => "{problem}"
+      }
+
+      report.problems.push("Line {reader.line}: {why}.")
+      continue
+    }
+
+    if is_new { report.added += 1 } else { report.already_loaded += 1 }
+  }
+}
+
+fn describe_cell(cell: csv.RecordError) -> Text {
+  hint = if cell.hint.is_empty() { "" } else { " ({cell.hint})" }
+  "{cell.column} {cell.message}{hint}"
+}
+
+// Names what the header lacks for the kind of file that it's most like.
+fn describe_header(names: [Text]) -> Text {
+  nearest = Kind.all.min_by(kind => missing_columns(kind, names).size) else panic("there are kinds")
+  missing = missing_columns(nearest, names)
+  if missing.size > 2 {
+    return "Its first line doesn't name the columns of any of the five files."
+  }
+
+  "To load as {nearest.name}, it needs a column for {missing.join(" and ")}."
+}

@@ -1,0 +1,86 @@
+const flights = """
+  flight,number,origin,destination,takeoff,landing
+  F-1,ZQ 1,JFK,LHR,2027-01-04 22:00,2027-01-05 04:00
+  """
+
+const outages = "flight,from,to,cause\nF-1,2027-01-04 23:30,2027-01-05 00:30,Modem reset"
+const gaps = " Flight;From;To;Area\nF-1; 2027-01-05 00:20 ;2027-01-05 00:50;Ocean"
+const purchases_header = "receipt,flight,passenger,seat,plan,price,bought"
+const purchases = "{purchases_header}\nR-1,F-1,Ann,1A,flight,24,2027-01-04 21:40"
+const claims = "claim,receipt,received,message\nC-1,R-1,2027-01-06 09:00,\"Down, again\""
+
+fn load_texts(edit desk: Desk, texts: [Str]) -> List<Report> {
+  load(edit desk, texts.map(text => Sheet { name: "file.csv", text }), 0)
+}
+
+// Returns the problems of a file that's loaded after one flight and one purchase.
+fn problems_of(text: Str) -> List<Text> {
+  var desk = Desk {}
+  _ = load_texts(edit desk, [flights, purchases])
+  load_texts(edit desk, [text])[0].problems
+}
+
+test "files load in any order, and loading them again adds nothing" {
+  var desk = Desk {}
+  first = load_texts(edit desk, [claims, purchases, outages, gaps, flights])
+  expect first.all(it => it.added == 1 and it.problems.is_empty())
+  again = load_texts(edit desk, [flights, gaps, outages, purchases, claims])
+  expect again.all(it => it.added == 0 and it.already_loaded == 1)
+
+  minutes = desk.flights[0].assess(desk.flights[0].cases[0]).minutes
+  expect (minutes.usable, minutes.lost, minutes.advertised) == (280, 50, 30)
+}
+
+test "each bad row is named, and the good ones load" {
+  var desk = Desk {}
+  text = """
+    {purchases_header}
+    R-1,F-9,Ann,1A,flight,24,2027-01-04 22:10
+    R-2,F-1,Bo,1B,weekly,24,2027-01-04 22:10
+    R-3,F-1,Cy,1C,flight,-1,2027-01-04 22:10
+    R-4,F-1,Di,1D,flight,24,noon
+    R-5,F-1,Ed,1E,flight,24,2027-01-05 04:00
+    ..,F-1,Flo,1F,flight,24,2027-01-04 22:10
+    R-7,F-1,Gus,2A,hour,8,2027-01-04 22:10
+    R-7,F-1,Gus,2A,hour,9,2027-01-04 22:10
+    """
+
+  report = load_texts(edit desk, [flights, text])[1]
+  expect report.added == 1
+  expect report.problems == [
+    "Line 2: there's no flight F-9.",
+    "Line 3: plan must be one of the allowed values (hour, three_hours, flight, messaging).",
+    "Line 4: price must be from 0 to 10000.",
+    "Line 5: bought must be a time such as 2027-01-04 22:30.",
+    "Line 6: that time isn't during flight F-1.",
+    "Line 7: receipt must be letters, digits and dashes.",
+    "Line 9: R-7 is already loaded, with different details.",
+  ]
+}
+
+test "times that make no sense are refused" {
+  expect problems_of(outages.replace("05 00:30", "04 00:30"))
+    == ["Line 2: the end has to be at least a minute after the start."]
+  expect problems_of(outages.replace("05 00:30", "06 00:30"))
+    == ["Line 2: that lasts a day or more, so a date must be wrong."]
+  expect problems_of(
+    "claim,receipt,received,message,down_to\nC,R-1,2027-01-06 09:00,,2027-01-05 01:00"
+  ) == ["Line 2: give both down_from and down_to, or neither."]
+}
+
+test "a file that isn't one of the five says what it lacks" {
+  expect problems_of(purchases.replace("price", "cost"))
+    == ["To load as purchases, it needs a column for price."]
+  expect problems_of(each("", "name,age\nAnn,3"))
+    == ["Its first line doesn't name the columns of any of the five files."]
+}
+
+test "broken CSV says where reading stopped" {
+  expect problems_of("{claims}\nC-2,R-1") == [
+    "The rest wasn't read, because a row has a different number of cells than the header, on line 3.",
+  ]
+}
+
+test "no text can make loading panic" (text: Text) {
+  _ = problems_of("{each("", flights, purchases, claims)}\n{text}")
+}
