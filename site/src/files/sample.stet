@@ -1,0 +1,46 @@
+// A made-up week at a made-up airline. It's loaded just as an agent's own files are.
+import ../rules/decision { Outcome }
+import ../rules/desk { Desk }
+import ../rules/times { Stamp }
+import ./loading { Sheet }
+import ./rows { Kind }
+
+const flights: Str = embed "sample/flights.csv"
+const gaps: Str = embed "sample/gaps.csv"
+const outages: Str = embed "sample/outages.csv"
+const purchases: Str = embed "sample/purchases.csv"
+const claims: Str = embed "sample/claims.csv"
+
+table text_of(kind: Kind) -> Str {
+  :flights   => flights
+  :gaps      => gaps
+  :outages   => outages
+  :purchases => purchases
+  :claims    => claims
+}
+
+pub fn sheet(kind: Kind) -> Sheet { Sheet { name: "{kind.name}.csv", text: text_of(kind) } }
+
+// The week's first claims have been decided, so that confirming an outage has something to reopen.
+const early_decisions: List<(Text, Outcome, Text)> = [
+  ("R-5102", :decline(:slow), "2027-01-04 09:05"),
+  ("R-8802", :credit(3.00), "2027-01-04 14:20"),
+  ("R-1002", :refund(8.50), "2027-01-05 09:10"),
+  ("R-1003", :decline(:no_outage), "2027-01-05 09:25"),
+]
+
+pub fn week() -> Desk {
+  var desk = Desk {}
+  early_claims = claims.lines()[..=early_decisions.size].join("\n")
+  var sheets = Kind.all.filter(kind => kind != :claims).map(sheet)
+  sheets.push(Sheet { ..sheet(:claims), text: early_claims })
+  _ = loading.load(edit desk, sheets, 0)
+
+  for (receipt, outcome, when) in early_decisions {
+    stamp = Stamp.read(when) else panic("the sample's times are valid")
+    desk.decide(receipt, outcome, "", stamp.minute) catch _ { panic("the early claims are open") }
+  }
+
+  _ = loading.load(edit desk, [sheet(:claims)], 0)
+  desk
+}
