@@ -35,6 +35,14 @@ pub type Case { pub readonly purchase: Purchase, pub readonly history: List<Even
 
 pub Case is Json
 
+pub fn Event.time(self) -> Minute {
+  match self {
+    :wrote(complaint) => complaint.received
+    :outage_found(at, _) | :queued_by_agent(at) => at
+    :decided(decision) => decision.at
+  }
+}
+
 fn given_by(event: Event) -> Usd {
   :decided(decision) = event else return 0
   match decision.outcome {

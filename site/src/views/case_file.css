@@ -1,0 +1,8 @@
+.case-file { display: grid; grid-template-columns: minmax(0, 1fr); gap: 1rem; max-width: 68rem; margin-inline: auto; }
+
+header { display: flex; gap: 0.85rem; align-items: center; }
+hgroup { flex: 1; min-width: 0; }
+.portrait { flex: none; width: 2.75rem; height: 2.75rem; font-size: 1rem; }
+
+blockquote { margin: 0; padding-left: 1rem; border-left: 3px solid var(--ring); color: inherit; }
+blockquote p { font: 1.05rem/1.5 Georgia, "Times New Roman", serif; white-space: pre-line; }

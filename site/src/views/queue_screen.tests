@@ -1,0 +1,34 @@
+import test_tabs { css, open_tab }
+
+with test_tabs
+
+test "the queue lists the open claims, oldest first, with what each is due" {
+  tab = open_tab("/")
+  expect tab.texts(css(".entry strong")) == [
+    "Amara Okafor", "Mei Tanaka", "Kenji Morimoto", "Walter Brandt", "Daniel Whitfield",
+    "Rosa Delgado", "Claire Dubois", "Beatriz Nogueira", "Samuel Ortiz",
+  ]
+  expect tab.texts(css(".entry .due"))
+    == ["$8.50", "$7.34", "$29.00", "$0.00", "$1.25", "$6.50", "$2.84", "$2.00", "$0.00"]
+  expect tab.texts(css(".entry small"))[..3]
+    == ["ZQ 104 · 85 min lost", "ZQ 104 · 55 min lost", "ZQ 881 · 255 min lost"]
+  expect tab.texts(css(".entry .badge"))[5..7] == ["New claim", "Wrote again"]
+  expect tab.texts(css("h1")) == ["Amara Okafor"]
+}
+
+test "decided cases have their own list, with the latest first" {
+  tab = open_tab("/")
+  tab.click("Decided (3)")
+  expect tab.texts(css(".entry strong")) == ["Priya Raman", "Tomas Lindqvist", "Leilani Kealoha"]
+  expect tab.texts(css(".entry .badge")) == ["Declined", "Refunded $8.50", "Declined"]
+}
+
+test "a search narrows the list, and stays while a case is opened" {
+  tab = open_tab("/")
+  tab.type("Search cases", "zq 881")
+  tab.click(css(".entry strong", text: "Claire Dubois"))
+  expect tab.texts(css("h1")) == ["Claire Dubois"]
+  expect tab.texts(css(".entry strong")) == ["Kenji Morimoto", "Claire Dubois"]
+  tab.type("Search cases", "nobody")
+  expect tab.is_visible("No open case matches that.")
+}
