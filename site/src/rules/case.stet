@@ -70,6 +70,9 @@ pub fn Case.complaints(self) -> List<Complaint> {
   @history.filter_map(event => if event is :wrote(complaint) { some(complaint) } else { none })
 }
 
+// The times at which the passenger says that the internet was down.
+pub fn Case.reports(self) -> List<Span> { @complaints().filter_map(it => it.reported) }
+
 pub fn Case.decisions(self) -> List<Decision> {
   @history.filter_map(event => if event is :decided(decision) { some(decision) } else { none })
 }

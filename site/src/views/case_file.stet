@@ -4,6 +4,7 @@ import ../rules/case { Case }
 import ../rules/flight { Flight }
 import ../rules/times
 import ../state
+import ./case_minutes { CaseMinutes }
 import ./shell { NotFound }
 import ./status_badge { StatusBadge }
 import ./words
@@ -17,9 +18,12 @@ pub view CaseFile(receipt: Str) {
 }
 
 view Details(flight: Flight, case: Case) {
+  live assessment = flight.assess(case)
+
   <div class="case-file">
     <Heading flight={flight} case={case}/>
     <LatestMessage case={case}/>
+    <CaseMinutes flight={flight} case={case} minutes={@assessment.minutes}/>
   </div>
 }
 

@@ -1,12 +1,12 @@
 import icons { Icon }
 import router
-import ../state
+import widgets/tooltips
 
 pub view Shell(children: view()) {
   live section = router.segments().first() else "claims"
 
   <div class="shell">
-    <header>
+    <header class="dark">
       <a class="brand" href="/"><Icon name={icons.wifi_off}/>"Lost Minutes"</a>
       <nav>
         <a href="/" aria-current={if @section == "claims" { "page" }}>
@@ -16,6 +16,7 @@ pub view Shell(children: view()) {
     </header>
     children()
   </div>
+  <tooltips.Tooltips/>
 }
 
 pub view NotFound(what: Str) {

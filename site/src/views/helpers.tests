@@ -1,0 +1,13 @@
+// Steps and questions that the page's tests share.
+import test_tabs { BrowserTab, css }
+
+// Returns what each bar of the session inside `scope` tells a screen reader, from left to right.
+pub fn session_bars(tab: BrowserTab, scope: Str = "") -> List<Text> {
+  bars = "{scope} .session .bar"
+  var labels = List<Text>()
+  for n in 1..=tab.count(css(bars)) {
+    labels.push(tab.attribute(css("{bars}:nth-child({n})"), "aria-label") else "")
+  }
+
+  labels
+}
