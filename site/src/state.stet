@@ -1,11 +1,59 @@
 // The desk that this browser has saved, and every change that the page makes to it.
 import storage
+import extra/undo
+import widgets/toasts
 import ./files/sample
+import ./rules/decision { Outcome }
+import ./rules/desk { Desk }
 import ./rules/queue
+import ./rules/span { Minute }
+import ./rules/times
 
-live saved = storage.slot("desk", sample.week())
+// A desk, and the name of the change that made it.
+data Version { desk: Desk, made_by: Text? }
 
+live saved = storage.slot("desk", sample.week(), on.outside_change: forget_versions())
+var versions = undo.History<Version>.new(max_steps: 20)
+
+pub var last_change: Text? = none
+pub live can_undo = @versions.can_undo()
 pub live desk = @saved.value
 pub live is_unreadable = @saved.is_unreadable
 pub live open_cases = queue.entries(@desk, :open)
 pub live decided_cases = queue.entries(@desk, :decided)
+
+pub fn decide(receipt: Str, outcome: Outcome, note: Str) {
+  at = now()
+  change("the decision on {receipt}", it => it.decide(receipt, outcome, note, at))
+}
+
+pub fn undo_last_change() {
+  @saved.read_again()
+  var version = Version { desk: @desk, made_by: @last_change }
+  if not @versions.undo(edit version) { return }
+  toasts.show("Undid {@last_change else "the last change"}.")
+  @saved.set(version.desk)
+  @last_change = version.made_by
+}
+
+// Going back past another tab's change would erase it.
+fn forget_versions() { @versions.clear() }
+
+// The change is made to the newest saved desk, so the rules hold across tabs too.
+fn change<R: Owned, E>(name: Str, make_change: pure fn(edit Desk) -> R fails E) -> R fails E {
+  (before, answer) = @saved.change(it => {
+    was = copy it
+    (was, make_change(edit it))
+  })
+
+  if before != @desk {
+    @versions.record(Version { desk: before, made_by: @last_change })
+    @last_change = name
+  }
+
+  answer
+}
+
+fn now() -> Minute {
+  times.minute_of(Clock.now()) else panic("the clock is set before 1970")
+}

@@ -1,15 +1,16 @@
 // What an agent can decide about a case.
 import unicode
+import ./flight { Assessment }
 import ./policy { Price, Usd }
 import ./span { Minute }
 
-// `sentence` is how the reason is put to the passenger.
-pub table Reason | label: Str                     | sentence: Str {
-  no_outage      | "No outage during the session" | "Our records show no outage during the time that you bought."
-  advertised_gap | "Advertised coverage gap"      | "The break in service was a coverage gap that we showed before you paid."
-  slow           | "Slow, but connected"          | "The connection stayed up, and we can't promise a speed."
-  already_repaid | "Already repaid"               | "You've already been repaid for the time that you lost."
-  other          | "Another reason"               | ""
+pub table Reason | label: Str {
+  already_repaid | "Already repaid"
+  advertised_gap | "Advertised coverage gap"
+  no_outage      | "No outage during the session"
+  slow           | "Slow, but connected"
+  charged_back   | "Already charged back"
+  other          | "Another reason"
 }
 
 pub type Amount = Price where it > 0
@@ -30,4 +31,15 @@ pub fn Outcome.credited(self) -> Usd {
 
 pub fn Decision.lacks_reason(self) -> Bool {
   @outcome == :decline(:other) and unicode.trim(@note).is_empty()
+}
+
+// Whether the records allow this reason, so that a passenger isn't told something untrue.
+pub fn Reason.fits(self, assessment: Assessment) -> Bool {
+  minutes = assessment.minutes
+  match self {
+    :already_repaid => assessment.suggested > 0 and assessment.due == 0
+    :advertised_gap => minutes.lost == 0 and minutes.advertised > 0
+    :no_outage | :slow => minutes.lost == 0 and minutes.usable > 0
+    :charged_back | :other => true
+  }
 }

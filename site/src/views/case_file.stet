@@ -1,12 +1,15 @@
 // Everything about one purchase, on one screen.
 import avatar { Avatar }
 import ../rules/case { Case }
-import ../rules/flight { Flight }
+import ../rules/flight { Assessment, Flight }
 import ../rules/times
 import ../state
 import ./case_minutes { CaseMinutes }
+import ./decided { Decided }
+import ./decision_form { DecisionForm }
 import ./shell { NotFound }
 import ./status_badge { StatusBadge }
+import ./suggestion { Suggestion }
 import ./words
 
 pub view CaseFile(receipt: Str) {
@@ -24,7 +27,24 @@ view Details(flight: Flight, case: Case) {
     <Heading flight={flight} case={case}/>
     <LatestMessage case={case}/>
     <CaseMinutes flight={flight} case={case} minutes={@assessment.minutes}/>
+    <div class="verdict">
+      <Suggestion case={case} assessment={@assessment}/>
+      <NextStep case={case} assessment={@assessment}/>
+    </div>
   </div>
+}
+
+view NextStep(case: Case, assessment: Assessment) {
+  match case.history.last() {
+    none => <section class="card stack"><h2>"Not in the queue"</h2></section>
+    some(:decided(decision)) => <Decided decision={decision}/>
+    // The form starts over if the facts change under it.
+    some(_) => <DecisionForm
+      key={(assessment, case.history.size)}
+      case={case}
+      assessment={assessment}
+    />
+  }
 }
 
 view Heading(flight: Flight, case: Case) {

@@ -1,6 +1,8 @@
 import icons { Icon }
 import router
+import widgets/toasts
 import widgets/tooltips
+import ../state
 
 pub view Shell(children: view()) {
   live section = router.segments().first() else "claims"
@@ -13,10 +15,25 @@ pub view Shell(children: view()) {
           <Icon name={icons.inbox}/>"Queue"
         </a>
       </nav>
+      <UndoButton/>
     </header>
     children()
   </div>
   <tooltips.Tooltips/>
+  <toasts.ToastList/>
+}
+
+view UndoButton() {
+  tip = if state.can_undo { state.last_change.map(name => "Undo {name}") } else { none }
+
+  <button
+    class="ghost"
+    disabled={not state.can_undo}
+    data-tip={tip}
+    on.click={state.undo_last_change()}
+  >
+    <Icon name={icons.undo_2}/>"Undo"
+  </button>
 }
 
 pub view NotFound(what: Str) {

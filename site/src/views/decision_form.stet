@@ -1,0 +1,123 @@
+// The form in which an agent pays, offers credit or declines.
+import widgets/toasts
+import ../rules/case { Case, Refusal }
+import ../rules/decision { Amount, Decision, Outcome, Reason }
+import ../rules/flight { Assessment }
+import ../rules/policy { Usd }
+import ../state
+
+table Choice | label: Str {
+  refund     | "Refund"
+  credit     | "Credit"
+  decline    | "Decline"
+  keep       | "No change"
+}
+
+pub view DecisionForm(case: Case, assessment: Assessment) {
+  live was_decided = not case.decisions().is_empty()
+  live reasons = Reason.all.filter(it => it.fits(assessment))
+
+  var choice: Choice = if assessment.due > 0 {
+    :refund
+  } else if @was_decided {
+    :keep
+  } else {
+    :decline
+  }
+
+  var amount = "{assessment.due}"
+  var reason = @reasons.first() else :other
+  var note = ""
+
+  live outcome: Outcome? = match @choice {
+    :refund => read_amount(@amount).map(it => Outcome.refund(it))
+    :credit => read_amount(@amount).map(it => Outcome.credit(it))
+    :decline => :decline(@reason)
+    :keep => :unchanged
+  }
+
+  live problem = problem_with(case, @outcome, @note)
+
+  fn submit() {
+    chosen = copy (@outcome else return)
+    if @problem is not none { return }
+    state.decide(case.purchase.receipt, chosen, @note.trim()) catch _ {
+      toasts.show("This case was just changed in another tab, so nothing was done.", kind: :error)
+    }
+  }
+
+  <form class="card stack" aria-label="Decision" on.submit={submit()}>
+    <div class="row">
+      <h2>"Your decision"</h2>
+      <div class="segmented end" role="group" aria-label="Kind of decision">
+        for option in Choice.all if option != :keep or @was_decided {
+          <button type="button" aria-pressed={@choice == option} on.click={@choice = option}>
+            {option.label}
+          </button>
+        }
+      </div>
+    </div>
+    match @choice {
+      :refund | :credit => <AmountField
+        amount={edit @amount}
+        due={assessment.due}
+        most={case.remaining()}
+      />
+      :decline => <ReasonField reason={edit @reason} reasons={@reasons}/>
+      :keep => <p class="muted">"The earlier decision stands, and nothing more is given."</p>
+    }
+    <label>"Note to the passenger" <input value={edit @note}/></label>
+    if @problem is some(message) { <p class="danger" role="alert">{message}</p> }
+    <button class="primary" disabled={@problem is not none}>{button_text(@outcome)}</button>
+  </form>
+}
+
+view AmountField(edit amount: Text, due: Usd, most: Usd) {
+  <div class="row amount">
+    <label>"Amount in dollars" <input inputmode="decimal" value={edit @amount}/></label>
+    if 0 < due < most {
+      <button type="button" on.click={@amount = "{due}"}>"Due ${due}"</button>
+    }
+    if most > 0 {
+      <button type="button" on.click={@amount = "{most}"}>"All ${most}"</button>
+    }
+  </div>
+}
+
+view ReasonField(edit reason: Reason, reasons: [Reason]) {
+  <label>
+    "Reason"
+    <select value={edit @reason}>
+      for option in reasons { <option value={option.name}>{option.label}</option> }
+    </select>
+  </label>
+}
+
+fn read_amount(typed: Str) -> Amount? {
+  Amount.of(try Usd.read(typed.trim().strip_prefix("$") else typed.trim()))
+}
+
+fn problem_with(case: Case, outcome: Outcome?, note: Str) -> Text? {
+  chosen = outcome else return explain(case, :over_price)
+  explain(case, try case.refusal(Decision { at: 0, outcome: chosen, note }))
+}
+
+fn explain(case: Case, refusal: Refusal) -> Text {
+  match refusal {
+    :over_price if case.remaining() == 0 => "The whole price has already been given back."
+    :over_price => "Enter from $0.01 to ${case.remaining()}, which is what's left of the price."
+    :no_reason => "Give the reason in the note."
+    :not_open => "This case isn't in the queue."
+    :nothing_to_keep => "There's no earlier decision to keep."
+  }
+}
+
+fn button_text(outcome: Outcome?) -> Text {
+  match outcome {
+    some(:refund(amount)) => "Pay ${amount}"
+    some(:credit(amount)) => "Offer ${amount} credit"
+    some(:decline(_)) => "Decline and close"
+    some(:unchanged) => "Keep the decision"
+    none => "Enter an amount"
+  }
+}

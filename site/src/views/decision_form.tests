@@ -1,0 +1,91 @@
+import test_tabs { css, open_tab, role }
+
+with test_tabs
+
+test "paying the suggestion closes the case, and that's saved" {
+  tab = open_tab("/")
+  tab.click("Pay $8.50")
+  expect tab.texts(css("h1")) == ["Amara Okafor"]
+  expect tab.texts(css(".shares li")) == ["Refunded $8.50", "Rest of the price $15.50"]
+  tab.click("Next case")
+  expect tab.texts(css("h1")) == ["Mei Tanaka"] and tab.value("Amount in dollars") == "7.34"
+  tab.reload()
+  expect tab.is_visible("Open (8)") and tab.is_visible("Decided (4)")
+}
+
+test "an earlier credit counts against the price" {
+  tab = open_tab("/claims/R-8802")
+  tab.type(
+    "Amount in dollars",
+    each("12.01", "0", "-1", "", "lots", "1.005", "99999999999999999999"),
+  )
+  expect tab.texts(role(:alert))
+    == ["Enter from $0.01 to $12.00, which is what's left of the price."]
+  tab.press_in("Amount in dollars", "enter")
+  expect tab.is_visible("Open (9)")
+  tab.click("All $12.00")
+  tab.click("Pay $12.00")
+  expect tab.texts(css(".shares li")) == ["Refunded $12.00", "Credited $3.00"]
+}
+
+test "credit can be offered for another amount" {
+  tab = open_tab("/")
+  tab.click("Credit")
+  tab.type("Amount in dollars", " $10 ")
+  tab.click("Offer $10.00 credit")
+  expect tab.texts(css(".shares li")) == ["Credited $10.00", "Rest of the price $14.00"]
+}
+
+test "a decline offers only reasons that fit the records, and another needs a note" {
+  tab = open_tab("/")
+  tab.click("Decline")
+  expect tab.texts(css("option")) == ["Already charged back", "Another reason"]
+  tab.type("Reason", "Another reason")
+  expect tab.is_disabled("Decline and close")
+  tab.type("Note to the passenger", "Your company was refunded.")
+  tab.click("Decline and close")
+  expect tab.texts(css("article .badge")) == ["Declined"]
+}
+
+test "a claim about an advertised gap starts out as a decline for that reason" {
+  expect open_tab("/claims/R-5101").value("Reason") == "advertised_gap"
+}
+
+test "a half-filled form doesn't follow the agent to another passenger" {
+  tab = open_tab("/")
+  tab.type("Amount in dollars", "5")
+  tab.type("Note to the passenger", "For Amara")
+  tab.click(css(".entry strong", text: "Mei Tanaka"))
+  expect tab.value("Amount in dollars") == "7.34" and tab.value("Note to the passenger") == ""
+}
+
+test "Undo takes decisions back, latest first" {
+  tab = open_tab("/")
+  tab.click("Pay $8.50")
+  tab.click("Next case")
+  tab.click("Pay $7.34")
+  tab.click("Undo")
+  expect tab.is_visible("Undid the decision on R-1005.") and tab.is_visible("Open (8)")
+  tab.click("Undo")
+  expect tab.is_visible("Undid the decision on R-1001.") and tab.is_visible("Open (9)")
+  expect tab.is_disabled("Undo")
+}
+
+test "a tab that hasn't heard of a payment can't make it again" {
+  (first, second) = (open_tab("/", browser: "other"), open_tab("/"))
+  first.click("Pay $8.50")
+  second.store(:local, "desk", first.stored(:local, "desk"), is_heard: false)
+  second.click("Pay $8.50")
+  expect second.is_visible("This case was just changed in another tab, so nothing was done.")
+  expect second.texts(css(".shares li"))[0] == "Refunded $8.50"
+}
+
+test "Undo can't erase another tab's work" {
+  (first, second) = (open_tab("/claims/R-1005", browser: "other"), open_tab("/"))
+  first.click("Pay $7.34")
+  second.click("Pay $8.50")
+  second.store(:local, "desk", first.stored(:local, "desk"), is_heard: false)
+  second.click("Undo")
+  expect second.stored(:local, "desk") == first.stored(:local, "desk")
+  expect second.is_disabled("Undo")
+}
