@@ -2,6 +2,8 @@
 
 @palette { color: #1f5fbf; gray: cool }
 
+:root { --font-letter: Georgia, "Times New Roman", serif; }
+
 /* Violet always means something that was found here, and wasn't in the files. */
 :root {
   --found: light-dark(#7238c9, #c3a2f7);

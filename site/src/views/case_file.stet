@@ -7,6 +7,7 @@ import ../state
 import ./case_minutes { CaseMinutes }
 import ./decided { Decided }
 import ./decision_form { DecisionForm }
+import ./history { History }
 import ./shell { NotFound }
 import ./status_badge { StatusBadge }
 import ./suggestion { Suggestion }
@@ -29,15 +30,16 @@ view Details(flight: Flight, case: Case) {
     <CaseMinutes flight={flight} case={case} minutes={@assessment.minutes}/>
     <div class="verdict">
       <Suggestion case={case} assessment={@assessment}/>
-      <NextStep case={case} assessment={@assessment}/>
+      <NextStep flight={flight} case={case} assessment={@assessment}/>
     </div>
+    if not case.history.is_empty() { <History case={case}/> }
   </div>
 }
 
-view NextStep(case: Case, assessment: Assessment) {
+view NextStep(flight: Flight, case: Case, assessment: Assessment) {
   match case.history.last() {
     none => <section class="card stack"><h2>"Not in the queue"</h2></section>
-    some(:decided(decision)) => <Decided decision={decision}/>
+    some(:decided(decision)) => <Decided flight={flight} case={case} decision={decision}/>
     // The form starts over if the facts change under it.
     some(_) => <DecisionForm
       key={(assessment, case.history.size)}

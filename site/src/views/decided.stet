@@ -1,10 +1,16 @@
-// What a decided case shows in place of the form.
+// What a decided case shows in place of the form: the reply to send, and the way to the next case.
 import icons { Icon }
+import widgets/toasts
+import ../rules/case { Case }
 import ../rules/decision { Decision }
+import ../rules/flight { Flight }
+import ../rules/reply
 import ../state
 import ./words
 
-pub view Decided(decision: Decision) {
+pub view Decided(flight: Flight, case: Case, decision: Decision) {
+  live letter = reply.write(flight, case, decision)
+
   <section class="card stack" aria-label="Outcome">
     <div class="row">
       <h2>{words.outcome(decision.outcome)}</h2>
@@ -16,5 +22,22 @@ pub view Decided(decision: Decision) {
         <span class="status success end">"The queue is clear"</span>
       }
     </div>
+    <p class="letter">{@letter}</p>
+    <div class="row">
+      <button on.click={copy_reply(@letter)}><Icon name={icons.clipboard}/>"Copy reply"</button>
+    </div>
   </section>
+}
+
+action copy_reply(letter: Text) {
+  skip if running
+
+  if await Clipboard.write(letter) {
+    toasts.show("The reply is copied.")
+  } else {
+    toasts.show(
+      "This browser wouldn't copy it. Select the reply and copy it by hand.",
+      kind: :error,
+    )
+  }
 }

@@ -44,6 +44,8 @@ pub view DecisionForm(case: Case, assessment: Assessment) {
     state.decide(case.purchase.receipt, chosen, @note.trim()) catch _ {
       toasts.show("This case was just changed in another tab, so nothing was done.", kind: :error)
     }
+
+    Window.focus("next-case")
   }
 
   <form class="card stack" aria-label="Decision" on.submit={submit()}>

@@ -1,5 +1,5 @@
 // The phrases that several screens share.
-import ../rules/decision { Outcome }
+import ../rules/decision { Decision, Outcome }
 import ../rules/flight { Flight }
 import ../rules/times
 
@@ -14,4 +14,13 @@ pub fn outcome(decided: Outcome) -> Text {
     :decline(_) => "Declined"
     :unchanged => "Decision kept"
   }
+}
+
+// A decision's reason, if it has one, and then its note.
+pub fn grounds(decision: Decision) -> Text {
+  if decision.outcome is :decline(reason) and reason != :other {
+    return "{reason.label}. {decision.note}".trim()
+  }
+
+  decision.note
 }
