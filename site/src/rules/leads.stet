@@ -1,0 +1,50 @@
+// Finds the outages that the log may have missed, from what passengers report.
+import ./case { Case }
+import ./flight { Flight }
+import ./span { Span }
+
+// One passenger's trouble may be their own device's.
+const min_witnesses = 2
+
+// A time that the records call usable, and the passengers who say that it wasn't.
+pub data Lead { span: Span, witnesses: List<Text> }
+
+// Returns the parts of a passenger's reports that are in their session, and that no outage or gap
+// explains.
+pub fn unexplained(flight: Flight, case: Case) -> List<Span> {
+  paid_for = case.reports().filter_map(report => report.overlap(case.purchase.session))
+  stretches = paid_for.flat_map(report => flight.service.stretches(report))
+  stretches.filter(it => it.state == :usable).map(it => it.span)
+}
+
+// Returns each run of minutes on which enough passengers agree, in order.
+pub fn find(flight: Flight) -> List<Lead> {
+  reports =
+    flight.cases.map(case => unexplained(flight, case)).filter(spans => not spans.is_empty())
+  var runs = List<Span>()
+  for minute in flight.airborne.from..flight.airborne.to {
+    if reports.count(spans => spans.any(it => it.has(minute))) < min_witnesses { continue }
+    if runs.last()?.to == minute {
+      runs[runs.size - 1].to += 1
+    } else {
+      runs.push(Span { from: minute, to: minute + 1 })
+    }
+  }
+
+  runs.map(span => Lead { span, witnesses: witnesses(flight, span) })
+}
+
+// Returns the lead that this passenger's report is part of. If nobody backs them up, that's the
+// longest part of their own report.
+pub fn for_case(flight: Flight, case: Case) -> Lead? {
+  own = unexplained(flight, case)
+  longest = try own.max_by(span => span.length())
+  shared = find(flight).first_where(lead => touches(own, lead.span))
+  shared else Lead { span: longest, witnesses: [case.purchase.passenger] }
+}
+
+fn witnesses(flight: Flight, span: Span) -> List<Text> {
+  flight.cases.filter(it => touches(unexplained(flight, it), span)).map(it => it.purchase.passenger)
+}
+
+fn touches(spans: [Span], other: Span) -> Bool { spans.any(it => it.overlap(other) is not none) }

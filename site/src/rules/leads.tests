@@ -1,0 +1,40 @@
+import ./fixtures { complaint, empty_flight, purchase }
+
+fn reported(
+  edit flight: Flight,
+  name: Str,
+  reports: [Span],
+  session: Span = Span { from: 0, to: 600 },
+) {
+  var case = Case(purchase(name, session))
+  for report in reports { case.open(:wrote(complaint(name, reported: report))) }
+  flight.cases.push(case)
+}
+
+const early = Span { from: 100, to: 160 }
+const late = Span { from: 120, to: 200 }
+
+test "a lead is the time on which two passengers agree" {
+  var flight = empty_flight()
+  reported(edit flight, "Ann", [early])
+  reported(edit flight, "Bo", [late])
+  reported(edit flight, "Cy", [Span { from: 400, to: 420 }])
+  lead = Lead { span: Span { from: 120, to: 160 }, witnesses: ["Ann", "Bo"] }
+  expect find(flight) == [lead] and for_case(flight, flight.cases[1]) == lead
+  expect for_case(flight, flight.cases[2])?.witnesses == ["Cy"]
+}
+
+test "what the log explains is no lead" {
+  var flight = empty_flight()
+  flight.log_outage(Span { from: 130, to: 140 }, "Modem reset", 0)
+  reported(edit flight, "Ann", [early])
+  reported(edit flight, "Bo", [late])
+  expect find(flight).map(it => (it.span.from, it.span.to)) == [(120, 130), (140, 160)]
+}
+
+test "nobody is a witness twice, or for time that they didn't buy" {
+  var flight = empty_flight()
+  reported(edit flight, "Ann", [early, late])
+  reported(edit flight, "Bo", [late], session: Span { from: 300, to: 360 })
+  expect find(flight) == [] and for_case(flight, flight.cases[1]) is none
+}
