@@ -39,8 +39,11 @@ pub fn find(flight: Flight) -> List<Lead> {
 pub fn for_case(flight: Flight, case: Case) -> Lead? {
   own = unexplained(flight, case)
   longest = try own.max_by(span => span.length())
-  shared = find(flight).first_where(lead => touches(own, lead.span))
-  shared else Lead { span: longest, witnesses: [case.purchase.passenger] }
+  for lead in find(flight) {
+    if touches(own, lead.span) { return lead }
+  }
+
+  Lead { span: longest, witnesses: [case.purchase.passenger] }
 }
 
 fn witnesses(flight: Flight, span: Span) -> List<Text> {

@@ -57,7 +57,7 @@ view Heading(flight: Flight, case: Case) {
     <hgroup>
       <h1>{purchase.passenger}</h1>
       <p class="muted">
-        "{flight.number}, {words.route(flight)}"
+        <a href="/flights/{flight.id}">"{flight.number}, {words.route(flight)}"</a>
         " · Seat {purchase.seat} · {purchase.plan.title}, ${purchase.price} · {purchase.receipt}"
       </p>
     </hgroup>

@@ -14,6 +14,9 @@ pub view Shell(children: view()) {
         <a href="/" aria-current={if @section == "claims" { "page" }}>
           <Icon name={icons.inbox}/>"Queue"
         </a>
+        <a href="/flights" aria-current={if @section == "flights" { "page" }}>
+          <Icon name={icons.plane}/>"Flights"
+        </a>
       </nav>
       <UndoButton/>
     </header>

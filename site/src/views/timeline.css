@@ -1,4 +1,5 @@
-.timeline { display: grid; gap: 0.35rem; font-size: 0.8125rem; }
+.timeline { display: grid; gap: 0.35rem; font-size: 0.8125rem; container: timeline / inline-size; }
+.has-figures { --aside-width: 19.5rem; }
 
 .lane {
   display: grid;
@@ -59,7 +60,8 @@
   background: repeating-linear-gradient(135deg, light-dark(#cdd3dc, #4b5260) 0 3px, light-dark(#e6e9ee, #363b46) 0 6px);
 }
 
-@media (max-width: 40rem) {
+/* Where a lane's words would squeeze its track, they go above it. */
+@container timeline (width < 46rem) {
   .lane { grid-template-columns: minmax(0, 1fr) auto; row-gap: 0.15rem; }
   .track { grid-area: 2 / 1 / auto / -1; }
 }

@@ -24,8 +24,9 @@ table style_of(state: State) -> Style {
   :advertised => :advertised
 }
 
-pub view Timeline(airborne: Span, children: view(), ...div) {
-  <div class="timeline" ...>
+// With `has_figures`, there's room at the end of each lane for its `aside`.
+pub view Timeline(airborne: Span, has_figures: Bool = false, children: view(), ...div) {
+  <div class="timeline" class.has-figures={has_figures} ...>
     <Lane>
       view label() { <small class="muted">"{times.range(airborne)} UTC"</small> }
       <div class="axis" aria-hidden="true">
