@@ -6,7 +6,7 @@ import ./files/sample
 import ./rules/decision { Outcome }
 import ./rules/desk { Desk }
 import ./rules/queue
-import ./rules/span { Minute }
+import ./rules/span { Minute, Span }
 import ./rules/times
 
 // A desk, and the name of the change that made it.
@@ -25,6 +25,12 @@ pub live decided_cases = queue.entries(@desk, :decided)
 pub fn decide(receipt: Str, outcome: Outcome, note: Str) {
   at = now()
   change("the decision on {receipt}", it => it.decide(receipt, outcome, note, at))
+}
+
+pub fn confirm_outage(flight_id: Str, down: Span, evidence: Str) {
+  at = now()
+  cause = if evidence.is_blank() { "Passenger reports" } else { evidence.trim() }
+  change("the outage on {flight_id}", it => it.confirm_outage(flight_id, down, cause, at))
 }
 
 pub fn undo_last_change() {

@@ -104,3 +104,8 @@ pub fn Desk.decide(edit self, receipt: Str, outcome: Outcome, note: Str, now: Mi
   lost = flight.assess(flight.cases[j]).minutes.lost
   flight.cases[j].decide(Decision { at: now, outcome, note, lost })
 }
+
+pub fn Desk.confirm_outage(edit self, flight_id: Str, down: Span, cause: Str, now: Minute) {
+  edit flight = @flight(flight_id) else fail Mismatch.unknown_flight(flight_id)
+  flight.confirm_outage(down, cause, now)
+}

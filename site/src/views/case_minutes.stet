@@ -1,8 +1,10 @@
 // One passenger's session laid over their flight, and the minutes that it comes to.
 import ../rules/case { Case }
 import ../rules/flight { Flight }
+import ../rules/leads
 import ../rules/service { Tally }
 import ../rules/times
+import ./lead_notice { LeadNotice }
 import ./timeline { Lane, ReportsLane, ServiceLanes, Session, Style, Swatch, Timeline }
 
 pub view CaseMinutes(flight: Flight, case: Case, minutes: Tally) {
@@ -23,6 +25,12 @@ pub view CaseMinutes(flight: Flight, case: Case, minutes: Tally) {
       <Figure style={:advertised} minutes={minutes.advertised}/>
       <Figure style={:lost} minutes={minutes.lost}/>
     </dl>
+    if leads.for_case(flight, case) is some(lead) {
+      (from, to) = (times.clock(lead.span.from), times.clock(lead.span.to))
+      <LeadNotice lead={lead}>
+        <a class="button" href="/flights/{flight.id}?from={from}&to={to}">"Review outage"</a>
+      </LeadNotice>
+    }
   </section>
 }
 

@@ -15,14 +15,14 @@ test "paying the suggestion closes the case, and that's saved" {
 
 test "an earlier credit counts against the price" {
   tab = open_tab("/claims/R-8802")
-  tab.type(
-    "Amount in dollars",
-    each("12.01", "0", "-1", "", "lots", "1.005", "99999999999999999999"),
-  )
-  expect tab.texts(role(:alert))
-    == ["Enter from $0.01 to $12.00, which is what's left of the price."]
-  tab.press_in("Amount in dollars", "enter")
-  expect tab.is_visible("Open (9)")
+  for typed in ["12.01", "0", "-1", "", "lots", "1.005", "99999999999999999999"] {
+    tab.type("Amount in dollars", typed)
+    expect tab.texts(role(:alert))
+      == ["Enter from $0.01 to $12.00, which is what's left of the price."]
+    tab.press_in("Amount in dollars", "enter")
+    expect tab.is_visible("Open (9)")
+  }
+
   tab.click("All $12.00")
   tab.click("Pay $12.00")
   expect tab.texts(css(".shares li")) == ["Refunded $12.00", "Credited $3.00"]

@@ -1,42 +1,86 @@
-// One flight, with every buyer's session under its outages.
+// One flight, with every buyer's session under its outages. A missing outage is confirmed here.
+import icons { Icon }
+import router
+import widgets/toasts
 import ../rules/flight { Flight }
+import ../rules/leads
+import ../rules/preview
+import ../rules/span { Span }
 import ../rules/summary
 import ../state
 import ./buyer_lane { BuyerLane, BuyersHeading }
+import ./lead_notice { LeadNotice }
+import ./outage_form { OutageForm, Sketch, SliderLane, sketch_of }
 import ./shell { NotFound, Shell }
 import ./status_badge { StatusBadge }
 import ./timeline { ReportsLane, ServiceLanes, Timeline }
 import ./words
 
-view FlightScreen(id: Text) at "/flights/{id}" in Shell {
+// A link that has `from` and `to` opens the form with those times.
+view FlightScreen(id: Text, from: Text? = none, to: Text = "") at "/flights/{id}" in Shell {
   <title>"{id} · Lost Minutes"</title>
   <main class="flight-screen">
     if state.desk.flight(id) is some(flight) {
-      <Details flight={flight}/>
+      <Details flight={flight} first_sketch={from.map(it => Sketch { from: it, to })}/>
     } else {
       <NotFound what="flight"/>
     }
   </main>
 }
 
-view Details(flight: Flight) {
-  <header class="row">
-    <hgroup><h1>{flight.number}</h1><p class="muted">{words.route(flight)}</p></hgroup>
-    <Totals flight={flight}/>
-  </header>
+view Details(flight: Flight, first_sketch: Sketch?) {
+  var sketch = first_sketch
+  live trial = @sketch.map(it => preview.try_outage(flight, it.from, it.to))
+  live pending = if @trial is some(:ready(outcome)) { some(outcome) } else { none }
+
+  fn close_form() {
+    @sketch = none
+    router.replace("/flights/{flight.id}")
+    Window.focus("flight-title")
+  }
+
+  fn confirm() {
+    span = @pending?.span else return
+    state.confirm_outage(flight.id, span, @sketch?.evidence else "") catch _ {
+      return toasts.show("This flight was just changed in another tab.", kind: :error)
+    }
+
+    toasts.show("Outage confirmed. The queue is up to date.", kind: :success)
+    close_form()
+  }
+
+  <Heading flight={flight}/>
+  if @sketch is some(typed) and @trial is some(trial) {
+    <OutageForm
+      sketch={edit typed}
+      airborne={flight.airborne}
+      trial={trial}
+      on.confirm={confirm()}
+      on.cancel={close_form()}
+    />
+  } else {
+    <Leads flight={flight} on.review={@sketch = sketch_of(value)}/>
+  }
   <section class="card stack" aria-label="Timeline">
-    <Timeline airborne={flight.airborne} has_figures={true}>
+    <Timeline airborne={flight.airborne} has_figures={true} band={@pending?.span}>
       <ServiceLanes flight={flight}/>
       <ReportsLane airborne={flight.airborne} marks={flight.cases.flat_map(timeline.report_marks)}/>
-      <BuyersHeading/>
-      for case in flight.cases key case.purchase.receipt {
-        <BuyerLane flight={flight} case={case}><StatusBadge case={case}/></BuyerLane>
+      if @sketch is some(typed) {
+        <SliderLane sketch={edit typed} airborne={flight.airborne}/>
       }
+      <Buyers saved={flight} shown={@pending?.after else flight}/>
     </Timeline>
-    if flight.cases.is_empty() {
-      <p class="muted">"No purchases are loaded for this flight."</p>
-    }
   </section>
+}
+
+view Heading(flight: Flight) {
+  <header class="row">
+    <hgroup>
+      <h1 id="flight-title" tabindex="-1">{flight.number}</h1>
+      <p class="muted">{words.route(flight)}</p>
+    </hgroup>
+    <Totals flight={flight}/>
+  </header>
 }
 
 view Totals(flight: Flight) {
@@ -50,4 +94,38 @@ view Totals(flight: Flight) {
     <div><dt>"Given back"</dt><dd>"${@total.given}"</dd></div>
     <div><dt>"Still to decide"</dt><dd>"${@total.due}"</dd></div>
   </dl>
+}
+
+view Leads(flight: Flight, on.review: Span) {
+  for lead in leads.find(flight) key lead.span.from {
+    <LeadNotice lead={lead}>
+      <button on.click={on.review(lead.span)}>"Review outage"</button>
+    </LeadNotice>
+  }
+  <div class="row">
+    <button on.click={on.review(first_half_hour(flight.airborne))}>
+      <Icon name={icons.plus}/>"Add a missing outage"
+    </button>
+  </div>
+}
+
+fn first_half_hour(airborne: Span) -> Span {
+  Span { ..airborne, to: min(airborne.from + 30, airborne.to) }
+}
+
+// While an outage is being marked, the flight is `shown` as it would be with that outage.
+view Buyers(saved: Flight, shown: Flight) {
+  <BuyersHeading/>
+  for i, case in shown.cases key case.purchase.receipt {
+    <BuyerLane flight={shown} case={case}>
+      match preview.effect(saved.cases[i], case) {
+        some(:reopened) => <span class="badge found">"Will reopen"</span>
+        some(:queued) => <span class="badge found">"Will be queued"</span>
+        none => <StatusBadge case={case}/>
+      }
+    </BuyerLane>
+  }
+  if shown.cases.is_empty() {
+    <p class="muted">"No purchases are loaded for this flight."</p>
+  }
 }

@@ -10,6 +10,15 @@
 .lane-label { overflow: hidden; padding-right: 0.5rem; text-overflow: ellipsis; white-space: nowrap; }
 .track { position: relative; }
 
+.has-band .lane:not(.heading) .track::after {
+  content: "";
+  position: absolute;
+  inset: -0.175rem calc(100% - var(--band-to)) -0.175rem var(--band-from);
+  border-inline: 1px solid var(--found);
+  background: color-mix(in srgb, var(--found) 12%, transparent);
+  pointer-events: none;
+}
+
 .axis { height: 1.5rem; border-bottom: 1px solid var(--input); }
 
 .axis span {

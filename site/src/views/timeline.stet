@@ -24,9 +24,23 @@ table style_of(state: State) -> Style {
   :advertised => :advertised
 }
 
-// With `has_figures`, there's room at the end of each lane for its `aside`.
-pub view Timeline(airborne: Span, has_figures: Bool = false, children: view(), ...div) {
-  <div class="timeline" class.has-figures={has_figures} ...>
+// With `has_figures`, there's room at the end of each lane for its `aside`. A `band` is shaded
+// across every lane.
+pub view Timeline(
+  airborne: Span,
+  has_figures: Bool = false,
+  band: Span? = none,
+  children: view(),
+  ...div,
+) {
+  <div
+    class="timeline"
+    class.has-figures={has_figures}
+    class.has-band={band is not none}
+    style.--band-from="{layout.percent(airborne, (band else airborne).from)}%"
+    style.--band-to="{layout.percent(airborne, (band else airborne).to)}%"
+    ...
+  >
     <Lane>
       view label() { <small class="muted">"{times.range(airborne)} UTC"</small> }
       <div class="axis" aria-hidden="true">

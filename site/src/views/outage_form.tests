@@ -1,0 +1,99 @@
+import test_tabs { BrowserTab, css, open_tab }
+import ./helpers { session_bars }
+
+with test_tabs
+
+fn reviewing() -> BrowserTab {
+  tab = open_tab("/")
+  tab.click("Review outage")
+  tab
+}
+
+test "a claim points out an outage that others report and the log lacks" {
+  expect open_tab("/").texts(css(".lead p")) == [
+    "The log has nothing for 02:45–03:40. Amara Okafor, Priya Raman, and Daniel Whitfield say that it was down.",
+  ]
+  expect open_tab("/claims/R-1005").count(css(".lead")) == 0
+}
+
+test "the preview says what confirming will do, and confirming does that" {
+  tab = reviewing()
+  expect tab.texts(css(".impact")) == [
+    "This reopens 2 claims, queues 4 buyers who never complained, and adds $35.94 to the suggested refunds.",
+  ]
+  lost = [140, 140, 50, 70, 55, 140, 140, 0, 55, 20, 0].map(it => "{it} min lost")
+  expect tab.texts(css(".lost-time")) == lost
+  expect tab.count(css(".badge", text: "Will reopen")) == 2
+  expect tab.count(css(".badge", text: "Will be queued")) == 4
+
+  tab.click("Confirm outage")
+  expect tab.texts(css(".lost-time")) == lost and tab.count(css(".lead")) == 0
+  expect tab.texts(css(".buyer:has(.warning) a")) == ["Tomas Lindqvist", "Priya Raman"]
+  expect tab.texts(css(".buyer:has(.found) a"))
+    == ["Gabriel Costa", "Noor Haddad", "Jonas Weber", "Sofia Marchetti"]
+  tab.reload()
+  expect not tab.is_visible("Confirm outage")
+  tab.click("Queue")
+  expect tab.is_visible("Open (15)") and tab.is_visible("Decided (1)")
+}
+
+test "a reopened claim is paid just the difference" {
+  tab = reviewing()
+  tab.click("Confirm outage")
+  tab.click(css(".buyer a", text: "Tomas Lindqvist"))
+  expect tab.texts(css(".suggested")) == ["$14.00"]
+  expect tab.texts(css(".history b"))[0] == "Outage confirmed for 02:45–03:40"
+  tab.click("Pay $5.50")
+  expect tab.texts(css(".shares li")) == ["Refunded $14.00", "Rest of the price $10.00"]
+}
+
+test "a reopened claim that lost nothing more is closed in one press" {
+  tab = open_tab("/flights/ZQ104-0104?from=04:00&to=04:10")
+  tab.click("Confirm outage")
+  tab.click(css(".buyer a", text: "Priya Raman"))
+  tab.click("Keep the decision")
+  expect tab.has_text(css(".letter"), "our earlier decision stands")
+}
+
+test "a buyer who never complained gets a reply that says so" {
+  tab = reviewing()
+  tab.click("Confirm outage")
+  tab.click("Sofia Marchetti")
+  expect session_bars(tab, scope: ".one-session")
+    == ["Lost 03:20–03:40 (20 min)", "Usable 03:40–04:20 (40 min)"]
+  tab.click("Pay $2.67")
+  expect tab.has_text(css(".letter"), "You haven't asked, but")
+}
+
+test "times that can't be confirmed are explained, and Enter does nothing" {
+  tab = reviewing()
+  for (from, to, message) in [
+    ("", "03:00", "Write both times as on a 24-hour clock, such as 02:45."),
+    ("22:29", "23:00", "Both times have to be during the flight, 22:30–05:20."),
+    ("05:00", "05:21", "Both times have to be during the flight, 22:30–05:20."),
+    ("03:00", "03:00", "The outage has to end after it starts."),
+    ("00:10", "23:50", "The outage has to end after it starts."),
+    ("01:15", "01:50", "Every minute of that is already an outage or an advertised gap."),
+  ] {
+    tab.type("From (UTC)", from)
+    tab.type("To (UTC)", to)
+    tab.press_in("To (UTC)", "enter")
+    expect tab.texts(css(".impact")) == [message] and tab.stored(:local, "desk") is none
+  }
+}
+
+test "the slider and the typed times follow each other" {
+  tab = reviewing()
+  tab.type("Start", "240")
+  expect tab.value("From (UTC)") == "02:30"
+  tab.type("To (UTC)", "4:00")
+  expect tab.value("End") == "330" and tab.value("To (UTC)") == "4:00"
+}
+
+test "canceling leaves the flight as it was" {
+  tab = open_tab("/flights/ZQ512-0102")
+  tab.click("Add a missing outage")
+  expect tab.count(css(".bar.lost")) > 0
+  tab.click("Cancel")
+  expect tab.count(css(".bar.lost")) == 0 and tab.stored(:local, "desk") is none
+}
