@@ -33,6 +33,11 @@ pub fn confirm_outage(flight_id: Str, down: Span, evidence: Str) {
   change("the outage on {flight_id}", it => it.confirm_outage(flight_id, down, cause, at))
 }
 
+pub fn enqueue(receipts: [Text]) {
+  at = now()
+  change("queueing {receipts.size.with_noun("case", "cases")}", it => it.enqueue(receipts, at))
+}
+
 pub fn undo_last_change() {
   @saved.read_again()
   var version = Version { desk: @desk, made_by: @last_change }

@@ -109,3 +109,14 @@ pub fn Desk.confirm_outage(edit self, flight_id: Str, down: Span, cause: Str, no
   edit flight = @flight(flight_id) else fail Mismatch.unknown_flight(flight_id)
   flight.confirm_outage(down, cause, now)
 }
+
+// Puts these cases in the queue, unless they're there already.
+pub fn Desk.enqueue(edit self, receipts: [Text], now: Minute) {
+  for edit flight in @flights {
+    for edit case in flight.cases {
+      if receipts.has(case.purchase.receipt) and case.status() != :open {
+        case.open(:queued_by_agent(now))
+      }
+    }
+  }
+}

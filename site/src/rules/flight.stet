@@ -132,3 +132,16 @@ pub fn Flight.add_purchase(edit self, purchase: Purchase, now: Minute) {
 
   @cases.push(case)
 }
+
+// Returns the other buyers who lost at least one of the minutes that this one lost.
+pub fn Flight.fellow_buyers(self, case: Case) -> List<Case> {
+  @cases.filter(other => {
+    shared = other.purchase.session.overlap(case.purchase.session) else return false
+    other.purchase.receipt != case.purchase.receipt and @service.tally(shared).lost > 0
+  })
+}
+
+// Returns the receipts of those among `cases` who are due something, and whom nobody has looked at.
+pub fn Flight.overlooked(self, cases: [Case]) -> List<Text> {
+  cases.filter(it => it.status() == :quiet and @assess(it).due > 0).map(it => it.purchase.receipt)
+}

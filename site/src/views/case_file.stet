@@ -7,6 +7,7 @@ import ../state
 import ./case_minutes { CaseMinutes }
 import ./decided { Decided }
 import ./decision_form { DecisionForm }
+import ./fellow_buyers { FellowBuyers }
 import ./history { History }
 import ./shell { NotFound }
 import ./status_badge { StatusBadge }
@@ -28,17 +29,18 @@ view Details(flight: Flight, case: Case) {
     <Heading flight={flight} case={case}/>
     <LatestMessage case={case}/>
     <CaseMinutes flight={flight} case={case} minutes={@assessment.minutes}/>
-    <div class="verdict">
+    <div class="verdict" tabindex="-1">
       <Suggestion case={case} assessment={@assessment}/>
       <NextStep flight={flight} case={case} assessment={@assessment}/>
     </div>
+    <FellowBuyers flight={flight} case={case}/>
     if not case.history.is_empty() { <History case={case}/> }
   </div>
 }
 
 view NextStep(flight: Flight, case: Case, assessment: Assessment) {
   match case.history.last() {
-    none => <section class="card stack"><h2>"Not in the queue"</h2></section>
+    none => <NotQueued receipt={case.purchase.receipt}/>
     some(:decided(decision)) => <Decided flight={flight} case={case} decision={decision}/>
     // The form starts over if the facts change under it.
     some(_) => <DecisionForm
@@ -47,6 +49,14 @@ view NextStep(flight: Flight, case: Case, assessment: Assessment) {
       assessment={assessment}
     />
   }
+}
+
+view NotQueued(receipt: Text) {
+  <section class="card stack">
+    <h2>"Not in the queue"</h2>
+    <p class="muted">"Queue this buyer to refund or credit them without waiting for a claim."</p>
+    <div class="row"><button on.click={state.enqueue([receipt])}>"Put in the queue"</button></div>
+  </section>
 }
 
 view Heading(flight: Flight, case: Case) {

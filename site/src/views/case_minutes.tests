@@ -25,8 +25,8 @@ test "an hour's pass loses only the part of an outage that it covers" {
 
 test "a bar is drawn where its times are" {
   tab = open_tab("/claims/R-1005")
-  track = tab.bounding_box(css(".session"))
-  bar = tab.bounding_box(css(each(".session .lost", ".bar.reported")))
+  track = tab.bounding_box(css(".one-session .session"))
+  bar = tab.bounding_box(css(each(".one-session .session .lost", ".bar.reported")))
 
   // The flight lasts 410 minutes, and these 55 begin 85 minutes in.
   expect ((bar.x - track.x) / track.width * 410.0).round() == 85.0
@@ -35,5 +35,6 @@ test "a bar is drawn where its times are" {
 
 test "an outage that began on the ground is cut off at takeoff and landing" {
   tab = open_tab("/claims/R-3701")
-  expect tab.bounding_box(css(".bar.logged")).width == tab.bounding_box(css(".session")).width
+  expect tab.bounding_box(css(".bar.logged")).width
+    == tab.bounding_box(css(".one-session .session")).width
 }

@@ -25,6 +25,7 @@ pub view Decided(flight: Flight, case: Case, decision: Decision) {
     <p class="letter">{@letter}</p>
     <div class="row">
       <button on.click={copy_reply(@letter)}><Icon name={icons.clipboard}/>"Copy reply"</button>
+      <button class="ghost end" on.click={state.enqueue([case.purchase.receipt])}>"Reopen"</button>
     </div>
   </section>
 }

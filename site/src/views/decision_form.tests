@@ -44,7 +44,7 @@ test "a decline offers only reasons that fit the records, and another needs a no
   expect tab.is_disabled("Decline and close")
   tab.type("Note to the passenger", "Your company was refunded.")
   tab.click("Decline and close")
-  expect tab.texts(css("article .badge")) == ["Declined"]
+  expect tab.texts(css("article header .badge")) == ["Declined"]
 }
 
 test "a claim about an advertised gap starts out as a decline for that reason" {

@@ -9,6 +9,7 @@ import ../rules/span { Span }
 import ../rules/summary
 import ../state
 import ./buyer_lane { BuyerLane, BuyersHeading }
+import ./fellow_buyers { QueueButton }
 import ./lead_notice { LeadNotice }
 import ./outage_form { OutageForm, Sketch, SliderLane, sketch_of }
 import ./shell { NotFound, Shell }
@@ -106,6 +107,7 @@ view Leads(flight: Flight, on.review: Span) {
     <button on.click={on.review(first_half_hour(flight.airborne))}>
       <Icon name={icons.plus}/>"Add a missing outage"
     </button>
+    <QueueButton receipts={flight.overlooked(flight.cases)}/>
   </div>
 }
 

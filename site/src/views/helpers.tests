@@ -2,7 +2,7 @@
 import test_tabs { BrowserTab, css }
 
 // Returns what each bar of the session inside `scope` tells a screen reader, from left to right.
-pub fn session_bars(tab: BrowserTab, scope: Str = "") -> List<Text> {
+pub fn session_bars(tab: BrowserTab, scope: Str = ".one-session") -> List<Text> {
   bars = "{scope} .session .bar"
   var labels = List<Text>()
   for n in 1..=tab.count(css(bars)) {

@@ -59,8 +59,7 @@ test "a buyer who never complained gets a reply that says so" {
   tab = reviewing()
   tab.click("Confirm outage")
   tab.click("Sofia Marchetti")
-  expect session_bars(tab, scope: ".one-session")
-    == ["Lost 03:20–03:40 (20 min)", "Usable 03:40–04:20 (40 min)"]
+  expect session_bars(tab) == ["Lost 03:20–03:40 (20 min)", "Usable 03:40–04:20 (40 min)"]
   tab.click("Pay $2.67")
   expect tab.has_text(css(".letter"), "You haven't asked, but")
 }
