@@ -6,6 +6,7 @@ import ./files/sample
 import ./rules/decision { Outcome }
 import ./rules/desk { Desk }
 import ./rules/queue
+import ./rules/service { Outage }
 import ./rules/span { Minute, Span }
 import ./rules/times
 
@@ -31,6 +32,10 @@ pub fn confirm_outage(flight_id: Str, down: Span, evidence: Str) {
   at = now()
   cause = if evidence.is_blank() { "Passenger reports" } else { evidence.trim() }
   change("the outage on {flight_id}", it => it.confirm_outage(flight_id, down, cause, at))
+}
+
+pub fn withdraw_outage(flight_id: Str, outage: Outage) {
+  change("withdrawing the outage on {flight_id}", it => it.withdraw_outage(flight_id, outage))
 }
 
 pub fn enqueue(receipts: [Text]) {

@@ -113,3 +113,12 @@ pub fn Case.decide(edit self, decision: Decision) {
   if @refusal(decision) is some(refusal) { fail refusal }
   @history.push(:decided(decision))
 }
+
+// Takes a withdrawn outage out of the history, unless the case has been decided since. A case that
+// was waiting for no other reason then leaves the queue.
+pub fn Case.forget_outage(edit self, outage: Outage) {
+  claim @purchase == old @purchase and @given() == old @given()
+
+  at = @history.find_last_where(it => it is :outage_found(_, found) and found == outage) else return
+  if not @history[at..].any(it => it is :decided(_)) { _ = @history.remove(at) }
+}

@@ -120,3 +120,7 @@ pub fn Desk.enqueue(edit self, receipts: [Text], now: Minute) {
     }
   }
 }
+
+pub fn Desk.withdraw_outage(edit self, flight_id: Str, outage: Outage) {
+  if edit @flight(flight_id) is some(flight) { flight.withdraw_outage(outage) }
+}

@@ -108,6 +108,16 @@ pub fn Flight.confirm_outage(edit self, down: Span, cause: Str, now: Minute) {
   @service.outages.push(outage)
 }
 
+// Takes back an outage that was confirmed by mistake.
+pub fn Flight.withdraw_outage(edit self, outage: Outage) {
+  // What was paid because of it still counts against the price.
+  claim @cases.size == old @cases.size
+  claim every i, before in old @cases { @cases[i].given() == before.given() }
+
+  @service.outages.retain(it => it != outage)
+  for edit case in @cases { case.forget_outage(outage) }
+}
+
 // Adds a line of the aircraft's log. One that arrives late reopens the cases that it costs time.
 pub fn Flight.log_outage(edit self, down: Span, cause: Str, now: Minute) {
   outage = Outage { span: down, source: :logged, cause }

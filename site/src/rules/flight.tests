@@ -63,3 +63,19 @@ test "a buyer who's loaded after an outage was confirmed is queued if it hit the
   on.add_purchase(purchase("missed", Span { from: 320, to: 600 }), 4001)
   expect queued(on) == ["hit"]
 }
+
+test "withdrawing an outage at once leaves the flight as it was" {
+  var on = flight()
+  on.confirm_outage(Span { from: 280, to: 320 }, "", 4000)
+  on.withdraw_outage(copy on.service.outages[1])
+  expect on == flight()
+}
+
+test "withdrawing an outage keeps what was paid, and whoever another outage has queued" {
+  var on = flight()
+  on.confirm_outage(Span { from: 230, to: 260 }, "", 4000)
+  on.confirm_outage(Span { from: 400, to: 410 }, "", 4001)
+  on.cases[0].decide(decided(:refund(4.00)))
+  on.withdraw_outage(copy on.service.outages[1])
+  expect queued(on) == ["declined", "silent"] and on.cases[0].given() == 7.00
+}

@@ -1,16 +1,12 @@
 // One flight, with every buyer's session under its outages. A missing outage is confirmed here.
-import icons { Icon }
 import router
 import widgets/toasts
 import ../rules/flight { Flight }
-import ../rules/leads
 import ../rules/preview
-import ../rules/span { Span }
 import ../rules/summary
 import ../state
 import ./buyer_lane { BuyerLane, BuyersHeading }
-import ./fellow_buyers { QueueButton }
-import ./lead_notice { LeadNotice }
+import ./flight_actions { FlightActions }
 import ./outage_form { OutageForm, Sketch, SliderLane, sketch_of }
 import ./shell { NotFound, Shell }
 import ./status_badge { StatusBadge }
@@ -60,7 +56,7 @@ view Details(flight: Flight, first_sketch: Sketch?) {
       on.cancel={close_form()}
     />
   } else {
-    <Leads flight={flight} on.review={@sketch = sketch_of(value)}/>
+    <FlightActions flight={flight} on.review={@sketch = sketch_of(value)}/>
   }
   <section class="card stack" aria-label="Timeline">
     <Timeline airborne={flight.airborne} has_figures={true} band={@pending?.span}>
@@ -95,24 +91,6 @@ view Totals(flight: Flight) {
     <div><dt>"Given back"</dt><dd>"${@total.given}"</dd></div>
     <div><dt>"Still to decide"</dt><dd>"${@total.due}"</dd></div>
   </dl>
-}
-
-view Leads(flight: Flight, on.review: Span) {
-  for lead in leads.find(flight) key lead.span.from {
-    <LeadNotice lead={lead}>
-      <button on.click={on.review(lead.span)}>"Review outage"</button>
-    </LeadNotice>
-  }
-  <div class="row">
-    <button on.click={on.review(first_half_hour(flight.airborne))}>
-      <Icon name={icons.plus}/>"Add a missing outage"
-    </button>
-    <QueueButton receipts={flight.overlooked(flight.cases)}/>
-  </div>
-}
-
-fn first_half_hour(airborne: Span) -> Span {
-  Span { ..airborne, to: min(airborne.from + 30, airborne.to) }
 }
 
 // While an outage is being marked, the flight is `shown` as it would be with that outage.

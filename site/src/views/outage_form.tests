@@ -96,3 +96,14 @@ test "canceling leaves the flight as it was" {
   tab.click("Cancel")
   expect tab.count(css(".bar.lost")) == 0 and tab.stored(:local, "desk") is none
 }
+
+test "an outage that was confirmed by mistake can be withdrawn, even after a reload" {
+  tab = reviewing()
+  tab.click("Confirm outage")
+  tab.reload()
+  tab.click("Withdraw 02:45–03:40")
+  tab.click("Withdraw")
+  expect tab.texts(css(".lost-time"))[0] == "85 min lost"
+  tab.click("Queue")
+  expect tab.is_visible("Open (9)") and tab.is_visible("Decided (3)")
+}

@@ -1,5 +1,6 @@
 import icons { Icon }
 import router
+import widgets/dialog
 import widgets/toasts
 import widgets/tooltips
 import ../state
@@ -24,6 +25,7 @@ pub view Shell(children: view()) {
   </div>
   <tooltips.Tooltips/>
   <toasts.ToastList/>
+  <dialog.ConfirmDialog/>
 }
 
 view UndoButton() {
