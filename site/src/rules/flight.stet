@@ -115,7 +115,12 @@ pub fn Flight.withdraw_outage(edit self, outage: Outage) {
   claim every i, before in old @cases { @cases[i].given() == before.given() }
 
   @service.outages.retain(it => it != outage)
-  for edit case in @cases { case.forget_outage(outage) }
+  for edit case in @cases {
+    // The log may have the same minutes by now, and then a reopened case still needs its second
+    // look.
+    lost = @service.tally(case.purchase.session).lost
+    if lost <= (case.decisions().last()?.lost else lost) { case.forget_outage(outage) }
+  }
 }
 
 // Adds a line of the aircraft's log. One that arrives late reopens the cases that it costs time.

@@ -1,3 +1,4 @@
+import ./decision { Decision }
 import ./fixtures { complaint, decided, purchase }
 import ./service { Gap }
 
@@ -17,7 +18,7 @@ fn flight() -> Flight {
   }
 
   made.cases[0].open(:wrote(complaint("C-1")))
-  made.cases[0].decide(decided(:refund(3.00)))
+  made.cases[0].decide(Decision { ..decided(:refund(3.00)), lost: 30 })
   made.cases[1].open(:wrote(complaint("C-2")))
   made.cases[1].decide(decided(:decline(:no_outage)))
   made
@@ -78,4 +79,47 @@ test "withdrawing an outage keeps what was paid, and whoever another outage has 
   on.cases[0].decide(decided(:refund(4.00)))
   on.withdraw_outage(copy on.service.outages[1])
   expect queued(on) == ["declined", "silent"] and on.cases[0].given() == 7.00
+}
+
+test "a reopened claim stays open if its outage is withdrawn after the log has caught up" {
+  var on = flight()
+  on.confirm_outage(Span { from: 400, to: 410 }, "", 4000)
+  on.log_outage(Span { from: 400, to: 410 }, "Antenna fault", 4001)
+  on.withdraw_outage(copy on.service.outages[1])
+  expect queued(on) == ["refunded"]
+}
+
+// With so few choices, random steps often overlap and repeat.
+type Pick = Int where 0 <= it <= 4
+type Step = confirm(Pick) | log(Pick) | withdraw(Pick) | write(Pick) | pay(Pick) | credit(Pick)
+
+fn take_step(edit on: Flight, step: Step) {
+  match step {
+    :confirm(n) => on.confirm_outage(Span { from: n * 100, to: n * 100 + 150 }, "", 0)
+    :log(n) => on.log_outage(Span { from: n * 100, to: n * 100 + 120 }, "", 0)
+    :withdraw(n) => {
+      confirmed = on.service.outages.filter(it => it.source == :confirmed)
+      on.withdraw_outage(confirmed.get(n) else return)
+    }
+    :write(n) => on.cases[n].open(:wrote(complaint("C-3")))
+    :pay(n) | :credit(n) => {
+      decision = decided(if step is :pay(_) { :refund(9.00) } else { :credit(13.00) })
+      on.cases[n].decide(Decision { ..decision, lost: on.assess(on.cases[n]).minutes.lost })
+    }
+  }
+}
+
+test "in any order of events, no case stays decided on less lost time than is known" (
+  steps: List<Step>,
+) {
+  var on = flight()
+  for step in steps {
+    take_step(edit on, step) catch _ { continue }
+    for case in on.cases {
+      expect case.given() <= 24.00
+      if case.history.last() is some(:decided(decision)) {
+        expect decision.lost >= on.assess(case).minutes.lost
+      }
+    }
+  }
 }
