@@ -2,6 +2,7 @@
 import storage
 import extra/undo
 import widgets/toasts
+import ./files/loading { Report, Sheet }
 import ./files/sample
 import ./rules/decision { Outcome }
 import ./rules/desk { Desk }
@@ -42,6 +43,16 @@ pub fn enqueue(receipts: [Text]) {
   at = now()
   change("queueing {receipts.size.with_noun("case", "cases")}", it => it.enqueue(receipts, at))
 }
+
+pub fn load(sheets: [Sheet]) -> List<Report> {
+  at = now()
+  change(
+    "loading {sheets.size.with_noun("file", "files")}",
+    it => loading.load(edit it, sheets, at),
+  )
+}
+
+pub fn start_over(fresh: Desk) { change("starting over", it => it = copy fresh) }
 
 pub fn undo_last_change() {
   @saved.read_again()

@@ -31,6 +31,7 @@ view FirstCase() at "/" in Queue {
         <h1>
           if state.open_cases.is_empty() { "The queue is clear" } else { "Choose a case" }
         </h1>
+        <a href="/files">"Load claims"</a>
       </div>
     }
   </article>

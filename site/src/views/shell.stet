@@ -6,18 +6,13 @@ import widgets/tooltips
 import ../state
 
 pub view Shell(children: view()) {
-  live section = router.segments().first() else "claims"
-
   <div class="shell">
     <header class="dark">
       <a class="brand" href="/"><Icon name={icons.wifi_off}/>"Lost Minutes"</a>
       <nav>
-        <a href="/" aria-current={if @section == "claims" { "page" }}>
-          <Icon name={icons.inbox}/>"Queue"
-        </a>
-        <a href="/flights" aria-current={if @section == "flights" { "page" }}>
-          <Icon name={icons.plane}/>"Flights"
-        </a>
+        <NavLink href="/" section="claims"><Icon name={icons.inbox}/>"Queue"</NavLink>
+        <NavLink href="/flights" section="flights"><Icon name={icons.plane}/>"Flights"</NavLink>
+        <NavLink href="/files" section="files"><Icon name={icons.folder_open}/>"Files"</NavLink>
       </nav>
       <UndoButton/>
     </header>
@@ -26,6 +21,14 @@ pub view Shell(children: view()) {
   <tooltips.Tooltips/>
   <toasts.ToastList/>
   <dialog.ConfirmDialog/>
+}
+
+view NavLink(section: Str, children: view(), ...a) {
+  live is_current = section == (router.segments().first() else "claims")
+
+  <a aria-current={if @is_current { "page" }} ...>
+    children()
+  </a>
 }
 
 view UndoButton() {

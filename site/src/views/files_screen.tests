@@ -1,0 +1,66 @@
+import test_tabs { BrowserTab, css, open_tab }
+
+with test_tabs
+
+fn drop(tab: BrowserTab, name: Str, contents: [u8]) {
+  tab.add_file(name, "text/csv", contents)
+  tab.drop_files(css(".drop-zone"), [name])
+}
+
+fn emptied() -> BrowserTab {
+  tab = open_tab("/files")
+  tab.click("Empty the desk")
+  tab.click("Empty it")
+  tab
+}
+
+test "the sample files can be downloaded, and dropped on an empty desk in any order" {
+  tab = emptied()
+  for kind in Kind.all { tab.click("Download the sample {kind.name}") }
+  for file in tab.downloads() { tab.add_file(file.name, "text/csv", file.body) }
+  tab.drop_files(css(".drop-zone"), [
+    "claims.csv", "outages.csv", "purchases.csv", "flights.csv", "gaps.csv",
+  ])
+  expect tab.texts(css(".loaded")) == [5, 4, 8, 32, 13].map(it => "{it} loaded")
+  tab.click("Queue")
+  expect tab.is_visible("Open (12)")
+}
+
+test "loading the claims again reopens nothing" {
+  tab = open_tab("/files")
+  drop(tab, "again.csv", sample.sheet(:claims).text)
+  expect tab.texts(css(".reports b")) == ["again.csv: 0 added, 13 already loaded"]
+  expect tab.is_disabled("Undo")
+}
+
+test "a late log reopens the claim that it changes, and its bad row is named" {
+  tab = open_tab("/files")
+  log = """
+    flight,from,to,cause
+    ZQ512-0102,2027-01-02 22:00,2027-01-02 23:00,Antenna fault
+    ZQ9,2027-01-02 22:00,2027-01-02 23:00,Antenna fault
+    """
+
+  drop(tab, "late.csv", log)
+  expect tab.texts(css(".reports p")) == ["Line 3: there's no flight ZQ9."]
+  tab.visit("/claims/R-5102")
+  expect tab.is_visible("Pay $4.75")
+}
+
+test "a file that isn't text gets advice" {
+  tab = open_tab("/files")
+  drop(tab, "claims.xlsx", [0x50, 0x4b, 0xff, 0xfe])
+  expect tab.texts(css(".reports p")) == ["Save it as CSV in UTF-8, and try again."]
+}
+
+test "an empty desk stays empty, says what to do, and can have the sample back" {
+  tab = emptied()
+  tab.visit("/flights")
+  expect tab.is_visible("No flights are loaded.")
+  tab.click("Queue")
+  tab.click("Load claims")
+  tab.click("Restore the sample")
+  tab.click("Restore")
+  tab.click("Queue")
+  expect tab.is_visible("Open (9)")
+}
