@@ -4,6 +4,7 @@ import calls { CallError }
 import ./views/files_screen
 import ./views/flight_screen
 import ./views/flights_screen
+import ./views/ledger_screen
 import ./views/queue_screen
 import ./views/shell { NotFound, Shell }
 

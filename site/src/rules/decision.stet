@@ -21,12 +21,30 @@ pub type Outcome = refund(Amount) | credit(Amount) | decline(Reason) | unchanged
 // `lost` is how many minutes were known to be lost when the decision was made.
 pub data Decision { at: Minute, outcome: Outcome, note: Text = "", lost: Size = 0 }
 
+pub fn Outcome.title(self) -> Text {
+  match self {
+    :refund(_) => "Refunded"
+    :credit(_) => "Credited"
+    :decline(_) => "Declined"
+    :unchanged => "Decision kept"
+  }
+}
+
 pub fn Outcome.refunded(self) -> Usd {
   if self is :refund(amount) { amount } else { 0 }
 }
 
 pub fn Outcome.credited(self) -> Usd {
   if self is :credit(amount) { amount } else { 0 }
+}
+
+// Returns the reason, if there is one, and then the note.
+pub fn Decision.grounds(self) -> Text {
+  if @outcome is :decline(reason) and reason != :other {
+    "{reason.label}. {@note}".trim()
+  } else {
+    @note
+  }
 }
 
 pub fn Decision.lacks_reason(self) -> Bool {

@@ -34,6 +34,6 @@ fn detail(step: Event) -> Text {
     :wrote(complaint) => complaint.message
     :outage_found(_, outage) => outage.cause
     :queued_by_agent(_) => ""
-    :decided(decision) => "{decision.lost} min lost on record. {words.grounds(decision)}".trim()
+    :decided(decision) => "{decision.lost} min lost on record. {decision.grounds()}".trim()
   }
 }

@@ -12,6 +12,7 @@ pub view Shell(children: view()) {
       <nav>
         <NavLink href="/" section="claims"><Icon name={icons.inbox}/>"Queue"</NavLink>
         <NavLink href="/flights" section="flights"><Icon name={icons.plane}/>"Flights"</NavLink>
+        <NavLink href="/ledger" section="ledger"><Icon name={icons.receipt}/>"Ledger"</NavLink>
         <NavLink href="/files" section="files"><Icon name={icons.folder_open}/>"Files"</NavLink>
       </nav>
       <UndoButton/>

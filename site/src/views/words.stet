@@ -1,5 +1,5 @@
 // The phrases that several screens share.
-import ../rules/decision { Decision, Outcome }
+import ../rules/decision { Outcome }
 import ../rules/flight { Flight }
 import ../rules/times
 
@@ -8,19 +8,9 @@ pub fn route(flight: Flight) -> Text {
 }
 
 pub fn outcome(decided: Outcome) -> Text {
-  match decided {
-    :refund(amount) => "Refunded ${amount}"
-    :credit(amount) => "Credited ${amount}"
-    :decline(_) => "Declined"
-    :unchanged => "Decision kept"
+  if decided is :refund(amount) | :credit(amount) {
+    "{decided.title()} ${amount}"
+  } else {
+    decided.title()
   }
-}
-
-// A decision's reason, if it has one, and then its note.
-pub fn grounds(decision: Decision) -> Text {
-  if decision.outcome is :decline(reason) and reason != :other {
-    return "{reason.label}. {decision.note}".trim()
-  }
-
-  decision.note
 }

@@ -1,0 +1,37 @@
+import csv
+import test_tabs { css, open_tab }
+
+with test_tabs
+
+test "the ledger lists each decision" {
+  tab = open_tab("/ledger")
+  expect tab.texts(css("tbody a"))
+    == ["Priya Raman", "Tomas Lindqvist", "Claire Dubois", "Leilani Kealoha"]
+  expect tab.texts(css("tbody tr:nth-child(2) > *")) == [
+    "Tomas Lindqvist R-1002",
+    "2027-01-05 09:10",
+    "ZQ104-0104",
+    "Refunded",
+    "85",
+    "$24.00",
+    "$8.50",
+    "–",
+  ]
+  expect tab.has_text(css("tbody tr:nth-child(1)"), "No outage during the session.")
+}
+
+test "the totals follow a payment" {
+  tab = open_tab("/claims/R-8802")
+  tab.click("Pay $2.84")
+  tab.click("Ledger")
+  expect tab.texts(css(".stats dd")) == ["5", "$11.34", "$3.00", "$54.59"]
+}
+
+test "the download has a row for each decision" {
+  tab = open_tab("/ledger")
+  tab.click("Download all as CSV")
+  rows = csv.rows(tab.downloads()[0].text(), ',')
+  expect rows.size == 5
+  expect rows[3].join("|")
+    == "R-8802/1|2027-01-04 14:20|Claire Dubois|R-8802|ZQ881-0103|Credited|70|15.00|0.00|3.00|"
+}
