@@ -7,6 +7,6 @@ hgroup { flex: 1; min-width: 0; }
 blockquote { margin: 0; padding-left: 1rem; border-left: 3px solid var(--ring); color: inherit; }
 blockquote p { font: 1.05rem/1.5 var(--font-letter); white-space: pre-line; }
 
-.verdict { display: flex; flex-wrap: wrap; gap: 1rem; --gap: 0.75rem; }
+.verdict { display: flex; flex-wrap: wrap; gap: 1rem; }
 .verdict > :global(:first-child) { flex: 2 1 16rem; }
 .verdict > :global(:last-child) { flex: 3 1 22rem; min-width: 0; }

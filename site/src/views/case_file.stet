@@ -63,7 +63,7 @@ view Heading(flight: Flight, case: Case) {
   purchase = case.purchase
 
   <header>
-    <Avatar name={purchase.passenger} class="portrait"/>
+    <Avatar name={purchase.passenger} class="portrait wide-only"/>
     <hgroup>
       <h1>{purchase.passenger}</h1>
       <p class="muted">

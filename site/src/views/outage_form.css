@@ -1,4 +1,4 @@
-form { max-width: none; border-color: var(--found); --gap: 0.75rem; }
+form { max-width: none; border-color: var(--found); }
 .fields { align-items: end; }
 label { flex: 0 1 6.5rem; }
 .evidence { flex: 1 1 14rem; }

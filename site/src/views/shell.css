@@ -1,2 +1,13 @@
-.shell > header { padding-inline: 1rem; background: #10233f; }
+.shell > header {
+  padding-inline: 1rem;
+  --secondary: #22406d;
+  --muted-foreground: #b4c3db;
+}
+
+.shell > header, .shell > header nav { background: #10233f; }
 .shell > header nav { margin-inline: 0 auto; }
+.tagline { color: var(--muted-foreground); }
+
+@media (max-width: 62rem) {
+  .tagline { display: none; }
+}

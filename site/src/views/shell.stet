@@ -15,6 +15,7 @@ pub view Shell(children: view()) {
         <NavLink href="/ledger" section="ledger"><Icon name={icons.receipt}/>"Ledger"</NavLink>
         <NavLink href="/files" section="files"><Icon name={icons.folder_open}/>"Files"</NavLink>
       </nav>
+      <small class="tagline">"Inflight internet refunds. No real money moves."</small>
       <UndoButton/>
     </header>
     children()
