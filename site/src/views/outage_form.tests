@@ -45,6 +45,7 @@ test "a reopened claim is paid just the difference" {
   expect tab.texts(css(".history b"))[0] == "Outage confirmed for 02:45–03:40"
   tab.click("Pay $5.50")
   expect tab.texts(css(".shares li")) == ["Refunded $14.00", "Rest of the price $10.00"]
+  expect tab.texts(css("article header .badge")) == ["$14.00 in all"]
 }
 
 test "a reopened claim that lost nothing more is closed in one press" {

@@ -1,4 +1,5 @@
 import ../rules/case { Case }
+import ../rules/decision { Outcome }
 import ../rules/queue { Cause }
 import ./words
 
@@ -12,8 +13,8 @@ pub view StatusBadge(case: Case) {
   match case.history.last() {
     none => <span class="badge quiet">"No claim"</span>
     some(:decided(decision)) => {
-      <span class="badge" class.success={decision.outcome is :refund(_) | :credit(_)}>
-        {words.outcome(decision.outcome)}
+      <span class="badge" class.success={case.given() > 0}>
+        {settlement(case, decision.outcome)}
       </span>
     }
     some(_) => {
@@ -21,4 +22,10 @@ pub view StatusBadge(case: Case) {
       <span class="badge {tone(cause)}">{cause.label}</span>
     }
   }
+}
+
+// After a top-up, the latest payment alone would look like too little beside the suggestion.
+fn settlement(case: Case, latest: Outcome) -> Text {
+  if case.given() == latest.refunded() + latest.credited() { return words.outcome(latest) }
+  "${case.given()} in all"
 }
