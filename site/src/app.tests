@@ -1,4 +1,4 @@
-import test_tabs { css, open_tab }
+import test_tabs { browser_only, css, open_tab }
 
 with test_tabs
 
@@ -19,4 +19,25 @@ test "every screen fits a phone" {
     expect not tab.overflows_horizontally(css("html"))
     if tab.count(css(".chosen-case")) > 0 { expect not tab.overflows_horizontally(css("article")) }
   }
+}
+
+test "a saved desk that breaks the price rule isn't used, and the agent is told" {
+  tab = open_tab("/claims/R-1005")
+  tab.click("Pay $7.34")
+  tab.store(:local, "desk", (tab.stored(:local, "desk") else "").replace("7.34", "8.01"))
+  tab.reload()
+  expect tab.is_visible("The saved desk couldn't be read, so this is the sample.")
+}
+
+test "a double click pays once" {
+  browser_only()
+  tab = open_tab("/")
+  tab.double_click("Pay $8.50")
+  tab.click("Ledger")
+  expect tab.texts(css(".stats dd"))[..2] == ["5", "$17.00"]
+}
+
+test "random use doesn't break the page" {
+  set_time_limit(120s)
+  open_tab(each("/", "/flights/ZQ104-0104?from=02:45&to=03:40")).run_random_steps(60)
 }

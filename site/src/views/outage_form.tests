@@ -108,3 +108,16 @@ test "an outage that was confirmed by mistake can be withdrawn, even after a rel
   tab.click("Queue")
   expect tab.is_visible("Open (9)") and tab.is_visible("Decided (3)")
 }
+
+test "dragging a thumb past landing ends the outage at landing" {
+  tab = reviewing()
+  tab.resize(1440, 1000)
+  slider = tab.bounding_box(css(".thumbs"))
+  track = slider.width - 32.0
+  tab.point_at(css(".thumbs"), 24.0 + track * 310.0 / 410.0, slider.height / 2.0)
+  tab.pointer_down()
+  tab.point_at(css(".thumbs"), slider.width + 40.0, slider.height / 2.0)
+  tab.pointer_up()
+  expect tab.value("From (UTC)") == "02:45" and tab.value("To (UTC)") == "05:20"
+  expect tab.texts(css(".lost-time")).last() == "50 min lost"
+}
