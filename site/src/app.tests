@@ -1,4 +1,4 @@
-import test_tabs { browser_only, css, open_tab }
+import test_tabs { css, open_tab }
 
 with test_tabs
 
@@ -30,9 +30,14 @@ test "a saved desk that breaks the price rule isn't used, and the agent is told"
 }
 
 test "a double click pays once" {
-  browser_only()
   tab = open_tab("/")
-  tab.double_click("Pay $8.50")
+  tab.resize(1440, 1000)
+  tab.point_at("Pay $8.50", 10.0, 10.0)
+  for _ in 0..2 {
+    tab.pointer_down()
+    tab.pointer_up()
+  }
+
   tab.click("Ledger")
   expect tab.texts(css(".stats dd"))[..2] == ["5", "$17.00"]
 }
