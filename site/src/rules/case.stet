@@ -73,8 +73,10 @@ pub fn Case.complaints(self) -> List<Complaint> {
 // The times at which the passenger says that the internet was down.
 pub fn Case.reports(self) -> List<Span> { @complaints().filter_map(it => it.reported) }
 
-pub fn Case.decisions(self) -> List<Decision> {
-  @history.filter_map(event => if event is :decided(decision) { some(decision) } else { none })
+pub fn Case.decisions(self) -> List<Decision> { @history.filter_map(decision_in) }
+
+fn decision_in(event: Event) -> Decision? {
+  if event is :decided(decision) { decision } else { none }
 }
 
 // Puts the case in the queue, with the event that brought it there.
@@ -121,4 +123,19 @@ pub fn Case.forget_outage(edit self, outage: Outage) {
 
   at = @history.find_last_where(it => it is :outage_found(_, found) and found == outage) else return
   if not @history[at..].any(it => it is :decided(_)) { _ = @history.remove(at) }
+}
+
+// The price also limits the two amounts that the ledger reports, which are worked out separately.
+pub proof fn ledger_stays_within_price(case: Case) {
+  claim case.decisions().sum(it => it.outcome.refunded() + it.outcome.credited())
+    <= case.purchase.price
+
+  decisions_add_up(case.history)
+}
+
+proof fn decisions_add_up(history: [Event]) {
+  claim history.filter_map(decision_in).sum(it => it.outcome.refunded() + it.outcome.credited())
+    == history.sum(given_by)
+
+  if history.size > 0 { decisions_add_up(history[..history.size - 1]) }
 }

@@ -71,6 +71,9 @@ fn hits(service: Service, down: Span, session: Span) -> Bool {
 
 // Adds an outage that the log missed.
 pub fn Flight.confirm_outage(edit self, down: Span, cause: Str, now: Minute) {
+  // It's taken if it's during the flight, and has a minute that the records call usable.
+  spec is_in_flight = (old @airborne).from <= down.from and down.to <= (old @airborne).to
+  claim succeeds == (is_in_flight and (old @service).tally(down).usable > 0)
   claim if fails {
     identical(self, old self)
   } else {

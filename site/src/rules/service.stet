@@ -55,6 +55,9 @@ pub fn Service.tally(self, session: Span) -> Tally {
 }
 
 pub fn Service.state_at(self, minute: Int) -> State {
+  claim (result == :lost) == is_lost(self, minute)
+  claim (result == :advertised) == is_advertised(self, minute)
+
   if @gaps.any(gap => gap.span.has(minute)) { return :advertised }
   if @outages.any(outage => outage.span.has(minute)) { :lost } else { :usable }
 }
