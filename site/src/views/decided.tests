@@ -31,3 +31,10 @@ test "the history has every letter and decision, with the latest first" {
   expect tab.texts(css(".history small")) == ["Jan 6, 10:05", "Jan 4, 14:20", "Jan 4, 09:30"]
   expect tab.texts(css(".history p"))[1] == "70 min lost on record."
 }
+
+test "the reply to a credit doesn't call it a refund" {
+  tab = open_tab("/")
+  tab.click("Credit")
+  tab.click("Offer $8.50 credit")
+  expect tab.has_text(css(".letter"), "85 minutes, and are offering you $8.50 in credit")
+}

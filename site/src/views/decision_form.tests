@@ -89,3 +89,9 @@ test "Undo can't erase another tab's work" {
   expect second.stored(:local, "desk") == first.stored(:local, "desk")
   expect second.is_disabled("Undo")
 }
+
+test "the form follows an outage that's confirmed in another tab" {
+  (first, second) = (open_tab("/"), open_tab("/flights/ZQ104-0104?from=02:45&to=03:40"))
+  second.click("Confirm outage")
+  expect first.value("Amount in dollars") == "14.00"
+}

@@ -28,3 +28,8 @@ test "one buyer can be queued, paid in full and reopened, and then gets no more"
   expect tab.is_visible("The whole price has already been given back.")
   expect tab.is_disabled("Offer $0.01 credit")
 }
+
+test "sharing only usable minutes doesn't make a fellow buyer" {
+  expect open_tab("/claims/R-1004").texts(css(".buyer a"))
+    == ["Amara Okafor", "Tomas Lindqvist", "Gabriel Costa", "Noor Haddad"]
+}

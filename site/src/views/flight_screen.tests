@@ -26,3 +26,23 @@ test "a flight shows every buyer's session, loss and suggestion" {
   expect session_bars(tab, scope: "[data-receipt=R-8804]")
     == ["Lost 03:00–03:30 (30 min)", "Usable 03:30–04:00 (30 min)"]
 }
+
+test "a declined case no longer counts as still to decide" {
+  tab = open_tab("/claims/R-8801")
+  tab.click("Decline")
+  tab.click("Decline and close")
+  tab.click("ZQ 881, SFO → NRT, Jan 3")
+  expect tab.texts(css(".totals dd")).last() == "$48.18"
+}
+
+test "each kind of record is drawn in its own lane" {
+  tab = open_tab("/flights/ZQ260-0106")
+  tab.click("Review outage")
+  tab.type("Evidence", "Purser's note")
+  tab.click("Confirm outage")
+  expect tab.name_of(css(".bars:not(.session) .advertised"))
+    == "Advertised gap 05:00–05:50 (Amazon basin)"
+  expect tab.name_of(css(".bar.logged")) == "Logged outage 03:05–03:25 (Modem reset)"
+  expect tab.name_of(css(".bar.confirmed")) == "Confirmed outage 07:05–08:10 (Purser's note)"
+  expect tab.count(css(".bar.reported")) == 2
+}

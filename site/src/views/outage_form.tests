@@ -121,3 +121,13 @@ test "dragging a thumb past landing ends the outage at landing" {
   expect tab.value("From (UTC)") == "02:45" and tab.value("To (UTC)") == "05:20"
   expect tab.texts(css(".lost-time")).last() == "50 min lost"
 }
+
+test "the band across the lanes covers the typed times" {
+  tab = reviewing()
+  tab.type("From (UTC)", "23:11")
+  tab.type("To (UTC)", "01:55")
+
+  // Those are 41 and 205 minutes into a flight of 410.
+  style = tab.attribute(css(".has-band"), "style") else ""
+  expect style.contains("--band-from: 10") and style.contains("--band-to: 50")
+}

@@ -32,3 +32,7 @@ test "a search narrows the list, and stays while a case is opened" {
   tab.type("Search cases", "nobody")
   expect tab.is_visible("No open case matches that.")
 }
+
+test "a passenger who wrote twice is quoted from their latest letter" {
+  expect open_tab("/claims/R-8802").has_text(css("blockquote"), "Thank you for the credit")
+}
