@@ -6,6 +6,7 @@
 
 .shell > header, .shell > header nav { background: #10233f; }
 .shell > header nav { margin-inline: 0 auto; }
+.shell > header > button { margin-inline-start: 0; }
 .tagline { color: var(--muted-foreground); }
 
 @media (max-width: 62rem) {
