@@ -36,7 +36,7 @@ slider, confirm, and go back to the queue.
 
 ## The rules that are proved
 
-These are claims in site/src/rules/, and hold for every input.
+These are claims in site/src/rules/, and hold for every call that returns.
 
 - **Each lost minute counts once, and only within the time purchased.** Usable, lost and advertised
   minutes add up to the session. The stretches that are given to the timeline cover just the
@@ -56,6 +56,8 @@ These are claims in site/src/rules/, and hold for every input.
 
 - All that the page draws, and that its controls pass the right case and amount to those rules.
 - Reading CSV and times, the plans' rated minutes, the queue's order, the totals and the replies.
+- Telling from a case's history whether it's open and whether its buyer wrote in. The claims use
+  those same two helpers.
 - That a decline needs a reason, and finding fellow buyers and possible missing outages.
 - Who's queued after a late log, a late purchase or a withdrawn outage.
 - Saving, Undo, and two tabs on one desk. Browsers have no lock on this storage, so if two tabs save
