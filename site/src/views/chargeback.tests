@@ -1,0 +1,117 @@
+// What every screen does once a purchase is charged back.
+import test_tabs { BrowserTab, css, open_blank_tab, open_tab }
+
+with test_tabs
+
+// The sample week as an earlier version saved it, with $14.00 refunded after R-1001's chargeback.
+const paid_after_chargeback: Str = embed "paid_after_chargeback.json"
+
+fn charge_back(receipt: Str) -> BrowserTab {
+  tab = open_tab("/claims/{receipt}")
+  tab.click("Decline")
+  tab.type("Reason", "Already charged back")
+  tab.click("Decline and close")
+  tab
+}
+
+fn reopened_by_outage() -> BrowserTab {
+  tab = charge_back("R-1001")
+  tab.visit("/flights/ZQ104-0104?from=02:45&to=03:40")
+  tab.click("Confirm outage")
+  tab.visit("/claims/R-1001")
+  tab.reload()
+  tab
+}
+
+fn expect_no_payment(tab: BrowserTab) {
+  expect tab.texts(css(".entry[aria-current] .due")) == ["$0.00"]
+  expect tab.texts(css("form [aria-pressed=true]")) == ["No change"]
+  expect tab.is_disabled("Refund") and tab.is_disabled("Credit")
+  expect tab.is_visible("The whole price was charged back, so no refund or credit can be given.")
+}
+
+test "a charged-back case that an outage reopens keeps its suggestion, and is due nothing" {
+  tab = reopened_by_outage()
+  expect tab.texts(css("article header .badge")) == ["Reopened"]
+  expect tab.texts(css(".minutes dd")).last() == "140 min"
+  expect tab.texts(css(".suggested")) == ["$14.00"]
+  expect_no_payment(tab)
+  expect tab.texts(css(".shares li")) == ["Charged back $24.00"]
+  tab.visit("/flights/ZQ104-0104")
+  expect tab.texts(css(".totals dd"))[2..] == ["$8.50", "$48.95"]
+  tab.click("Ledger")
+  expect tab.texts(css(".stats dd")) == ["5", "$8.50", "$3.00", "$89.29"]
+}
+
+test "a chargeback outlasts a later decision, and another kind of decline can still be paid" {
+  tab = reopened_by_outage()
+  tab.click("Keep the decision")
+  tab.click("Reopen")
+  expect_no_payment(tab)
+  tab.visit("/claims/R-1003")
+  tab.click("Pay $6.67")
+  expect tab.texts(css("article header .badge")) == ["Refunded $6.67"]
+}
+
+test "an earlier credit isn't topped up, or called all that the passenger has had back" {
+  greeting = "Dear Claire Dubois,\n"
+    + "Thank you for writing about the internet on flight ZQ 881 from SFO to NRT."
+
+  tab = charge_back("R-8802")
+  tab.click("Copy reply")
+  expect tab.copied()
+    == "{greeting} We can't offer a refund. Your card's issuer has already reversed the charge."
+  tab.click("Reopen")
+  expect tab.texts(css(".suggested")) == ["$5.84"]
+  expect_no_payment(tab)
+  expect tab.texts(css(".shares li")) == ["Credited $3.00", "Charged back $15.00"]
+  tab.click("Keep the decision")
+  tab.click("Copy reply")
+  expect tab.copied() == "{greeting} We've looked again, and our earlier decision stands."
+  tab.click("Ledger")
+  expect tab.texts(css(".stats dd"))[1..3] == ["$8.50", "$3.00"]
+}
+
+test "a new claim about a charged-back purchase doesn't prompt the agent to give more" {
+  tab = charge_back("R-3701")
+  tab.click("Files")
+  claims = """
+    claim,receipt,received,down_from,down_to,message
+    C-214,R-3701,2027-01-07 12:00,,,Please look again.
+    """
+
+  tab.add_file("claims.csv", "text/csv", claims)
+  tab.drop_files(css(".drop-zone"), ["claims.csv"])
+  tab.visit("/claims/R-3701")
+  expect tab.texts(css("article header .badge")) == ["Wrote again"]
+  expect not tab.is_visible("Not one minute was usable. Consider giving back the whole price.")
+  expect_no_payment(tab)
+}
+
+test "Undo takes a chargeback back" {
+  tab = charge_back("R-1001")
+  tab.click("Undo")
+  tab.click("Pay $8.50")
+  expect tab.texts(css(".shares li")) == ["Refunded $8.50", "Rest of the price $15.50"]
+}
+
+test "a tab that hasn't heard of a chargeback can't pay on top of it" {
+  (first, second) = (reopened_by_outage(), open_tab("/claims/R-1001", browser: "other"))
+  second.store(:local, "desk", first.stored(:local, "desk"), is_heard: false)
+  second.click("Pay $8.50")
+  expect second.is_visible("This case was just changed in another tab, so nothing was done.")
+  expect second.stored(:local, "desk") == first.stored(:local, "desk")
+}
+
+test "a saved desk with a refund after a chargeback opens whole, and takes nothing more" {
+  tab = open_blank_tab()
+  tab.store(:local, "desk", paid_after_chargeback)
+  tab.visit("/ledger")
+  expect tab.texts(css(".stats dd"))[..3] == ["6", "$22.50", "$3.00"]
+  expect tab.count(css("tbody a", text: "Amara Okafor")) == 2
+  expect tab.has_text(css("tbody"), "Already charged back.")
+  tab.visit("/claims/R-1001")
+  tab.click("Reopen")
+  expect_no_payment(tab)
+  expect tab.texts(css(".shares li")) == ["Refunded $14.00", "Charged back $24.00"]
+}
