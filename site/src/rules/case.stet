@@ -32,6 +32,11 @@ pub type Refusal = not_open | over_price | no_reason | nothing_to_keep
 pub type Case { pub readonly purchase: Purchase, pub readonly history: List<Event> }
   // Refunds and credits together never exceed the price paid.
   claim 0 <= @history.sum(given_by) <= @purchase.price
+  // A chargeback stays on record, and nothing is refunded or credited after it. This is a rule about
+  // changes, since a saved history may already have such a payment, and still has to be read.
+  claim every method {
+    if old @is_charged_back() { @is_charged_back() and @given() == old @given() }
+  }
 
 pub Case is Json
 
@@ -51,6 +56,10 @@ fn given_by(event: Event) -> Usd {
   }
 }
 
+fn is_chargeback(event: Event) -> Bool {
+  event is :decided(decision) and decision.outcome == :decline(:charged_back)
+}
+
 pub fn Case.new(purchase: Purchase) -> Case { Case { purchase, history: [] } }
 
 pub fn Case.status(self) -> Status {
@@ -60,6 +69,9 @@ pub fn Case.status(self) -> Status {
 
 // The refunds and credits so far.
 pub fn Case.given(self) -> Usd { @history.sum(given_by) }
+
+// Whether the card's issuer has returned the whole price.
+pub fn Case.is_charged_back(self) -> Bool { @history.any(is_chargeback) }
 
 // The most that can still be given.
 pub fn Case.remaining(self) -> Usd { @purchase.price - @given() }
@@ -106,6 +118,11 @@ pub fn Case.decide(edit self, decision: Decision) {
 
   // A case is decided once each time that it's queued, so a second press pays nothing.
   claim if succeeds { old @status() == :open and @status() == :decided }
+
+  // Declining for that reason records a chargeback, and no other decision does.
+  claim if succeeds {
+    @is_charged_back() == (old @is_charged_back() or decision.outcome == :decline(:charged_back))
+  }
 
   // An open case takes any payment that fits in the price.
   claim if decision.outcome is :refund(amount) | :credit(amount) {

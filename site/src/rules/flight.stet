@@ -32,6 +32,9 @@ pub fn Flight.assess(self, case: Case) -> Assessment {
   claim case.given() + result.due == max(case.given(), result.suggested)
   claim 0 <= result.due <= case.remaining()
 
+  // A passenger who has had the whole price back from their card's issuer is due nothing.
+  claim if case.is_charged_back() { result.due == 0 }
+
   minutes = @service.tally(case.purchase.session)
   suggested = policy.suggest(case.purchase.plan, case.purchase.price, minutes.lost)
   Assessment { minutes, suggested, due: max(suggested - case.given(), 0) }
