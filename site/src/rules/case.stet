@@ -27,13 +27,13 @@ pub type Event =
 // A buyer is `quiet` until they write in or are queued.
 pub type Status = quiet | open | decided
 
-pub type Refusal = not_open | over_price | no_reason | nothing_to_keep
+pub type Refusal = not_open | charged_back | over_price | no_reason | nothing_to_keep
 
 pub type Case { pub readonly purchase: Purchase, pub readonly history: List<Event> }
   // Refunds and credits together never exceed the price paid.
   claim 0 <= @history.sum(given_by) <= @purchase.price
-  // A chargeback stays on record, and nothing is refunded or credited after it. This is a rule about
-  // changes, since a saved history may already have such a payment, and still has to be read.
+  // A chargeback stays on record, and nothing is refunded or credited after it. This is a rule
+  // about changes, since a saved history may already have such a payment, and still has to be read.
   claim every method {
     if old @is_charged_back() { @is_charged_back() and @given() == old @given() }
   }
@@ -74,7 +74,9 @@ pub fn Case.given(self) -> Usd { @history.sum(given_by) }
 pub fn Case.is_charged_back(self) -> Bool { @history.any(is_chargeback) }
 
 // The most that can still be given.
-pub fn Case.remaining(self) -> Usd { @purchase.price - @given() }
+pub fn Case.remaining(self) -> Usd {
+  if @is_charged_back() { 0 } else { @purchase.price - @given() }
+}
 
 pub fn Case.has_complained(self) -> Bool { @history.any(event => event is :wrote(_)) }
 
@@ -103,7 +105,10 @@ pub fn Case.open(edit self, why: Event) {
 // Returns why a decision can't be made, or none if it can.
 pub fn Case.refusal(self, decision: Decision) -> Refusal? {
   if @status() != :open { return :not_open }
-  if given_by(:decided(decision)) > @remaining() { return :over_price }
+  if given_by(:decided(decision)) > @remaining() {
+    return if @is_charged_back() { :charged_back } else { :over_price }
+  }
+
   if decision.lacks_reason() { return :no_reason }
   if decision.outcome == :unchanged and @decisions().is_empty() { return :nothing_to_keep }
   none
@@ -124,9 +129,12 @@ pub fn Case.decide(edit self, decision: Decision) {
     @is_charged_back() == (old @is_charged_back() or decision.outcome == :decline(:charged_back))
   }
 
-  // An open case takes any payment that fits in the price.
+  // An open case takes any payment that fits in the price, unless it was charged back.
   claim if decision.outcome is :refund(amount) | :credit(amount) {
-    succeeds == (old @status() == :open and old @given() + amount <= @purchase.price)
+    succeeds
+      == (old @status() == :open
+        and not old @is_charged_back()
+        and old @given() + amount <= @purchase.price)
   }
 
   if @refusal(decision) is some(refusal) { fail refusal }

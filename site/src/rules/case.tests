@@ -15,6 +15,14 @@ test "a refund and a credit share one price, however often the passenger writes"
   expect (case.given(), case.remaining()) == (24.00, 0)
 }
 
+test "not a cent is refunded or credited after a chargeback" {
+  var case = open_case()
+  case.decide(decided(:decline(:charged_back)))
+  case.open(:wrote(complaint("C-2")))
+  expect case.decide(decided(:refund(0.01))) fails Refusal.charged_back
+  expect case.decide(decided(:credit(0.01))) fails Refusal.charged_back
+}
+
 test "only a case in the queue can be decided" {
   var quiet = Case(purchase("R-1", fixtures.span(0, 600))), case = open_case()
   expect quiet.decide(decided(:refund(1.00))) fails Refusal.not_open

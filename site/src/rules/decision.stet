@@ -52,10 +52,11 @@ pub fn Decision.lacks_reason(self) -> Bool {
 }
 
 // Whether the records allow this reason, so that a passenger isn't told something untrue.
-pub fn Reason.fits(self, assessment: Assessment) -> Bool {
+// `given` is the refunds and credits so far.
+pub fn Reason.fits(self, assessment: Assessment, given: Usd) -> Bool {
   minutes = assessment.minutes
   match self {
-    :already_repaid => assessment.suggested > 0 and assessment.due == 0
+    :already_repaid => 0 < assessment.suggested <= given
     :advertised_gap => minutes.lost == 0 and minutes.advertised > 0
     :no_outage | :slow => minutes.lost == 0 and minutes.usable > 0
     :charged_back | :other => true

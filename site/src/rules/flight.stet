@@ -18,7 +18,7 @@ pub data Flight {
 
 pub Flight is Json
 
-// `suggested` is for all the time that was lost, and `due` is the part of it that's not yet given.
+// `suggested` is for all the time that was lost, and `due` is the part of it that's still owed.
 pub data Assessment { minutes: Tally, suggested: Price, due: Usd }
 
 pub type OutageRefusal = outside_flight | nothing_new
@@ -29,7 +29,10 @@ pub fn Flight.assess(self, case: Case) -> Assessment {
     == policy.suggest(case.purchase.plan, case.purchase.price, result.minutes.lost)
 
   // Paying what's due brings the passenger up to the suggestion, and always fits in the price.
-  claim case.given() + result.due == max(case.given(), result.suggested)
+  claim if not case.is_charged_back() {
+    case.given() + result.due == max(case.given(), result.suggested)
+  }
+
   claim 0 <= result.due <= case.remaining()
 
   // A passenger who has had the whole price back from their card's issuer is due nothing.
@@ -37,7 +40,8 @@ pub fn Flight.assess(self, case: Case) -> Assessment {
 
   minutes = @service.tally(case.purchase.session)
   suggested = policy.suggest(case.purchase.plan, case.purchase.price, minutes.lost)
-  Assessment { minutes, suggested, due: max(suggested - case.given(), 0) }
+  due = if case.is_charged_back() { 0 } else { max(suggested - case.given(), 0) }
+  Assessment { minutes, suggested, due }
 }
 
 spec fn lost_time(flight: Flight, case: Case) -> Int {

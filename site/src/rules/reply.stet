@@ -48,6 +48,8 @@ fn verdict(decision: Decision) -> Text {
 }
 
 fn running_total(case: Case, decision: Decision) -> Text {
+  // Our own payments aren't all that the passenger has had back.
+  if case.is_charged_back() { return "" }
   if case.given() == decision.outcome.refunded() + decision.outcome.credited() { return "" }
   "In all, you've had ${case.given()} back of the ${case.purchase.price} that you paid."
 }

@@ -15,7 +15,7 @@ table Choice | label: Str {
 
 pub view DecisionForm(case: Case, assessment: Assessment) {
   live was_decided = not case.decisions().is_empty()
-  live reasons = Reason.all.filter(it => it.fits(assessment))
+  live reasons = Reason.all.filter(it => it.fits(assessment, case.given()))
 
   var choice: Choice = if assessment.due > 0 {
     :refund
@@ -53,12 +53,18 @@ pub view DecisionForm(case: Case, assessment: Assessment) {
       <h2>"Your decision"</h2>
       <div class="segmented end" role="group" aria-label="Kind of decision">
         for option in Choice.all if option != :keep or @was_decided {
-          <button type="button" aria-pressed={@choice == option} on.click={@choice = option}>
+          <button
+            type="button"
+            aria-pressed={@choice == option}
+            disabled={case.is_charged_back() and option is :refund | :credit}
+            on.click={@choice = option}
+          >
             {option.label}
           </button>
         }
       </div>
     </div>
+    if case.is_charged_back() { <p class="alert">{explain(case, :charged_back)}</p> }
     match @choice {
       :refund | :credit => <AmountField
         amount={edit @amount}
@@ -106,6 +112,7 @@ fn problem_with(case: Case, outcome: Outcome?, note: Str) -> Text? {
 
 fn explain(case: Case, refusal: Refusal) -> Text {
   match refusal {
+    :charged_back => "The whole price was charged back, so no refund or credit can be given."
     :over_price if case.remaining() == 0 => "The whole price has already been given back."
     :over_price => "Enter from $0.01 to ${case.remaining()}, which is what's left of the price."
     :no_reason => "Give the reason in the note."

@@ -9,5 +9,6 @@
 
 .refunded { background: var(--success-mark); }
 .credited { background: var(--warning-mark); }
+.charged-back { background: var(--muted-foreground); }
 .unpaid { background: var(--ring); }
 .rest { background: var(--accent); }

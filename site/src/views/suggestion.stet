@@ -46,6 +46,11 @@ fn shares(case: Case, due: Usd) -> List<Share> {
       style: "credited",
       amount: decisions.sum(it => it.outcome.credited()),
     },
+    Share {
+      label: "Charged back",
+      style: "charged-back",
+      amount: if case.is_charged_back() { case.purchase.price } else { 0 },
+    },
     Share { label: "Suggested, not given", style: "unpaid", amount: due },
     Share { label: "Rest of the price", style: "rest", amount: case.remaining() - due },
   ]
