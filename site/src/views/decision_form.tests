@@ -51,6 +51,24 @@ test "a claim about an advertised gap starts out as a decline for that reason" {
   expect open_tab("/claims/R-5101").value("Reason") == "advertised_gap"
 }
 
+test "a claim with no outage on record starts out as a decline for that reason" {
+  expect open_tab("/claims/R-2602").value("Reason") == "no_outage"
+}
+
+test "a decline that the records don't support waits for the agent to pick a reason" {
+  tab = open_tab("/claims/R-1005")
+  tab.click("Decline")
+  expect tab.value("Reason") == ""
+  tab.type("Note to the passenger", "Your company was refunded.")
+  expect tab.texts(role(:alert)) == ["Choose a reason."] and tab.is_disabled("Decline and close")
+  tab.press_in("Note to the passenger", "enter")
+  expect tab.is_visible("Open (9)")
+  tab.type("Reason", "Another reason")
+  tab.press_in("Note to the passenger", "enter")
+  expect tab.is_visible("Open (8)")
+  expect tab.has_text(css(".letter"), "We can't offer a refund. Your company was refunded.")
+}
+
 test "a half-filled form doesn't follow the agent to another passenger" {
   tab = open_tab("/")
   tab.type("Amount in dollars", "5")
