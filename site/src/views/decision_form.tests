@@ -1,4 +1,9 @@
-import test_tabs { css, open_tab, role }
+import json
+import test_tabs { css, open_blank_tab, open_tab, role }
+import ../rules/desk { Desk }
+import ../rules/case { Purchase }
+import ../rules/fixtures { complaint, empty_flight, purchase, span }
+import ../rules/service { Gap }
 
 with test_tabs
 
@@ -67,6 +72,68 @@ test "a decline that the records don't support waits for the agent to pick a rea
   tab.press_in("Note to the passenger", "enter")
   expect tab.is_visible("Open (8)")
   expect tab.has_text(css(".letter"), "We can't offer a refund. Your company was refunded.")
+}
+
+test "with no reason picked, a case is declined only for one that its records support" {
+  set_time_limit(120s)
+  price = Usd.units(each(0, 2400))
+
+  // Both start at takeoff, so 100 minutes outside the gap are worth $10.00 of a $24.00 pass.
+  (outage, gap) = (each(0, 100), each(0, 40, 600))
+  earlier = each(Outcome.credit(9.99), Outcome.refund(10.00), Outcome.decline(:charged_back))
+
+  var desk = Desk { flights: [empty_flight()] }
+  if outage > 0 {
+    _ = desk.add_outage("F-1", span(0, outage), "Modem reset", 0)
+  }
+
+  if gap > 0 {
+    _ = desk.add_gap("F-1", Gap { span: span(0, gap), area: "Ocean" })
+  }
+
+  _ = desk.add_purchase("F-1", Purchase { ..purchase("R-1", span(0, 600)), price }, 0)
+  _ = desk.add_complaint("R-1", complaint("C-1"))
+  if price > 0 {
+    desk.decide("R-1", earlier, "", 3000)
+    desk.enqueue(["R-1"], 4000)
+  }
+
+  tab = open_blank_tab()
+  tab.store(:local, "desk", json.encode(desk))
+  tab.visit("/claims/R-1")
+  tab.click("Decline")
+  tab.type("Note to the passenger", "We're sorry.")
+  tab.press_in("Note to the passenger", "enter")
+
+  lost = max(outage - gap, 0)
+  is_repaid = price > 0 and (earlier.refunded() + earlier.credited()).units >= lost * 10
+  expected: Reason? = if lost == 0 {
+    if gap > 0 { :advertised_gap } else { :no_outage }
+  } else if is_repaid {
+    :already_repaid
+  } else {
+    none
+  }
+
+  case = json.decode<Desk>(tab.stored(:local, "desk") else "").flights[0].cases[0]
+  made = if case.status() == :decided { case.decisions().last()?.outcome } else { none }
+  expect made == expected.map(it => Outcome.decline(it))
+}
+
+test "a picked chargeback doesn't carry over to a passenger with the same facts, or past Undo" {
+  tab = open_tab("/claims/R-1006")
+  tab.click("Put in the queue")
+  tab.click("Decline")
+  tab.type("Reason", "Already charged back")
+  tab.click(css(".entry strong", text: "Amara Okafor"))
+  tab.click("Decline")
+  expect tab.value("Reason") == ""
+
+  tab.type("Reason", "Already charged back")
+  tab.click("Decline and close")
+  tab.click("Undo")
+  tab.click("Decline")
+  expect tab.value("Reason") == ""
 }
 
 test "a half-filled form doesn't follow the agent to another passenger" {
