@@ -62,3 +62,9 @@ pub fn Reason.fits(self, assessment: Assessment, given: Usd) -> Bool {
     :charged_back | :other => true
   }
 }
+
+// Whether it's the records that show this reason, where it fits. Only the agent can know of the
+// others, so she has to pick them.
+pub fn Reason.comes_from_records(self) -> Bool {
+  self is :already_repaid | :advertised_gap | :no_outage
+}

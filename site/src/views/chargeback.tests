@@ -91,7 +91,7 @@ test "a new claim about a charged-back purchase doesn't prompt the agent to give
 test "a case that's due nothing only because of a chargeback can't be declined as repaid" {
   tab = reopened_by_outage()
   tab.click("Decline")
-  expect tab.texts(css("option")) == ["Already charged back", "Another reason"]
+  expect tab.texts(css("option")) == ["Choose…", "Already charged back", "Another reason"]
 }
 
 test "Undo takes a chargeback back" {

@@ -26,17 +26,17 @@ pub view DecisionForm(case: Case, assessment: Assessment) {
   }
 
   var amount = "{assessment.due}"
-  var reason = @reasons.first() else :other
+  var reason = @reasons.first_where(it => it.comes_from_records())
   var note = ""
 
   live outcome: Outcome? = match @choice {
     :refund => read_amount(@amount).map(it => Outcome.refund(it))
     :credit => read_amount(@amount).map(it => Outcome.credit(it))
-    :decline => :decline(@reason)
+    :decline => @reason.map(it => Outcome.decline(it))
     :keep => :unchanged
   }
 
-  live problem = problem_with(case, @outcome, @note)
+  live problem = problem_with(case, @choice, @outcome, @note)
 
   fn submit() {
     chosen = copy (@outcome else return)
@@ -76,7 +76,9 @@ pub view DecisionForm(case: Case, assessment: Assessment) {
     }
     <label>"Note to the passenger" <input value={edit @note}/></label>
     if @problem is some(message) { <p class="danger" role="alert">{message}</p> }
-    <button class="primary" disabled={@problem is not none}>{button_text(@outcome)}</button>
+    <button class="primary" disabled={@problem is not none}>
+      {button_text(@choice, @outcome)}
+    </button>
   </form>
 }
 
@@ -92,10 +94,11 @@ view AmountField(edit amount: Text, due: Usd, most: Usd) {
   </div>
 }
 
-view ReasonField(edit reason: Reason, reasons: [Reason]) {
+view ReasonField(edit reason: Reason?, reasons: [Reason]) {
   <label>
     "Reason"
     <select value={edit @reason}>
+      if @reason is none { <option value="">"Choose…"</option> }
       for option in reasons { <option value={option.name}>{option.label}</option> }
     </select>
   </label>
@@ -105,7 +108,8 @@ fn read_amount(typed: Str) -> Amount? {
   Amount.of(try Usd.read(typed.trim().strip_prefix("$") else typed.trim()))
 }
 
-fn problem_with(case: Case, outcome: Outcome?, note: Str) -> Text? {
+fn problem_with(case: Case, choice: Choice, outcome: Outcome?, note: Str) -> Text? {
+  if choice == :decline and outcome is none { return "Choose a reason." }
   chosen = outcome else return explain(case, :over_price)
   explain(case, try case.refusal(Decision { at: 0, outcome: chosen, note }))
 }
@@ -121,12 +125,12 @@ fn explain(case: Case, refusal: Refusal) -> Text {
   }
 }
 
-fn button_text(outcome: Outcome?) -> Text {
+fn button_text(choice: Choice, outcome: Outcome?) -> Text {
   match outcome {
     some(:refund(amount)) => "Pay ${amount}"
     some(:credit(amount)) => "Offer ${amount} credit"
-    some(:decline(_)) => "Decline and close"
     some(:unchanged) => "Keep the decision"
-    none => "Enter an amount"
+    _ if choice == :decline => "Decline and close"
+    else => "Enter an amount"
   }
 }

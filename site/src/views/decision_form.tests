@@ -44,7 +44,7 @@ test "credit can be offered for another amount" {
 test "a decline offers only reasons that fit the records, and another needs a note" {
   tab = open_tab("/")
   tab.click("Decline")
-  expect tab.texts(css("option")) == ["Already charged back", "Another reason"]
+  expect tab.texts(css("option")) == ["Choose…", "Already charged back", "Another reason"]
   tab.type("Reason", "Another reason")
   expect tab.is_disabled("Decline and close")
   tab.type("Note to the passenger", "Your company was refunded.")

@@ -30,6 +30,8 @@ test "a flight shows every buyer's session, loss and suggestion" {
 test "a declined case no longer counts as still to decide" {
   tab = open_tab("/claims/R-8801")
   tab.click("Decline")
+  tab.type("Reason", "Another reason")
+  tab.type("Note to the passenger", "Your company was refunded.")
   tab.click("Decline and close")
   tab.click("ZQ 881, SFO → NRT, Jan 3")
   expect tab.texts(css(".totals dd")).last() == "$48.18"
