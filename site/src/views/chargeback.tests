@@ -72,6 +72,14 @@ test "an earlier credit isn't topped up, or called all that the passenger has ha
   expect tab.texts(css(".stats dd"))[1..3] == ["$8.50", "$3.00"]
 }
 
+test "a charged-back case's badge gives its latest decision, and no total" {
+  tab = charge_back("R-8802")
+  expect tab.texts(css("article header .badge")) == ["Declined"]
+  tab.click("Reopen")
+  tab.click("Keep the decision")
+  expect tab.texts(css("article header .badge")) == ["Decision kept"]
+}
+
 test "a new claim about a charged-back purchase doesn't prompt the agent to give more" {
   tab = charge_back("R-3701")
   tab.click("Files")
