@@ -26,6 +26,8 @@ pub view StatusBadge(case: Case) {
 
 // After a top-up, the latest payment alone would look like too little beside the suggestion.
 fn settlement(case: Case, latest: Outcome) -> Text {
+  // A total would leave out the chargeback.
+  if case.is_charged_back() { return words.outcome(latest) }
   if case.given() == latest.refunded() + latest.credited() { return words.outcome(latest) }
   "${case.given()} in all"
 }
