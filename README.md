@@ -17,22 +17,36 @@ slider, confirm, and go back to the queue.
 - **Queue** shows each case on a timeline, with its usable minutes and suggestion. Pay, offer credit
   or decline with a reason, and copy the reply. Below are the others who lost the same minutes.
 - **Flights** shows every buyer's session, and points out times that several passengers report and
-  the log lacks. Before you confirm an outage, it shows whom that reopens and queues, and the cost.
+  the log lacks. Before you confirm an outage, it shows whom that reopens and queues, and what it
+  adds to the suggestions.
 - **Ledger** lists every decision, and downloads as CSV.
 - **Files** loads your own flights, gaps, outage logs, purchases and claims from CSV. It has a
   sample of each to download.
 
-## Questions that the brief left open
+## The refund policy
 
-1. **Should a session with nothing usable always be refunded in full?** That would give the same
-   plan, price and lost time different suggestions on a short flight and a long one. So the
-   suggestion keeps to the brief, and the page prompts the agent to give the whole price.
-2. **Which earlier claims does a confirmed outage reopen?** All those from that flight, as the brief
-   says. One that lost nothing more can be closed with "No change".
-3. **Is an outage inside an advertised gap lost time?** It isn't here, as no service was promised.
-4. **How much is suggested?** The price times the lost minutes over the plan's rated minutes,
-   rounded up to a cent, and at most the price. The plans are rated at 60 minutes (1 hour), 180
-   (3 hours) and 240 (flight and messaging), in site/src/rules/policy.stet.
+- **The suggestion** is the price times the lost minutes over the plan's rated minutes, rounded up
+  to a cent, and at most the price. The plans are rated at 60 minutes (1 hour), 180 (3 hours) and
+  240 (flight and messaging), in site/src/rules/policy.stet.
+- **A session with nothing usable follows the same formula,** so that a short flight and a long one
+  get the same suggestion. The page prompts the agent to give the whole price, unless it was charged
+  back.
+- **An outage inside an advertised gap isn't lost time,** as no service was promised.
+- **A confirmed outage reopens every earlier claim from that flight.** One that lost nothing more
+  can be closed with "No change".
+- **A decline starts on a reason only where the records support it:** already repaid, an advertised
+  gap or no outage. Otherwise the agent has to pick one, so a chargeback is always her own choice.
+
+### Chargebacks
+
+Declining as "Already charged back" records that the card's issuer has returned the whole price.
+From then on nothing is due, and no refund or credit is accepted. The case keeps its lost minutes
+and its suggestion, and is reopened like any other. A chargeback adds nothing to "Refunded",
+"Credited" or "Given back", and the case's replies and badge give no total. There are two limits:
+
+- **Only Undo takes a chargeback back.** So one that's in a saved desk is final once the page has
+  been reloaded, even if it was a mistake.
+- **Partial chargebacks aren't handled.** Every chargeback counts as the whole price.
 
 ## The rules that are proved
 
@@ -42,11 +56,16 @@ These are claims in site/src/rules/, and hold for every call that returns.
   minutes add up to the session. The stretches that are given to the timeline cover just the
   session, and have each minute in its true state.
 - **Refunds and credits together never exceed the price paid.** That's part of a case's type, so no
-  code can make a case that breaks it. An open case takes any payment that fits, and a decided one
-  takes none. Adding a purchase whose receipt is already on the desk changes nothing.
+  code can make a case that breaks it. An open case takes any payment that fits, unless it was
+  charged back, and a decided one takes none. Adding a purchase whose receipt is already on the desk
+  changes nothing.
+- **Once a case is charged back, nothing more is due, refunded or credited on it.** That decline
+  records a chargeback, and no other decision does. No later change to the case removes it. Payments
+  that a saved desk already has after a chargeback are kept.
 - **The same plan, price and lost time get the same suggestion,** on any two flights. It follows
   the formula above, losing more never gets less, and whoever paid and lost time is suggested
-  something. What's due is the suggestion less what's been given, or nothing if that's been passed.
+  something. What's due is the suggestion less what's been given, or nothing if that's been passed
+  or the case was charged back.
 - **Confirming an outage opens every claim from that flight, and queues every buyer who paid for
   one of its minutes outside a gap.** The flight's other cases stay as they were, and no payment is
   forgotten. It's refused just when it runs outside the flight or adds no lost minute.
@@ -58,7 +77,8 @@ These are claims in site/src/rules/, and hold for every call that returns.
 - Reading CSV and times, the plans' rated minutes, the queue's order, the totals and the replies.
 - Telling from a case's history whether it's open and whether its buyer wrote in. The claims use
   those same two helpers.
-- That a decline needs a reason, and finding fellow buyers and possible missing outages.
+- That a decline needs a reason, which one it starts on, and that only the agent picks a chargeback.
+- Finding fellow buyers and possible missing outages.
 - Who's queued after a late log, a late purchase or a withdrawn outage.
 - Saving, Undo, and two tabs on one desk. Browsers have no lock on this storage, so if two tabs save
   within a few milliseconds, one change may be lost.
