@@ -93,6 +93,11 @@ fn decision_in(event: Event) -> Decision? {
   if event is :decided(decision) { decision } else { none }
 }
 
+// Returns the position in the history just after the latest decision.
+pub fn Case.wait_start(self) -> Int {
+  @history.find_last_where(event => event is :decided(_)).map(at => at + 1) else 0
+}
+
 // Puts the case in the queue, with the event that brought it there.
 pub fn Case.open(edit self, why: Event) {
   proved require why is not :decided(_)
@@ -141,13 +146,31 @@ pub fn Case.decide(edit self, decision: Decision) {
   @history.push(:decided(decision))
 }
 
-// Takes a withdrawn outage out of the history, unless the case has been decided since. A case that
-// was waiting for no other reason then leaves the queue.
-pub fn Case.forget_outage(edit self, outage: Outage) {
+// Takes the outages that are no longer `on_record` out of the present wait. A case that has no
+// other reason to wait then leaves the queue. `lost` is the minutes that it has lost without them.
+pub fn Case.forget_withdrawn(edit self, on_record: [Outage], lost: Size) {
   claim @purchase == old @purchase and @given() == old @given()
 
-  at = @history.find_last_where(it => it is :outage_found(_, found) and found == outage) else return
-  if not @history[at..].any(it => it is :decided(_)) { _ = @history.remove(at) }
+  start = @wait_start()
+  var reasons = @history[start..].filter(event => match event {
+    :outage_found(_, outage) => on_record.has(outage)
+    else => true
+  })
+
+  if start == 0 {
+    // The log alone doesn't queue a buyer who never complained.
+    if reasons.all(is_from_log) { reasons.clear() }
+  } else if reasons.is_empty() and @history[start - 1] is :decided(latest) and latest.lost < lost {
+    // The log has the same minutes by now, so the case still needs its second look.
+    return
+  }
+
+  @history.truncate(start)
+  @history.append(reasons)
+}
+
+fn is_from_log(event: Event) -> Bool {
+  event is :outage_found(_, outage) and outage.source == :logged
 }
 
 // The price also limits the two amounts that the ledger reports, which are worked out separately.

@@ -124,12 +124,9 @@ pub fn Flight.withdraw_outage(edit self, outage: Outage) {
   claim @cases.size == old @cases.size
   claim every i, before in old @cases { @cases[i].given() == before.given() }
 
-  @service.outages.retain(it => it != outage)
+  @service.outages.retain(it => it.source == :logged or it != outage)
   for edit case in @cases {
-    // The log may have the same minutes by now, and then a reopened case still needs its second
-    // look.
-    lost = @service.tally(case.purchase.session).lost
-    if lost <= (case.decisions().last()?.lost else lost) { case.forget_outage(outage) }
+    case.forget_withdrawn(@service.outages, @service.tally(case.purchase.session).lost)
   }
 }
 

@@ -89,6 +89,45 @@ test "a reopened claim stays open if its outage is withdrawn after the log has c
   expect queued(on) == ["refunded"]
 }
 
+test "withdrawing two outages, in either order, leaves the flight as it was" {
+  spans = [Span { from: 230, to: 260 }, Span { from: each(250, 400), to: 410 }]
+  first = each(0, 1)
+  var on = flight(), with_one = flight()
+  for span in spans { on.confirm_outage(span, "", 4000) }
+  with_one.confirm_outage(spans[1 - first], "", 4000)
+
+  on.withdraw_outage(copy on.service.outages[1 + first])
+  expect on == with_one
+  on.withdraw_outage(copy on.service.outages[1])
+  expect on == flight()
+}
+
+test "a case doesn't go on waiting for an outage that an earlier version left in its history" {
+  var on = flight()
+  on.confirm_outage(Span { from: 230, to: 260 }, "", 4000)
+  on.confirm_outage(Span { from: 400, to: 410 }, "", 4001)
+  _ = on.service.outages.remove(1)
+  on.withdraw_outage(copy on.service.outages[1])
+  expect on == flight()
+}
+
+test "a late log doesn't hold a silent buyer in the queue once their outage is withdrawn" {
+  var on = flight(), never_confirmed = flight()
+  on.confirm_outage(Span { from: 400, to: 410 }, "", 4000)
+  on.log_outage(Span { from: 500, to: 510 }, "Antenna fault", 4001)
+  on.withdraw_outage(copy on.service.outages[1])
+  expect queued(on) == ["refunded"] and on.overlooked(on.cases) == ["silent"]
+
+  never_confirmed.log_outage(Span { from: 500, to: 510 }, "Antenna fault", 4001)
+  expect on == never_confirmed
+}
+
+test "a line of the log can't be withdrawn" {
+  var on = flight()
+  on.withdraw_outage(copy on.service.outages[0])
+  expect on == flight()
+}
+
 // With so few choices, random steps often overlap and repeat.
 type Pick = Int where 0 <= it <= 4
 type Step = confirm(Pick) | log(Pick) | withdraw(Pick) | write(Pick) | pay(Pick) | credit(Pick)

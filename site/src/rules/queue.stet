@@ -35,18 +35,13 @@ pub fn entries(desk: Desk, status: Status) -> List<Entry> {
 
 pub fn cause(case: Case) -> Cause {
   if not case.has_complained() { return :never_complained }
-  start = wait_start(case)
+  start = case.wait_start()
   if not case.history[..start].any(event => event is :wrote(_)) { return :new_claim }
   if case.history[start..].any(event => event is :wrote(_)) { :wrote_again } else { :reopened }
 }
 
-// Returns the position in the history just after the latest decision.
-fn wait_start(case: Case) -> Int {
-  case.history.find_last_where(event => event is :decided(_)).map(at => at + 1) else 0
-}
-
 // Returns the minute at which the case came to its present status.
 fn since(case: Case) -> Int {
-  event = case.history.get(wait_start(case)) else case.history.last() else return 0
+  event = case.history.get(case.wait_start()) else case.history.last() else return 0
   event.time()
 }

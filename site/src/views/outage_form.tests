@@ -109,6 +109,24 @@ test "an outage that was confirmed by mistake can be withdrawn, even after a rel
   expect tab.is_visible("Open (9)") and tab.is_visible("Decided (3)")
 }
 
+test "withdrawing both of two outages puts the queue back as it was" {
+  tab = open_tab("/")
+  waiting = tab.texts(css(".entry"))
+  for query in ["from=02:45&to=03:10", "from=03:20&to=03:40"] {
+    tab.visit("/flights/ZQ104-0104?{query}")
+    tab.click("Confirm outage")
+  }
+
+  for range in each(["02:45–03:10", "03:20–03:40"], ["03:20–03:40", "02:45–03:10"]) {
+    tab.click("Withdraw {range}")
+    tab.click("Withdraw")
+  }
+
+  tab.click("Queue")
+  expect tab.is_visible("Open (9)") and tab.is_visible("Decided (3)")
+  expect tab.texts(css(".entry")) == waiting
+}
+
 test "dragging a thumb past landing ends the outage at landing" {
   tab = reviewing()
   tab.resize(1440, 1000)
