@@ -35,10 +35,40 @@ pub type Case { pub readonly purchase: Purchase, pub readonly history: List<Even
   // A chargeback stays on record, and nothing is refunded or credited after it. This is a rule
   // about changes, since a saved history may already have such a payment, and still has to be read.
   claim every method {
-    if old @is_charged_back() { @is_charged_back() and @given() == old @given() }
+    if has_chargeback(old self) { has_chargeback(self) and @given() == old @given() }
   }
 
 pub Case is Json
+
+// The claims ask these, and not the methods that the code asks, so that one slip can't change both.
+pub spec fn is_quiet(case: Case) -> Bool { case.history.size == 0 }
+
+pub spec fn is_open(case: Case) -> Bool {
+  case.history.size > 0
+    and case.history[case.history.size - 1] is :wrote(_) | :outage_found(_, _) | :queued_by_agent(_)
+}
+
+pub spec fn is_decided(case: Case) -> Bool {
+  case.history.size > 0 and case.history[case.history.size - 1] is :decided(_)
+}
+
+pub spec fn has_status(case: Case, status: Status) -> Bool {
+  match status {
+    :quiet => is_quiet(case)
+    :open => is_open(case)
+    :decided => is_decided(case)
+  }
+}
+
+pub spec fn wrote_in(case: Case) -> Bool {
+  any event in case.history { event is :wrote(_) }
+}
+
+pub spec fn has_chargeback(case: Case) -> Bool {
+  any event in case.history {
+    event is :decided(Decision { outcome: :decline(:charged_back), .. })
+  }
+}
 
 pub fn Event.time(self) -> Minute {
   match self {
@@ -63,6 +93,8 @@ fn is_chargeback(event: Event) -> Bool {
 pub fn Case.new(purchase: Purchase) -> Case { Case { purchase, history: [] } }
 
 pub fn Case.status(self) -> Status {
+  claim has_status(self, result)
+
   latest = @history.last() else return :quiet
   if latest is :decided(_) { :decided } else { :open }
 }
@@ -71,14 +103,22 @@ pub fn Case.status(self) -> Status {
 pub fn Case.given(self) -> Usd { @history.sum(given_by) }
 
 // Whether the card's issuer has returned the whole price.
-pub fn Case.is_charged_back(self) -> Bool { @history.any(is_chargeback) }
+pub fn Case.is_charged_back(self) -> Bool {
+  claim result == has_chargeback(self)
+
+  @history.any(is_chargeback)
+}
 
 // The most that can still be given.
 pub fn Case.remaining(self) -> Usd {
   if @is_charged_back() { 0 } else { @purchase.price - @given() }
 }
 
-pub fn Case.has_complained(self) -> Bool { @history.any(event => event is :wrote(_)) }
+pub fn Case.has_complained(self) -> Bool {
+  claim result == wrote_in(self)
+
+  @history.any(event => event is :wrote(_))
+}
 
 pub fn Case.complaints(self) -> List<Complaint> {
   @history.filter_map(event => if event is :wrote(complaint) { some(complaint) } else { none })
@@ -101,7 +141,7 @@ pub fn Case.wait_start(self) -> Int {
 // Puts the case in the queue, with the event that brought it there.
 pub fn Case.open(edit self, why: Event) {
   proved require why is not :decided(_)
-  claim @status() == :open and @given() == old @given()
+  claim is_open(self) and @given() == old @given()
   claim @purchase == old @purchase and @history == old @history + [why]
 
   @history.push(why)
@@ -127,18 +167,19 @@ pub fn Case.decide(edit self, decision: Decision) {
   }
 
   // A case is decided once each time that it's queued, so a second press pays nothing.
-  claim if succeeds { old @status() == :open and @status() == :decided }
+  claim if succeeds { is_open(old self) and is_decided(self) }
 
   // Declining for that reason records a chargeback, and no other decision does.
   claim if succeeds {
-    @is_charged_back() == (old @is_charged_back() or decision.outcome == :decline(:charged_back))
+    has_chargeback(self)
+      == (has_chargeback(old self) or decision.outcome == :decline(:charged_back))
   }
 
   // An open case takes any payment that fits in the price, unless it was charged back.
   claim if decision.outcome is :refund(amount) | :credit(amount) {
     succeeds
-      == (old @status() == :open
-        and not old @is_charged_back()
+      == (is_open(old self)
+        and not has_chargeback(old self)
         and old @given() + amount <= @purchase.price)
   }
 

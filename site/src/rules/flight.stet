@@ -1,6 +1,6 @@
 // A flight has one service and many buyers, so what's learned about it applies to all of them.
 import json { Json }
-import ./case { Case, Purchase }
+import ./case { Case, Purchase, has_chargeback, is_open, wrote_in }
 import ./policy { Price, Usd }
 import ./service { Outage, Service, Tally, is_advertised, is_lost, minutes_of }
 import ./span { Minute, Span }
@@ -29,14 +29,14 @@ pub fn Flight.assess(self, case: Case) -> Assessment {
     == policy.suggest(case.purchase.plan, case.purchase.price, result.minutes.lost)
 
   // Paying what's due brings the passenger up to the suggestion, and always fits in the price.
-  claim if not case.is_charged_back() {
+  claim if not has_chargeback(case) {
     case.given() + result.due == max(case.given(), result.suggested)
   }
 
   claim 0 <= result.due <= case.remaining()
 
   // A passenger who has had the whole price back from their card's issuer is due nothing.
-  claim if case.is_charged_back() { result.due == 0 }
+  claim if has_chargeback(case) { result.due == 0 }
 
   minutes = @service.tally(case.purchase.session)
   suggested = policy.suggest(case.purchase.plan, case.purchase.price, minutes.lost)
@@ -92,8 +92,8 @@ pub fn Flight.confirm_outage(edit self, down: Span, cause: Str, now: Minute) {
   // Every claim from the flight is open, so is every affected buyer, and the rest are left alone.
   claim if succeeds {
     every i, before in old @cases {
-      if before.has_complained() or is_affected(old @service, before, down) {
-        @cases[i].status() == :open
+      if wrote_in(before) or is_affected(old @service, before, down) {
+        is_open(@cases[i])
       } else {
         @cases[i] == before
       }

@@ -39,8 +39,14 @@ pub fn Plan.session(self, bought: Minute, airborne: Span) -> Span? {
 // Returns the lost share of the price, rounded up to a cent. It's given nothing about the passenger
 // or the flight, so it can't treat two alike cases differently.
 pub fn suggest(plan: Plan, price: Price, lost: Size) -> Price {
-  spec exact_share = price.units * min(lost, plan.rated_minutes)
-  claim (result.units - 1) * plan.rated_minutes < exact_share <= result.units * plan.rated_minutes
+  spec rated = match plan {
+    :hour => 60
+    :three_hours => 180
+    :flight | :messaging => 240
+  }
+
+  spec exact_share = price.units * min(lost, rated)
+  claim (result.units - 1) * rated < exact_share <= result.units * rated
 
   // It's never more than was paid, and nobody who paid and lost time is offered nothing.
   claim result <= price

@@ -1,5 +1,5 @@
 // The lists of open and decided cases, in the order that an agent works through them.
-import ./case { Case, Status }
+import ./case { Case, Status, has_status }
 import ./desk { Desk }
 import ./flight { Assessment }
 
@@ -18,7 +18,7 @@ pub fn entries(desk: Desk, status: Status) -> List<Entry> {
   // Nobody who's waiting is left off the list, and nobody is on it twice.
   claim is_permutation(
     result.map(entry => entry.case),
-    desk.flights.flat_map(flight => flight.cases.filter(case => case.status() == status)),
+    desk.flights.flat_map(flight => flight.cases.filter(case => has_status(case, status))),
   )
 
   var found = List<Entry>()
