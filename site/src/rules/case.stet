@@ -1,7 +1,7 @@
 // A case is one purchase, with everything that's been said and paid about it. The money is kept
 // with the purchase and not with a claim, so that writing in twice can't get anyone paid twice.
 import json { Json }
-import ./decision { Decision }
+import ./decision { Decision, is_blank }
 import ./policy { Plan, Price, Usd }
 import ./service { Outage }
 import ./span { Minute, Span }
@@ -181,6 +181,16 @@ pub fn Case.decide(edit self, decision: Decision) {
       == (is_open(old self)
         and not has_chargeback(old self)
         and old @given() + amount <= @purchase.price)
+  }
+
+  // A decline needs a reason: one of those listed, or else one that's written in the note.
+  claim if decision.outcome is :decline(reason) {
+    succeeds == (is_open(old self) and (reason != :other or not is_blank(decision.note)))
+  }
+
+  // "No change" needs an earlier decision, so it can't turn a claim down without a reason.
+  claim if decision.outcome == :unchanged {
+    succeeds == (is_open(old self) and any event in old @history { event is :decided(_) })
   }
 
   if @refusal(decision) is some(refusal) { fail refusal }

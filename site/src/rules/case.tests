@@ -32,7 +32,8 @@ test "only a case in the queue can be decided" {
 
 test "a decline needs a reason" {
   var case = open_case()
-  expect case.decide(decided(:decline(:other), note: " \u{a0}")) fails Refusal.no_reason
+  blank = each("", " \u{a0}", "\u{feff}", "\u{200b}")
+  expect case.decide(decided(:decline(:other), note: blank)) fails Refusal.no_reason
   case.decide(decided(:decline(:other), note: "The card was charged back."))
   expect case.status() == :decided and case.given() == 0
 }

@@ -47,8 +47,16 @@ pub fn Decision.grounds(self) -> Text {
   }
 }
 
+// The ignorable characters, such as a zero-width space, can't be seen either.
+pub spec fn is_blank(note: Str) -> Bool {
+  every c in note.chars { c.is_space() or unicode.is_default_ignorable(c) }
+}
+
 pub fn Decision.lacks_reason(self) -> Bool {
-  @outcome == :decline(:other) and unicode.trim(@note).is_empty()
+  claim result == (@outcome == :decline(:other) and is_blank(@note))
+
+  @outcome == :decline(:other)
+    and @note.chars.all(c => c.is_space() or unicode.is_default_ignorable(c))
 }
 
 // Whether the records allow this reason, so that a passenger isn't told something untrue.
