@@ -71,8 +71,18 @@ pub fn Reason.fits(self, assessment: Assessment, given: Usd) -> Bool {
   }
 }
 
-// Whether it's the records that show this reason, where it fits. Only the agent can know of the
-// others, so she has to pick them.
-pub fn Reason.comes_from_records(self) -> Bool {
-  self is :already_repaid | :advertised_gap | :no_outage
+// Returns the reason that a decline starts on, if the records show one. Only the agent can know of
+// the others, so she has to pick them.
+pub fn Reason.from_records(assessment: Assessment, given: Usd) -> Reason? {
+  spec minutes = assessment.minutes
+  spec is_repaid = assessment.suggested > 0 and given >= assessment.suggested
+  claim match result {
+    some(:already_repaid) => is_repaid
+    some(:advertised_gap) => minutes.lost == 0 and minutes.advertised > 0
+    some(:no_outage) => minutes.lost == 0 and minutes.advertised == 0
+    some(:slow | :charged_back | :other) => false
+    none => not is_repaid and (minutes.lost > 0 or minutes.usable + minutes.advertised == 0)
+  }
+
+  [Reason.already_repaid, :advertised_gap, :no_outage].first_where(it => it.fits(assessment, given))
 }

@@ -26,7 +26,7 @@ pub view DecisionForm(case: Case, assessment: Assessment) {
   }
 
   var amount = "{assessment.due}"
-  var reason = @reasons.first_where(it => it.comes_from_records())
+  var reason = Reason.from_records(assessment, case.given())
   var note = ""
 
   live outcome: Outcome? = match @choice {
