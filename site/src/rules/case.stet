@@ -37,6 +37,8 @@ pub type Case { pub readonly purchase: Purchase, pub readonly history: List<Even
   claim every method {
     if has_chargeback(old self) { has_chargeback(self) and @given() == old @given() }
   }
+  // No change takes back anything that a passenger or an agent has done.
+  claim every method { keeps_record(old self, self) }
 
 pub Case is Json
 
@@ -68,6 +70,32 @@ pub spec fn has_chargeback(case: Case) -> Bool {
   any event in case.history {
     event is :decided(Decision { outcome: :decline(:charged_back), .. })
   }
+}
+
+// What people have done: the letters, the decisions, and each time that an agent queued the case.
+pub spec fn acts(case: Case) -> [Event] { case.history.filter(is_act) }
+
+spec fn is_act(event: Event) -> Bool { event is not :outage_found(_, _) }
+
+// The purchase and every act are kept, and so is the whole history up to each decision.
+pub spec fn keeps_record(before: Case, after: Case) -> Bool {
+  after.purchase == before.purchase
+    and acts(before).is_prefix_of(acts(after))
+    and every i, event in before.history {
+      if event is :decided(_) { before.history[..=i].is_prefix_of(after.history) }
+    }
+}
+
+// Nothing has been decided, paid, charged back or forgotten.
+pub spec fn has_same_record(before: Case, after: Case) -> Bool {
+  keeps_record(before, after)
+    and acts(after) == acts(before)
+    and after.given() == before.given()
+    and has_chargeback(after) == has_chargeback(before)
+}
+
+pub spec fn gains_only(before: Case, after: Case, event: Event) -> Bool {
+  after.purchase == before.purchase and after.history == before.history + [event]
 }
 
 pub fn Event.time(self) -> Minute {
@@ -135,6 +163,9 @@ fn decision_in(event: Event) -> Decision? {
 
 // Returns the position in the history just after the latest decision.
 pub fn Case.wait_start(self) -> Int {
+  claim 0 <= result <= @history.size and (result == 0 or @history[result - 1] is :decided(_))
+  claim every i in result..@history.size { @history[i] is not :decided(_) }
+
   @history.find_last_where(event => event is :decided(_)).map(at => at + 1) else 0
 }
 
@@ -200,14 +231,11 @@ pub fn Case.decide(edit self, decision: Decision) {
 // Takes the outages that are no longer `on_record` out of the present wait. A case that has no
 // other reason to wait then leaves the queue. `lost` is the minutes that it has lost without them.
 pub fn Case.forget_withdrawn(edit self, on_record: [Outage], lost: Size) {
-  claim @purchase == old @purchase and @given() == old @given()
+  claim has_same_record(old self, self)
 
   start = @wait_start()
-  var reasons = @history[start..].filter(event => match event {
-    :outage_found(_, outage) => on_record.has(outage)
-    else => true
-  })
-
+  var reasons = @history[start..].filter(event => still_stands(event, on_record))
+  proof acts_still_stand(@history[start..], on_record)
   if start == 0 {
     // The log alone doesn't queue a buyer who never complained.
     if reasons.all(is_from_log) { reasons.clear() }
@@ -216,8 +244,20 @@ pub fn Case.forget_withdrawn(edit self, on_record: [Outage], lost: Size) {
     return
   }
 
+  prove reasons.filter(is_act) == @history[start..].filter(is_act)
+  prove @history == @history[..start] + @history[start..]
+  proof filter_join(@history[..start], @history[start..], is_act)
+  proof filter_join(@history[..start], reasons, is_act)
+  proof only_acts_give(@history)
   @history.truncate(start)
   @history.append(reasons)
+  proof only_acts_give(@history)
+  prove acts(self) == acts(old self)
+}
+
+fn still_stands(event: Event, on_record: [Outage]) -> Bool {
+  :outage_found(_, outage) = event else return true
+  on_record.has(outage)
 }
 
 fn is_from_log(event: Event) -> Bool {
@@ -237,4 +277,17 @@ proof fn decisions_add_up(history: [Event]) {
     == history.sum(given_by)
 
   if history.size > 0 { decisions_add_up(history[..history.size - 1]) }
+}
+
+proof fn only_acts_give(history: [Event]) {
+  claim history.filter(is_act).sum(given_by) == history.sum(given_by)
+
+  if history.size > 0 { only_acts_give(history[..history.size - 1]) }
+}
+
+proof fn acts_still_stand(history: [Event], on_record: [Outage]) {
+  claim history.filter(event => still_stands(event, on_record)).filter(is_act)
+    == history.filter(is_act)
+
+  if history.size > 0 { acts_still_stand(history[..history.size - 1], on_record) }
 }

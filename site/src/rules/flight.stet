@@ -1,6 +1,6 @@
 // A flight has one service and many buyers, so what's learned about it applies to all of them.
 import json { Json }
-import ./case { Case, Purchase, has_chargeback, is_open, wrote_in }
+import ./case { Case, Purchase, gains_only, has_chargeback, has_same_record, is_open, wrote_in }
 import ./policy { Price, Usd }
 import ./service { Outage, Service, Tally, is_advertised, is_lost, minutes_of }
 import ./span { Minute, Span }
@@ -76,6 +76,26 @@ fn hits(service: Service, down: Span, session: Span) -> Bool {
   false
 }
 
+// No case comes or goes, and each keeps its payments, any chargeback and the rest of its record.
+pub spec fn has_same_records(before: Flight, after: Flight) -> Bool {
+  after.cases.size == before.cases.size
+    and every i, case in before.cases { has_same_record(case, after.cases[i]) }
+}
+
+// Every claim from the flight is open, so is every affected buyer, and the rest are left alone.
+pub spec fn is_confirmation(before: Flight, after: Flight, outage: Outage, now: Minute) -> Bool {
+  after.service.outages == before.service.outages + [outage]
+    and after.service.gaps == before.service.gaps
+    and after.cases.size == before.cases.size
+    and every i, case in before.cases {
+      if wrote_in(case) or is_affected(before.service, case, outage.span) {
+        is_open(after.cases[i]) and gains_only(case, after.cases[i], :outage_found(now, outage))
+      } else {
+        after.cases[i] == case
+      }
+    }
+}
+
 // Adds an outage that the log missed.
 pub fn Flight.confirm_outage(edit self, down: Span, cause: Str, now: Minute) {
   // It's taken if it's during the flight, and has a minute that the records call usable.
@@ -84,26 +104,10 @@ pub fn Flight.confirm_outage(edit self, down: Span, cause: Str, now: Minute) {
   claim if fails {
     identical(self, old self)
   } else {
-    @service.outages == old @service.outages + [Outage { span: down, source: :confirmed, cause }]
+    is_confirmation(old self, self, Outage { span: down, source: :confirmed, cause }, now)
   }
 
-  claim @service.gaps == old @service.gaps and @cases.size == old @cases.size
-
-  // Every claim from the flight is open, so is every affected buyer, and the rest are left alone.
-  claim if succeeds {
-    every i, before in old @cases {
-      if wrote_in(before) or is_affected(old @service, before, down) {
-        is_open(@cases[i])
-      } else {
-        @cases[i] == before
-      }
-    }
-  }
-
-  // Reopening a case never forgets what it has been paid.
-  claim every i, before in old @cases {
-    @cases[i].purchase == before.purchase and @cases[i].given() == before.given()
-  }
+  claim has_same_records(old self, self)
 
   if @airborne.overlap(down) != down { fail OutageRefusal.outside_flight }
   if @service.tally(down).usable == 0 { fail OutageRefusal.nothing_new }
@@ -121,8 +125,7 @@ pub fn Flight.confirm_outage(edit self, down: Span, cause: Str, now: Minute) {
 // Takes back an outage that was confirmed by mistake.
 pub fn Flight.withdraw_outage(edit self, outage: Outage) {
   // What was paid because of it still counts against the price.
-  claim @cases.size == old @cases.size
-  claim every i, before in old @cases { @cases[i].given() == before.given() }
+  claim has_same_records(old self, self)
 
   @service.outages.retain(it => it.source == :logged or it != outage)
   for edit case in @cases {
