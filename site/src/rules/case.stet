@@ -228,10 +228,48 @@ pub fn Case.decide(edit self, decision: Decision) {
   @history.push(:decided(decision))
 }
 
+// Whether nothing has been decided from this position in the history on.
+spec fn is_pending(case: Case, from: Int) -> Bool {
+  every i, event in case.history { i < from or event is not :decided(_) }
+}
+
+spec fn is_reason_to_wait(case: Case, event: Event, on_record: [Outage]) -> Bool {
+  match event {
+    :wrote(_) | :queued_by_agent(_) => true
+    :outage_found(_, outage) =>
+      on_record.has(outage) and (outage.source == :confirmed or not is_pending(case, 0))
+    :decided(_) => false
+  }
+}
+
+// A case stays in the queue for an unanswered letter, for an agent's request, for an outage that's
+// still on record, or because it has lost more than it was last decided on, and for nothing else.
+pub spec fn must_stay(case: Case, on_record: [Outage], lost: Int) -> Bool {
+  has_reason = any i, event in case.history {
+    is_pending(case, i) and is_reason_to_wait(case, event, on_record)
+  }
+
+  has_lost_more = any i, event in case.history {
+    is_pending(case, i + 1) and event is :decided(latest) and latest.lost < lost
+  }
+
+  is_open(case) and (has_reason or has_lost_more)
+}
+
+// Nothing is added, and an outage that's on record goes only if its buyer goes back to being quiet.
+pub spec fn loses_only_withdrawn(before: Case, after: Case, on_record: [Outage]) -> Bool {
+  (every event in after.history { before.history.has(event) }) and every event in before.history {
+    if event is :outage_found(_, outage) and on_record.has(outage) {
+      after.history.has(event) or is_quiet(after)
+    }
+  }
+}
+
 // Takes the outages that are no longer `on_record` out of the present wait. A case that has no
 // other reason to wait then leaves the queue. `lost` is the minutes that it has lost without them.
 pub fn Case.forget_withdrawn(edit self, on_record: [Outage], lost: Size) {
-  claim has_same_record(old self, self)
+  claim has_same_record(old self, self) and loses_only_withdrawn(old self, self, on_record)
+  claim is_open(self) == must_stay(old self, on_record, lost)
 
   start = @wait_start()
   var reasons = @history[start..].filter(event => still_stands(event, on_record))

@@ -1,6 +1,9 @@
 // A flight has one service and many buyers, so what's learned about it applies to all of them.
 import json { Json }
-import ./case { Case, Purchase, gains_only, has_chargeback, has_same_record, is_open, wrote_in }
+import ./case {
+  Case, Purchase, gains_only, has_chargeback, has_same_record, is_open, loses_only_withdrawn,
+  must_stay, wrote_in,
+}
 import ./policy { Price, Usd }
 import ./service { Outage, Service, Tally, is_advertised, is_lost, minutes_of }
 import ./span { Minute, Span }
@@ -44,15 +47,15 @@ pub fn Flight.assess(self, case: Case) -> Assessment {
   Assessment { minutes, suggested, due }
 }
 
-spec fn lost_time(flight: Flight, case: Case) -> Int {
-  minutes_of(case.purchase.session).count(minute => is_lost(flight.service, minute))
+spec fn lost_time(service: Service, case: Case) -> Int {
+  minutes_of(case.purchase.session).count(minute => is_lost(service, minute))
 }
 
 // This holds across flights, and whatever either passenger has written or been paid.
 pub proof fn same_loss_same_suggestion(flight_a: Flight, a: Case, flight_b: Flight, b: Case) {
   spec is_same_purchase =
     a.purchase.plan == b.purchase.plan and a.purchase.price == b.purchase.price
-  claim if is_same_purchase and lost_time(flight_a, a) == lost_time(flight_b, b) {
+  claim if is_same_purchase and lost_time(flight_a.service, a) == lost_time(flight_b.service, b) {
     flight_a.assess(a).suggested == flight_b.assess(b).suggested
   }
 }
@@ -122,8 +125,22 @@ pub fn Flight.confirm_outage(edit self, down: Span, cause: Str, now: Minute) {
   @service.outages.push(outage)
 }
 
+// That outage goes, unless it's from the log, and so do the cases that were waiting only for it.
+pub spec fn is_withdrawal(before: Flight, after: Flight, outage: Outage) -> Bool {
+  on_record = after.service.outages
+  on_record == before.service.outages.filter(it => it.source == :logged or it != outage)
+    and after.service.gaps == before.service.gaps
+    and after.cases.size == before.cases.size
+    and every i, case in before.cases {
+      is_open(after.cases[i]) == must_stay(case, on_record, lost_time(after.service, case))
+        and loses_only_withdrawn(case, after.cases[i], on_record)
+    }
+}
+
 // Takes back an outage that was confirmed by mistake.
 pub fn Flight.withdraw_outage(edit self, outage: Outage) {
+  claim is_withdrawal(old self, self, outage)
+
   // What was paid because of it still counts against the price.
   claim has_same_records(old self, self)
 
