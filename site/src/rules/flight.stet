@@ -1,11 +1,11 @@
 // A flight has one service and many buyers, so what's learned about it applies to all of them.
 import json { Json }
 import ./case {
-  Case, Purchase, gains_only, has_chargeback, has_same_record, is_open, loses_only_withdrawn,
-  must_stay, wrote_in,
+  Case, Event, Purchase, gains_only, has_chargeback, has_same_record, is_open, is_quiet,
+  loses_only_withdrawn, must_stay, wrote_in,
 }
 import ./policy { Price, Usd }
-import ./service { Outage, Service, Tally, is_advertised, is_lost, minutes_of }
+import ./service { Outage, Service, Tally, is_advertised, is_lost, is_usable, minutes_of }
 import ./span { Minute, Span }
 
 // `id` tells apart the days on which one `number` flew.
@@ -60,17 +60,17 @@ pub proof fn same_loss_same_suggestion(flight_a: Flight, a: Case, flight_b: Flig
   }
 }
 
-// Whether an outage covers a minute that this buyer paid for and was promised.
-spec fn is_affected(service: Service, case: Case, down: Span) -> Bool {
+spec fn is_during(span: Span, minute: Int) -> Bool { span.from <= minute < span.to }
+
+// Whether an outage covers a minute that a buyer paid for and was promised.
+spec fn is_affected(service: Service, session: Span, down: Span) -> Bool {
   any minute in down.from..down.to {
-    case.purchase.session.has(minute) and not is_advertised(service, minute)
+    is_during(session, minute) and not is_advertised(service, minute)
   }
 }
 
 fn hits(service: Service, down: Span, session: Span) -> Bool {
-  claim result == any minute in down.from..down.to {
-    session.has(minute) and not is_advertised(service, minute)
-  }
+  claim result == is_affected(service, session, down)
 
   for minute in max(down.from, session.from)..min(down.to, session.to) {
     if service.state_at(minute) != :advertised { return true }
@@ -91,7 +91,7 @@ pub spec fn is_confirmation(before: Flight, after: Flight, outage: Outage, now: 
     and after.service.gaps == before.service.gaps
     and after.cases.size == before.cases.size
     and every i, case in before.cases {
-      if wrote_in(case) or is_affected(before.service, case, outage.span) {
+      if wrote_in(case) or is_affected(before.service, case.purchase.session, outage.span) {
         is_open(after.cases[i]) and gains_only(case, after.cases[i], :outage_found(now, outage))
       } else {
         after.cases[i] == case
@@ -150,12 +150,42 @@ pub fn Flight.withdraw_outage(edit self, outage: Outage) {
   }
 }
 
+// Whether an outage takes a minute that this buyer paid for, and that the records called usable.
+spec fn costs_time(service: Service, case: Case, down: Span) -> Bool {
+  any minute in down.from..down.to {
+    is_during(case.purchase.session, minute) and is_usable(service, minute)
+  }
+}
+
+fn takes_usable_time(service: Service, case: Case, down: Span) -> Bool {
+  claim result == costs_time(service, case, down)
+
+  shared = down.overlap(case.purchase.session) else return false
+  service.tally(shared).usable > 0
+}
+
+// A case that the line costs time is open, unless its buyer is quiet. The rest are left alone.
+pub spec fn is_logging(before: Flight, after: Flight, outage: Outage, now: Minute) -> Bool {
+  after.service.outages == before.service.outages + [outage]
+    and after.service.gaps == before.service.gaps
+    and after.cases.size == before.cases.size
+    and every i, case in before.cases {
+      if not is_quiet(case) and costs_time(before.service, case, outage.span) {
+        is_open(after.cases[i]) and gains_only(case, after.cases[i], :outage_found(now, outage))
+      } else {
+        after.cases[i] == case
+      }
+    }
+}
+
 // Adds a line of the aircraft's log. One that arrives late reopens the cases that it costs time.
 pub fn Flight.log_outage(edit self, down: Span, cause: Str, now: Minute) {
+  claim is_logging(old self, self, Outage { span: down, source: :logged, cause }, now)
+  claim has_same_records(old self, self)
+
   outage = Outage { span: down, source: :logged, cause }
   for edit case in @cases {
-    shared = down.overlap(case.purchase.session) else continue
-    if case.status() != :quiet and @service.tally(shared).usable > 0 {
+    if case.status() != :quiet and takes_usable_time(@service, case, down) {
       case.open(:outage_found(now, outage))
     }
   }
@@ -163,10 +193,31 @@ pub fn Flight.log_outage(edit self, down: Span, cause: Str, now: Minute) {
   @service.outages.push(outage)
 }
 
+spec fn missed_outages(service: Service, outages: [Outage], session: Span, now: Minute) -> [Event] {
+  missed = outages.filter(it => it.source == :confirmed and is_affected(service, session, it.span))
+  missed.map(outage => Event.outage_found(now, outage))
+}
+
+// One case is added, and its history is just the confirmed outages that affect it.
+pub spec fn is_sale(before: Flight, after: Flight, purchase: Purchase, now: Minute) -> Bool {
+  added = after.cases.last() else return false
+  missed = missed_outages(before.service, before.service.outages, purchase.session, now)
+  after.service == before.service
+    and after.cases == before.cases + [added]
+    and added.purchase == purchase
+    and added.history == missed
+    and if missed.size > 0 { is_open(added) } else { is_quiet(added) }
+}
+
 // A buyer who's loaded after an outage was confirmed is queued, just as if they'd been there.
 pub fn Flight.add_purchase(edit self, purchase: Purchase, now: Minute) {
+  claim is_sale(old self, self, purchase, now)
+
   var case = Case(purchase)
-  for outage in @service.outages {
+  for at, outage in @service.outages {
+    invariant case.history
+      == missed_outages(@service, @service.outages[..at], purchase.session, now)
+
     if outage.source == :confirmed and hits(@service, outage.span, purchase.session) {
       case.open(:outage_found(now, outage))
     }

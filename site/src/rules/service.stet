@@ -31,6 +31,10 @@ pub spec fn is_advertised(service: Service, minute: Int) -> Bool {
   any gap in service.gaps { gap.span.from <= minute < gap.span.to }
 }
 
+pub spec fn is_usable(service: Service, minute: Int) -> Bool {
+  not is_lost(service, minute) and not is_advertised(service, minute)
+}
+
 pub spec fn minutes_of(span: Span) -> [Int] { range_list(span.from, span.to) }
 
 // Sorts a session's minutes into the usable, the lost and those in an advertised gap.
@@ -38,6 +42,9 @@ pub fn Service.tally(self, session: Span) -> Tally {
   // Each purchased minute counts once, however many outages cover it, and no other minute counts.
   claim result.lost == minutes_of(session).count(minute => is_lost(self, minute))
   claim result.advertised == minutes_of(session).count(minute => is_advertised(self, minute))
+
+  claim (result.lost > 0) == any minute in session.from..session.to { is_lost(self, minute) }
+  claim (result.usable > 0) == any minute in session.from..session.to { is_usable(self, minute) }
 
   // Nobody is said to have lost more time than they bought, and no minute goes missing.
   claim result.usable + result.lost + result.advertised == session.to - session.from
