@@ -15,13 +15,13 @@ fn load_texts(edit desk: Desk, texts: [Str]) -> List<Report> {
 
 // Returns the problems of a file that's loaded after one flight and one purchase.
 fn problems_of(text: Str) -> List<Text> {
-  var desk = Desk {}
+  var desk = Desk()
   _ = load_texts(edit desk, [flights, purchases])
   load_texts(edit desk, [text])[0].problems
 }
 
 test "files load in any order, and loading them again adds nothing" {
-  var desk = Desk {}
+  var desk = Desk()
   first = load_texts(edit desk, [claims, purchases, outages, gaps, flights])
   expect first.all(it => it.added == 1 and it.problems.is_empty())
   again = load_texts(edit desk, [flights, gaps, outages, purchases, claims])
@@ -32,7 +32,7 @@ test "files load in any order, and loading them again adds nothing" {
 }
 
 test "each bad row is named, and the good ones load" {
-  var desk = Desk {}
+  var desk = Desk()
   text = """
     {purchases_header}
     R-1,F-9,Ann,1A,flight,24,2027-01-04 22:10

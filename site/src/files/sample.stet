@@ -30,7 +30,7 @@ const early_decisions: List<(Text, Outcome, Text)> = [
 ]
 
 pub fn week() -> Desk {
-  var desk = Desk {}
+  var desk = Desk()
   early_claims = claims.lines()[..=early_decisions.size].join("\n")
   var sheets = Kind.all.filter(kind => kind != :claims).map(sheet)
   sheets.push(Sheet { ..sheet(:claims), text: early_claims })

@@ -1,5 +1,5 @@
 test "every row of the sample loads" {
-  var desk = Desk {}
+  var desk = Desk()
   reports = loading.load(edit desk, Kind.all.map(sheet), 0)
   expect reports.flat_map(it => it.problems) == []
   expect reports.map(it => it.added) == [5, 4, 8, 32, 13]

@@ -7,8 +7,32 @@ import ./flight { Flight }
 import ./service { Gap, Outage, Service }
 import ./span { Minute, Span }
 
-pub data Desk { flights: List<Flight> = [] }
+pub type Desk { pub readonly flights: List<Flight> = [] }
+  // A second case for one receipt would let its price be given back twice.
+  claim has_one_case_per_receipt(@flights)
+  claim has_one_flight_per_id(@flights)
+
 pub Desk is Json
+
+spec fn has_one_case_per_receipt(flights: [Flight]) -> Bool {
+  every i, flight in flights {
+    every j, case in flight.cases {
+      every k, other_flight in flights {
+        every l, other in other_flight.cases {
+          if case.purchase.receipt == other.purchase.receipt { i == k and j == l }
+        }
+      }
+    }
+  }
+}
+
+spec fn has_one_flight_per_id(flights: [Flight]) -> Bool {
+  every i, flight in flights {
+    every k, other in flights {
+      if flight.id == other.id { i == k }
+    }
+  }
+}
 
 pub type Mismatch =
   | unknown_flight(Text)
@@ -27,9 +51,11 @@ pub Mismatch is Shown {
   }
 }
 
-pub fn Desk.flight(self, id: Str) -> edit Flight? {
-  @flights[try @flights.find_where(flight => flight.id == id)]
-}
+pub fn Desk.new() -> Desk { Desk {} }
+
+pub fn Desk.flight(self, id: Str) -> read Flight? { @flights[try @find_flight(id)] }
+
+fn Desk.find_flight(self, id: Str) -> Int? { @flights.find_where(flight => flight.id == id) }
 
 // Returns the positions of a purchase's flight, and of its case in that flight.
 pub fn Desk.locate(self, receipt: Str) -> (Int, Int)? {
@@ -41,6 +67,8 @@ pub fn Desk.locate(self, receipt: Str) -> (Int, Int)? {
 }
 
 pub fn Desk.add_flight(edit self, flight: Flight) -> Bool {
+  proved require flight.cases.is_empty()
+
   if @flight(flight.id) is some(known) {
     if Flight { ..known, service: Service {}, cases: [] } == flight { return false }
     fail Mismatch.id_taken(flight.id)
@@ -51,7 +79,8 @@ pub fn Desk.add_flight(edit self, flight: Flight) -> Bool {
 }
 
 pub fn Desk.add_gap(edit self, flight_id: Str, gap: Gap) -> Bool {
-  edit flight = @flight(flight_id) else fail Mismatch.unknown_flight(flight_id)
+  i = @find_flight(flight_id) else fail Mismatch.unknown_flight(flight_id)
+  edit flight = @flights[i]
   if flight.airborne.overlap(gap.span) is none { fail Mismatch.not_in_flight(flight_id) }
   if flight.service.gaps.has(gap) { return false }
   flight.service.gaps.push(gap)
@@ -59,7 +88,8 @@ pub fn Desk.add_gap(edit self, flight_id: Str, gap: Gap) -> Bool {
 }
 
 pub fn Desk.add_outage(edit self, flight_id: Str, down: Span, cause: Str, now: Minute) -> Bool {
-  edit flight = @flight(flight_id) else fail Mismatch.unknown_flight(flight_id)
+  i = @find_flight(flight_id) else fail Mismatch.unknown_flight(flight_id)
+  edit flight = @flights[i]
   if flight.airborne.overlap(down) is none { fail Mismatch.not_in_flight(flight_id) }
   if flight.service.outages.has(Outage { span: down, source: :logged, cause }) { return false }
   flight.log_outage(down, cause, now)
@@ -67,7 +97,6 @@ pub fn Desk.add_outage(edit self, flight_id: Str, down: Span, cause: Str, now: M
 }
 
 pub fn Desk.add_purchase(edit self, flight_id: Str, purchase: Purchase, now: Minute) -> Bool {
-  // A second case for one receipt would let its price be given back twice.
   claim if any flight in old @flights {
     any case in flight.cases { case.purchase.receipt == purchase.receipt }
   } {
@@ -79,8 +108,8 @@ pub fn Desk.add_purchase(edit self, flight_id: Str, purchase: Purchase, now: Min
     fail Mismatch.id_taken(purchase.receipt)
   }
 
-  edit flight = @flight(flight_id) else fail Mismatch.unknown_flight(flight_id)
-  flight.add_purchase(purchase, now)
+  i = @find_flight(flight_id) else fail Mismatch.unknown_flight(flight_id)
+  @flights[i].add_purchase(purchase, now)
   true
 }
 
@@ -106,8 +135,8 @@ pub fn Desk.decide(edit self, receipt: Str, outcome: Outcome, note: Str, now: Mi
 }
 
 pub fn Desk.confirm_outage(edit self, flight_id: Str, down: Span, cause: Str, now: Minute) {
-  edit flight = @flight(flight_id) else fail Mismatch.unknown_flight(flight_id)
-  flight.confirm_outage(down, cause, now)
+  i = @find_flight(flight_id) else fail Mismatch.unknown_flight(flight_id)
+  @flights[i].confirm_outage(down, cause, now)
 }
 
 // Puts these cases in the queue, unless they're there already.
@@ -122,5 +151,5 @@ pub fn Desk.enqueue(edit self, receipts: [Text], now: Minute) {
 }
 
 pub fn Desk.withdraw_outage(edit self, flight_id: Str, outage: Outage) {
-  if edit @flight(flight_id) is some(flight) { flight.withdraw_outage(outage) }
+  if @find_flight(flight_id) is some(i) { @flights[i].withdraw_outage(outage) }
 }

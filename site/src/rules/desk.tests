@@ -14,7 +14,7 @@ fn fill(edit desk: Desk) -> List<Bool> {
 }
 
 fn paid_desk() -> Desk {
-  var desk = Desk {}
+  var desk = Desk()
   _ = fill(edit desk)
   desk.decide("R-1", :refund(2.00), "", 3000)
   desk
@@ -55,4 +55,14 @@ test "a record has to fit what it refers to" {
   expect desk.add_complaint("R-1", complaint("C-2", reported: later)) fails Mismatch.not_in_flight(
     _
   )
+}
+
+test "a saved desk that was edited to repeat a receipt or a flight isn't read" {
+  var desk = paid_desk()
+  _ = desk.add_flight(empty_flight(id: "F-2"))
+  _ = desk.add_purchase(each("F-1", "F-2"), purchase("R-2", whole), 0)
+  saved = json.encode(desk)
+  expect json.try_decode<Desk>(saved) == desk
+  expect json.try_decode<Desk>(saved.replace("R-2", "R-1")) is none
+  expect json.try_decode<Desk>(saved.replace("F-2", "F-1")) is none
 }

@@ -82,7 +82,8 @@ test "with no reason picked, a case is declined only for one that its records su
   (outage, gap) = (each(0, 100), each(0, 40, 600))
   earlier = each(Outcome.credit(9.99), Outcome.refund(10.00), Outcome.decline(:charged_back))
 
-  var desk = Desk { flights: [empty_flight()] }
+  var desk = Desk()
+  _ = desk.add_flight(empty_flight())
   if outage > 0 {
     _ = desk.add_outage("F-1", span(0, outage), "Modem reset", 0)
   }

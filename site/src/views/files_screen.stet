@@ -64,9 +64,7 @@ view FilesScreen() at "/files" in Shell {
       <button on.click={start_over("Go back to the sample week?", "Restore", sample.week())}>
         "Restore the sample"
       </button>
-      <button on.click={start_over("Empty the desk?", "Empty it", Desk {})}>
-        "Empty the desk"
-      </button>
+      <button on.click={start_over("Empty the desk?", "Empty it", Desk())}>"Empty the desk"</button>
     </header>
     <uploads.DropZone class="empty" on.files={load(value)}>
       <Icon name={icons.file_up}/>
