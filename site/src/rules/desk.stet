@@ -14,6 +14,17 @@ pub type Desk { pub readonly flights: List<Flight> = [] }
 
 pub Desk is Json
 
+// A desk as it's saved, which isn't trusted to keep those claims.
+pub data SavedDesk { flights: List<Flight> = [] }
+
+pub Desk is StandIn {
+  fn stand_in(self) -> SavedDesk { SavedDesk { flights: @flights } }
+
+  fn from_stand_in(take saved: SavedDesk) -> Desk? {
+    if has_no_repeats(saved.flights) { Desk { flights: take saved.flights } } else { none }
+  }
+}
+
 spec fn has_one_case_per_receipt(flights: [Flight]) -> Bool {
   every i, flight in flights {
     every j, case in flight.cases {
@@ -32,6 +43,45 @@ spec fn has_one_flight_per_id(flights: [Flight]) -> Bool {
       if flight.id == other.id { i == k }
     }
   }
+}
+
+spec fn has_receipt(flights: [Flight], receipt: Str) -> Bool {
+  any flight in flights {
+    any case in flight.cases { case.purchase.receipt == receipt }
+  }
+}
+
+// This runs each time that a saved desk is read, so it can't afford to compare every pair.
+fn has_no_repeats(flights: [Flight]) -> Bool {
+  claim result == (has_one_case_per_receipt(flights) and has_one_flight_per_id(flights))
+
+  var ids = Set<Text>(), receipts = Set<Text>()
+  for i, flight in flights {
+    invariant has_one_case_per_receipt(flights[..i]) and has_one_flight_per_id(flights[..i])
+    invariant every id: Text {
+      ids.has(id) == any k in 0..i { flights[k].id == id }
+    }
+
+    invariant every receipt: Text { receipts.has(receipt) == has_receipt(flights[..i], receipt) }
+
+    if not ids.add(flight.id) { return false }
+    for j, case in flight.cases {
+      invariant flight.cases[..j].all_distinct(it => it.purchase.receipt)
+      invariant every l in 0..j {
+        not has_receipt(flights[..i], flight.cases[l].purchase.receipt)
+      }
+
+      invariant every receipt: Text {
+        receipts.has(receipt)
+          == (has_receipt(flights[..i], receipt)
+            or any l in 0..j { flight.cases[l].purchase.receipt == receipt })
+      }
+
+      if not receipts.add(case.purchase.receipt) { return false }
+    }
+  }
+
+  true
 }
 
 pub type Mismatch =
