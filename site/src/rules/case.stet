@@ -197,6 +197,8 @@ pub fn Case.decide(edit self, decision: Decision) {
     @purchase == old @purchase and @history == old @history + [Event.decided(decision)]
   }
 
+  claim succeeds == (old @refusal(decision) is none)
+
   // A case is decided once each time that it's queued, so a second press pays nothing.
   claim if succeeds { is_open(old self) and is_decided(self) }
 

@@ -1,9 +1,9 @@
 // The desk is all that the page saves: every flight, with its cases. It finds things by their ids,
 // and sees that nothing is added twice. Each `add_` returns false for a record that it already has.
 import json { Json }
-import ./case { Case, Complaint, Purchase }
+import ./case { Case, Complaint, Purchase, gains_only, has_chargeback, keeps_record }
 import ./decision { Decision, Outcome }
-import ./flight { Flight }
+import ./flight { Flight, is_queueing }
 import ./service { Gap, Outage, Service }
 import ./span { Minute, Span }
 
@@ -11,6 +11,10 @@ pub type Desk { pub readonly flights: List<Flight> = [] }
   // A second case for one receipt would let its price be given back twice.
   claim has_one_case_per_receipt(@flights)
   claim has_one_flight_per_id(@flights)
+  // No change drops a flight or a case, or anything that's been said or decided about one.
+  claim every method { keeps_every_record(old self, self) }
+  // Only a decision gives money or records a chargeback.
+  claim every method except [decide] { gives_nothing(old self, self) }
 
 pub Desk is Json
 
@@ -42,6 +46,44 @@ spec fn has_one_flight_per_id(flights: [Flight]) -> Bool {
     every k, other in flights {
       if flight.id == other.id { i == k }
     }
+  }
+}
+
+spec fn keeps_every_record(before: Desk, after: Desk) -> Bool {
+  before.flights.size <= after.flights.size and every i, flight in before.flights {
+    is_same_trip(flight, after.flights[i])
+      and flight.cases.size <= after.flights[i].cases.size
+      and every j, case in flight.cases { keeps_record(case, after.flights[i].cases[j]) }
+  }
+}
+
+spec fn is_same_trip(a: Flight, b: Flight) -> Bool {
+  (a.id, a.number, a.origin, a.destination, a.airborne)
+    == (b.id, b.number, b.origin, b.destination, b.airborne)
+}
+
+spec fn gives_nothing(before: Desk, after: Desk) -> Bool {
+  every i, flight in after.flights {
+    every j, case in flight.cases {
+      if i < before.flights.size and j < before.flights[i].cases.size {
+        was = before.flights[i].cases[j]
+        case.given() == was.given() and has_chargeback(case) == has_chargeback(was)
+      } else {
+        case.given() == 0 and not has_chargeback(case)
+      }
+    }
+  }
+}
+
+// All of the desk is as it was, but for the cases of these receipts.
+spec fn changes_only_cases(before: Desk, after: Desk, receipts: [Text]) -> Bool {
+  after.flights.size == before.flights.size and every i, flight in before.flights {
+    is_same_trip(flight, after.flights[i])
+      and after.flights[i].service == flight.service
+      and after.flights[i].cases.size == flight.cases.size
+      and every j, case in flight.cases {
+        receipts.has(case.purchase.receipt) or after.flights[i].cases[j] == case
+      }
   }
 }
 
@@ -178,6 +220,27 @@ pub fn Desk.add_complaint(edit self, receipt: Str, complaint: Complaint) -> Bool
 }
 
 pub fn Desk.decide(edit self, receipt: Str, outcome: Outcome, note: Str, now: Minute) {
+  // A decision touches only its own receipt, and one that's refused touches nothing.
+  claim changes_only_cases(old self, self, [receipt])
+  claim if fails { identical(self, old self) } else { has_receipt(old @flights, receipt) }
+
+  // That case takes it as it was given, with the minutes that it has lost on its own flight.
+  claim every i, flight in old @flights {
+    every j, case in flight.cases {
+      made = Decision {
+        at: now,
+        outcome,
+        note,
+        lost: flight.service.tally(case.purchase.session).lost,
+      }
+
+      if case.purchase.receipt == receipt {
+        succeeds == (case.refusal(made) is none)
+          and (fails or gains_only(case, @flights[i].cases[j], :decided(made)))
+      }
+    }
+  }
+
   (i, j) = @locate(receipt) else fail Mismatch.unknown_receipt(receipt)
   edit flight = @flights[i]
   lost = flight.assess(flight.cases[j]).minutes.lost
@@ -191,13 +254,10 @@ pub fn Desk.confirm_outage(edit self, flight_id: Str, down: Span, cause: Str, no
 
 // Puts these cases in the queue, unless they're there already.
 pub fn Desk.enqueue(edit self, receipts: [Text], now: Minute) {
-  for edit flight in @flights {
-    for edit case in flight.cases {
-      if receipts.has(case.purchase.receipt) and case.status() != :open {
-        case.open(:queued_by_agent(now))
-      }
-    }
-  }
+  claim changes_only_cases(old self, self, receipts)
+  claim every i, flight in old @flights { is_queueing(flight, @flights[i], receipts, now) }
+
+  for edit flight in @flights { flight.enqueue(receipts, now) }
 }
 
 pub fn Desk.withdraw_outage(edit self, flight_id: Str, outage: Outage) {

@@ -2,7 +2,7 @@
 import json { Json }
 import ./case {
   Case, Event, Purchase, gains_only, has_chargeback, has_same_record, is_open, is_quiet,
-  loses_only_withdrawn, must_stay, wrote_in,
+  keeps_record, loses_only_withdrawn, must_stay, wrote_in,
 }
 import ./policy { Price, Usd }
 import ./service { Outage, Service, Tally, is_advertised, is_lost, is_usable, minutes_of }
@@ -224,6 +224,28 @@ pub fn Flight.add_purchase(edit self, purchase: Purchase, now: Minute) {
   }
 
   @cases.push(case)
+}
+
+// These receipts' cases are open. The rest, and those that were open already, are left alone.
+pub spec fn is_queueing(before: Flight, after: Flight, receipts: [Text], now: Minute) -> Bool {
+  after.cases.size == before.cases.size and every i, case in before.cases {
+    if receipts.has(case.purchase.receipt) and not is_open(case) {
+      is_open(after.cases[i]) and gains_only(case, after.cases[i], :queued_by_agent(now))
+    } else {
+      after.cases[i] == case
+    }
+  }
+}
+
+pub fn Flight.enqueue(edit self, receipts: [Text], now: Minute) {
+  claim is_queueing(old self, self, receipts, now)
+  claim every i, case in old @cases { keeps_record(case, @cases[i]) }
+
+  for edit case in @cases {
+    if receipts.has(case.purchase.receipt) and case.status() != :open {
+      case.open(:queued_by_agent(now))
+    }
+  }
 }
 
 // Returns the other buyers who lost at least one of the minutes that this one lost.
