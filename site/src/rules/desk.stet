@@ -1,9 +1,11 @@
 // The desk is all that the page saves: every flight, with its cases. It finds things by their ids,
 // and sees that nothing is added twice. Each `add_` returns false for a record that it already has.
 import json { Json }
-import ./case { Case, Complaint, Purchase, gains_only, has_chargeback, keeps_record }
+import ./case { Case, Complaint, Purchase, gains_only, has_chargeback, is_open, keeps_record }
 import ./decision { Decision, Outcome }
-import ./flight { Flight, is_queueing }
+import ./flight {
+  Flight, can_confirm, is_confirmation, is_logging, is_queueing, is_sale, is_withdrawal,
+}
 import ./service { Gap, Outage, Service }
 import ./span { Minute, Span }
 
@@ -87,6 +89,13 @@ spec fn changes_only_cases(before: Desk, after: Desk, receipts: [Text]) -> Bool 
   }
 }
 
+spec fn changes_only_flight(before: Desk, after: Desk, id: Str) -> Bool {
+  after.flights.size == before.flights.size
+    and every i, flight in before.flights { flight.id == id or after.flights[i] == flight }
+}
+
+spec fn overlaps(a: Span, b: Span) -> Bool { a.from < b.to and b.from < a.to }
+
 spec fn has_receipt(flights: [Flight], receipt: Str) -> Bool {
   any flight in flights {
     any case in flight.cases { case.purchase.receipt == receipt }
@@ -151,6 +160,11 @@ fn Desk.find_flight(self, id: Str) -> Int? { @flights.find_where(flight => fligh
 
 // Returns the positions of a purchase's flight, and of its case in that flight.
 pub fn Desk.locate(self, receipt: Str) -> (Int, Int)? {
+  claim match result {
+    some((i, j)) => @flights.get(i)?.cases.get(j)?.purchase.receipt == receipt
+    none => not has_receipt(@flights, receipt)
+  }
+
   for i, flight in @flights {
     if flight.cases.find_where(it => it.purchase.receipt == receipt) is some(j) { return (i, j) }
   }
@@ -171,6 +185,9 @@ pub fn Desk.add_flight(edit self, flight: Flight) -> Bool {
 }
 
 pub fn Desk.add_gap(edit self, flight_id: Str, gap: Gap) -> Bool {
+  claim changes_only_flight(old self, self, flight_id)
+  claim every i, flight in old @flights { @flights[i].cases == flight.cases }
+
   i = @find_flight(flight_id) else fail Mismatch.unknown_flight(flight_id)
   edit flight = @flights[i]
   if flight.airborne.overlap(gap.span) is none { fail Mismatch.not_in_flight(flight_id) }
@@ -180,6 +197,16 @@ pub fn Desk.add_gap(edit self, flight_id: Str, gap: Gap) -> Bool {
 }
 
 pub fn Desk.add_outage(edit self, flight_id: Str, down: Span, cause: Str, now: Minute) -> Bool {
+  spec line = Outage { span: down, source: :logged, cause }
+  claim changes_only_flight(old self, self, flight_id)
+  claim if fails or not result { identical(self, old self) }
+  claim every i, flight in old @flights {
+    if flight.id == flight_id {
+      is_new = overlaps(down, flight.airborne) and not flight.service.outages.has(line)
+      (succeeds and result) == is_new and (not is_new or is_logging(flight, @flights[i], line, now))
+    }
+  }
+
   i = @find_flight(flight_id) else fail Mismatch.unknown_flight(flight_id)
   edit flight = @flights[i]
   if flight.airborne.overlap(down) is none { fail Mismatch.not_in_flight(flight_id) }
@@ -189,10 +216,15 @@ pub fn Desk.add_outage(edit self, flight_id: Str, down: Span, cause: Str, now: M
 }
 
 pub fn Desk.add_purchase(edit self, flight_id: Str, purchase: Purchase, now: Minute) -> Bool {
-  claim if any flight in old @flights {
-    any case in flight.cases { case.purchase.receipt == purchase.receipt }
-  } {
-    identical(self, old self)
+  claim changes_only_flight(old self, self, flight_id)
+  claim if has_receipt(old @flights, purchase.receipt) {
+    identical(self, old self) and (fails or not result)
+  } else {
+    every i, flight in old @flights {
+      if flight.id == flight_id {
+        succeeds and result and is_sale(flight, @flights[i], purchase, now)
+      }
+    }
   }
 
   if @locate(purchase.receipt) is some((i, j)) {
@@ -206,6 +238,22 @@ pub fn Desk.add_purchase(edit self, flight_id: Str, purchase: Purchase, now: Min
 }
 
 pub fn Desk.add_complaint(edit self, receipt: Str, complaint: Complaint) -> Bool {
+  claim changes_only_cases(old self, self, [receipt])
+  claim if fails or not result { identical(self, old self) }
+
+  // A new claim opens its case, and one that's loaded again doesn't.
+  claim every i, flight in old @flights {
+    every j, case in flight.cases {
+      if case.purchase.receipt == receipt {
+        after = @flights[i].cases[j]
+        is_new = (complaint.reported is not some(down) or overlaps(down, flight.airborne))
+          and every event in case.history { event is not :wrote(known) or known.id != complaint.id }
+        (succeeds and result) == is_new
+          and (not is_new or (is_open(after) and gains_only(case, after, :wrote(complaint))))
+      }
+    }
+  }
+
   (i, j) = @locate(receipt) else fail Mismatch.unknown_receipt(receipt)
   edit flight = @flights[i]
   if complaint.reported is some(down) and flight.airborne.overlap(down) is none {
@@ -248,6 +296,16 @@ pub fn Desk.decide(edit self, receipt: Str, outcome: Outcome, note: Str, now: Mi
 }
 
 pub fn Desk.confirm_outage(edit self, flight_id: Str, down: Span, cause: Str, now: Minute) {
+  spec outage = Outage { span: down, source: :confirmed, cause }
+  claim changes_only_flight(old self, self, flight_id)
+  claim if fails { identical(self, old self) }
+  claim every i, flight in old @flights {
+    if flight.id == flight_id {
+      succeeds == can_confirm(flight, down)
+        and (fails or is_confirmation(flight, @flights[i], outage, now))
+    }
+  }
+
   i = @find_flight(flight_id) else fail Mismatch.unknown_flight(flight_id)
   @flights[i].confirm_outage(down, cause, now)
 }
@@ -261,5 +319,10 @@ pub fn Desk.enqueue(edit self, receipts: [Text], now: Minute) {
 }
 
 pub fn Desk.withdraw_outage(edit self, flight_id: Str, outage: Outage) {
+  claim changes_only_flight(old self, self, flight_id)
+  claim every i, flight in old @flights {
+    if flight.id == flight_id { is_withdrawal(flight, @flights[i], outage) }
+  }
+
   if @find_flight(flight_id) is some(i) { @flights[i].withdraw_outage(outage) }
 }

@@ -85,6 +85,13 @@ pub spec fn has_same_records(before: Flight, after: Flight) -> Bool {
     and every i, case in before.cases { has_same_record(case, after.cases[i]) }
 }
 
+// An outage is taken if it's during the flight, and has a minute that the records call usable.
+pub spec fn can_confirm(flight: Flight, down: Span) -> Bool {
+  flight.airborne.from <= down.from
+    and down.to <= flight.airborne.to
+    and any minute in down.from..down.to { is_usable(flight.service, minute) }
+}
+
 // Every claim from the flight is open, so is every affected buyer, and the rest are left alone.
 pub spec fn is_confirmation(before: Flight, after: Flight, outage: Outage, now: Minute) -> Bool {
   after.service.outages == before.service.outages + [outage]
@@ -101,9 +108,7 @@ pub spec fn is_confirmation(before: Flight, after: Flight, outage: Outage, now: 
 
 // Adds an outage that the log missed.
 pub fn Flight.confirm_outage(edit self, down: Span, cause: Str, now: Minute) {
-  // It's taken if it's during the flight, and has a minute that the records call usable.
-  spec is_in_flight = (old @airborne).from <= down.from and down.to <= (old @airborne).to
-  claim succeeds == (is_in_flight and (old @service).tally(down).usable > 0)
+  claim succeeds == can_confirm(old self, down)
   claim if fails {
     identical(self, old self)
   } else {
