@@ -272,6 +272,7 @@ pub spec fn loses_only_withdrawn(before: Case, after: Case, on_record: [Outage])
 pub fn Case.forget_withdrawn(edit self, on_record: [Outage], lost: Size) {
   claim has_same_record(old self, self) and loses_only_withdrawn(old self, self, on_record)
   claim is_open(self) == must_stay(old self, on_record, lost)
+  claim if @history.last() is some(:decided(latest)) { self == old self or latest.lost >= lost }
 
   start = @wait_start()
   var reasons = @history[start..].filter(event => still_stands(event, on_record))

@@ -4,7 +4,8 @@ import json { Json }
 import ./case { Case, Complaint, Purchase, gains_only, has_chargeback, is_open, keeps_record }
 import ./decision { Decision, Outcome }
 import ./flight {
-  Flight, can_confirm, is_confirmation, is_logging, is_queueing, is_sale, is_withdrawal,
+  Flight, can_confirm, is_confirmation, is_logging, is_queueing, is_sale, is_up_to_date,
+  is_withdrawal,
 }
 import ./service { Gap, Outage, Service }
 import ./span { Minute, Span }
@@ -17,6 +18,12 @@ pub type Desk { pub readonly flights: List<Flight> = [] }
   claim every method { keeps_every_record(old self, self) }
   // Only a decision gives money or records a chargeback.
   claim every method except [decide] { gives_nothing(old self, self) }
+  // No change leaves a case closed on less lost time than the records now show.
+  claim every method {
+    every i, flight in @flights {
+      if i >= old @flights.size or is_up_to_date((old @flights)[i]) { is_up_to_date(flight) }
+    }
+  }
 
 pub Desk is Json
 

@@ -51,6 +51,15 @@ spec fn lost_time(service: Service, case: Case) -> Int {
   minutes_of(case.purchase.session).count(minute => is_lost(service, minute))
 }
 
+// No case is closed on less lost time than the records show.
+pub spec fn is_up_to_date(flight: Flight) -> Bool {
+  every case in flight.cases {
+    if case.history.last() is some(:decided(latest)) {
+      latest.lost >= lost_time(flight.service, case)
+    }
+  }
+}
+
 // This holds across flights, and whatever either passenger has written or been paid.
 pub proof fn same_loss_same_suggestion(flight_a: Flight, a: Case, flight_b: Flight, b: Case) {
   spec is_same_purchase =
@@ -116,6 +125,7 @@ pub fn Flight.confirm_outage(edit self, down: Span, cause: Str, now: Minute) {
   }
 
   claim has_same_records(old self, self)
+  claim if is_up_to_date(old self) { is_up_to_date(self) }
 
   if @airborne.overlap(down) != down { fail OutageRefusal.outside_flight }
   if @service.tally(down).usable == 0 { fail OutageRefusal.nothing_new }
@@ -128,6 +138,13 @@ pub fn Flight.confirm_outage(edit self, down: Span, cause: Str, now: Minute) {
   }
 
   @service.outages.push(outage)
+  prove every case in old @cases {
+    if not is_affected(old @service, case.purchase.session, down) {
+      lost_time(@service, case) <= lost_time(old @service, case)
+    }
+  } by {
+    loses_no_more(old @service, @service, case)
+  }
 }
 
 // That outage goes, unless it's from the log, and so do the cases that were waiting only for it.
@@ -148,8 +165,13 @@ pub fn Flight.withdraw_outage(edit self, outage: Outage) {
 
   // What was paid because of it still counts against the price.
   claim has_same_records(old self, self)
+  claim if is_up_to_date(old self) { is_up_to_date(self) }
 
   @service.outages.retain(it => it.source == :logged or it != outage)
+  prove every case in @cases { lost_time(@service, case) <= lost_time(old @service, case) } by {
+    loses_no_more(old @service, @service, case)
+  }
+
   for edit case in @cases {
     case.forget_withdrawn(@service.outages, @service.tally(case.purchase.session).lost)
   }
@@ -187,6 +209,7 @@ pub spec fn is_logging(before: Flight, after: Flight, outage: Outage, now: Minut
 pub fn Flight.log_outage(edit self, down: Span, cause: Str, now: Minute) {
   claim is_logging(old self, self, Outage { span: down, source: :logged, cause }, now)
   claim has_same_records(old self, self)
+  claim if is_up_to_date(old self) { is_up_to_date(self) }
 
   outage = Outage { span: down, source: :logged, cause }
   for edit case in @cases {
@@ -264,4 +287,12 @@ pub fn Flight.fellow_buyers(self, case: Case) -> List<Case> {
 // Returns the receipts of those among `cases` who are due something, and whom nobody has looked at.
 pub fn Flight.overlooked(self, cases: [Case]) -> List<Text> {
   cases.filter(it => it.status() == :quiet and @assess(it).due > 0).map(it => it.purchase.receipt)
+}
+
+proof fn loses_no_more(before: Service, after: Service, case: Case) {
+  require every minute in case.purchase.session.from..case.purchase.session.to {
+    if is_lost(after, minute) { is_lost(before, minute) }
+  }
+
+  claim lost_time(after, case) <= lost_time(before, case)
 }

@@ -162,3 +162,18 @@ test "in any order of events, no case stays decided on less lost time than is kn
     }
   }
 }
+
+test "once every confirmed outage is withdrawn, the queue is as if there had been none" (
+  steps: List<Step>,
+) {
+  var on = flight(), never_confirmed = flight()
+  for step in steps.filter(it => it is not :pay(_) | :credit(_)) {
+    take_step(edit on, step) catch _ { continue }
+    if step is not :confirm(_) | :withdraw(_) { take_step(edit never_confirmed, step) }
+  }
+
+  for _ in steps { take_step(edit on, :withdraw(0)) }
+
+  expect on.service == never_confirmed.service
+  expect on.cases.map(it => it.status()) == never_confirmed.cases.map(it => it.status())
+}
