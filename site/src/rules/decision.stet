@@ -59,9 +59,23 @@ pub fn Decision.lacks_reason(self) -> Bool {
     and @note.chars.all(c => c.is_space() or unicode.is_default_ignorable(c))
 }
 
+// Nobody who lost time is told that they didn't, and nobody who's owed is told that they've been
+// repaid.
+pub spec fn is_borne_out(reason: Reason, assessment: Assessment, given: Usd) -> Bool {
+  if assessment.minutes.lost > 0 and reason is :advertised_gap | :no_outage | :slow { return false }
+  match reason {
+    :already_repaid => assessment.suggested > 0 and given >= assessment.suggested
+    :advertised_gap => assessment.minutes.advertised > 0
+    :no_outage | :slow => assessment.minutes.usable > 0
+    :charged_back | :other => true
+  }
+}
+
 // Whether the records allow this reason, so that a passenger isn't told something untrue.
 // `given` is the refunds and credits so far.
 pub fn Reason.fits(self, assessment: Assessment, given: Usd) -> Bool {
+  claim result == is_borne_out(self, assessment, given)
+
   minutes = assessment.minutes
   match self {
     :already_repaid => 0 < assessment.suggested <= given

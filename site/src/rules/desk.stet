@@ -2,7 +2,7 @@
 // and sees that nothing is added twice. Each `add_` returns false for a record that it already has.
 import json { Json }
 import ./case { Case, Complaint, Purchase, gains_only, has_chargeback, is_open, keeps_record }
-import ./decision { Decision, Outcome }
+import ./decision { Decision, Outcome, is_borne_out }
 import ./flight {
   Flight, can_confirm, is_confirmation, is_logging, is_queueing, is_sale, is_up_to_date,
   is_withdrawal,
@@ -159,6 +159,9 @@ pub Mismatch is Shown {
   }
 }
 
+// The form doesn't offer such a reason, but another tab may have changed the records under it.
+pub type UntrueReason {}
+
 pub fn Desk.new() -> Desk { Desk {} }
 
 pub fn Desk.flight(self, id: Str) -> read Flight? { @flights[try @find_flight(id)] }
@@ -290,7 +293,9 @@ pub fn Desk.decide(edit self, receipt: Str, outcome: Outcome, note: Str, now: Mi
       }
 
       if case.purchase.receipt == receipt {
-        succeeds == (case.refusal(made) is none)
+        is_true =
+          outcome is not :decline(reason) or is_borne_out(reason, flight.assess(case), case.given())
+        succeeds == (is_true and case.refusal(made) is none)
           and (fails or gains_only(case, @flights[i].cases[j], :decided(made)))
       }
     }
@@ -298,8 +303,12 @@ pub fn Desk.decide(edit self, receipt: Str, outcome: Outcome, note: Str, now: Mi
 
   (i, j) = @locate(receipt) else fail Mismatch.unknown_receipt(receipt)
   edit flight = @flights[i]
-  lost = flight.assess(flight.cases[j]).minutes.lost
-  flight.cases[j].decide(Decision { at: now, outcome, note, lost })
+  assessment = flight.assess(flight.cases[j])
+  if outcome is :decline(reason) and not reason.fits(assessment, flight.cases[j].given()) {
+    fail UntrueReason {}
+  }
+
+  flight.cases[j].decide(Decision { at: now, outcome, note, lost: assessment.minutes.lost })
 }
 
 pub fn Desk.confirm_outage(edit self, flight_id: Str, down: Span, cause: Str, now: Minute) {

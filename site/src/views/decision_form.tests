@@ -166,6 +166,17 @@ test "a tab that hasn't heard of a payment can't make it again" {
   expect second.texts(css(".shares li"))[0] == "Refunded $8.50"
 }
 
+test "a tab that hasn't heard of an outage can't tell the passenger that there was none" {
+  first = open_tab("/flights/ZQ260-0106?from=07:05&to=08:10", browser: "other")
+  second = open_tab("/claims/R-2602")
+  first.click("Confirm outage")
+  second.store(:local, "desk", first.stored(:local, "desk"), is_heard: false)
+  expect second.value("Reason") == "no_outage"
+  second.click("Decline and close")
+  expect second.is_visible("This case was just changed in another tab, so nothing was done.")
+  expect second.stored(:local, "desk") == first.stored(:local, "desk")
+}
+
 test "Undo can't erase another tab's work" {
   (first, second) = (open_tab("/claims/R-1005", browser: "other"), open_tab("/"))
   first.click("Pay $7.34")
