@@ -155,7 +155,11 @@ pub fn Case.complaints(self) -> List<Complaint> {
 // The times at which the passenger says that the internet was down.
 pub fn Case.reports(self) -> List<Span> { @complaints().filter_map(it => it.reported) }
 
-pub fn Case.decisions(self) -> List<Decision> { @history.filter_map(decision_in) }
+pub fn Case.decisions(self) -> List<Decision> {
+  claim result.map(it => Event.decided(it)) == @history.filter(event => event is :decided(_))
+
+  @history.filter_map(decision_in)
+}
 
 fn decision_in(event: Event) -> Decision? {
   if event is :decided(decision) { decision } else { none }

@@ -276,8 +276,16 @@ pub fn Flight.enqueue(edit self, receipts: [Text], now: Minute) {
   }
 }
 
+spec fn is_fellow(service: Service, own: Purchase, other: Purchase) -> Bool {
+  other.receipt != own.receipt and any minute in own.session.from..own.session.to {
+    is_during(other.session, minute) and is_lost(service, minute)
+  }
+}
+
 // Returns the other buyers who lost at least one of the minutes that this one lost.
 pub fn Flight.fellow_buyers(self, case: Case) -> List<Case> {
+  claim result == @cases.filter(other => is_fellow(@service, case.purchase, other.purchase))
+
   @cases.filter(other => {
     shared = other.purchase.session.overlap(case.purchase.session) else return false
     other.purchase.receipt != case.purchase.receipt and @service.tally(shared).lost > 0
@@ -286,6 +294,10 @@ pub fn Flight.fellow_buyers(self, case: Case) -> List<Case> {
 
 // Returns the receipts of those among `cases` who are due something, and whom nobody has looked at.
 pub fn Flight.overlooked(self, cases: [Case]) -> List<Text> {
+  spec silent =
+    cases.filter(it => is_quiet(it) and it.purchase.price > 0 and lost_time(@service, it) > 0)
+  claim result == silent.map(it => it.purchase.receipt)
+
   cases.filter(it => it.status() == :quiet and @assess(it).due > 0).map(it => it.purchase.receipt)
 }
 

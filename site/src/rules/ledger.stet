@@ -1,7 +1,7 @@
 // Every decision on the desk, as rows for a table or a spreadsheet.
 import csv
 import fields
-import ./case { Purchase }
+import ./case { Case, Event, Purchase }
 import ./decision { Decision }
 import ./desk { Desk }
 import ./policy { Usd }
@@ -24,18 +24,47 @@ pub data Line {
 pub Line is fields.Fields
 Line is csv.Csv
 
+spec fn refund_in(event: Event) -> Usd {
+  if event is :decided(decision) and decision.outcome is :refund(amount) { amount } else { 0 }
+}
+
+spec fn credit_in(event: Event) -> Usd {
+  if event is :decided(decision) and decision.outcome is :credit(amount) { amount } else { 0 }
+}
+
+spec fn refunds(cases: [Case]) -> Usd { cases.sum(case => case.history.sum(refund_in)) }
+spec fn credits(cases: [Case]) -> Usd { cases.sum(case => case.history.sum(credit_in)) }
+
 // The latest comes first.
 pub fn lines(desk: Desk) -> List<Line> {
+  // There are as many lines as decisions, and they add up to all that was refunded and credited.
+  claim result.size == desk.flights.sum(
+    flight => flight.cases.sum(case => case.history.count(it => it is :decided(_)))
+  )
+  claim result.sum(line => line.refunded) == desk.flights.sum(it => refunds(it.cases))
+  claim result.sum(line => line.credited) == desk.flights.sum(it => credits(it.cases))
+
   var found = List<Line>()
   for flight in desk.flights {
-    for case in flight.cases {
-      for i, decision in case.decisions() {
-        found.push(line_for(flight.id, case.purchase, i + 1, decision))
-      }
-    }
+    for case in flight.cases { found.append(lines_for(flight.id, case)) }
   }
 
   found.sorted_by(line => line.decided.minute).reversed()
+}
+
+fn lines_for(flight: Str, case: Case) -> List<Line> {
+  claim result.size == case.history.count(it => it is :decided(_))
+  claim result.sum(line => line.refunded) == case.history.sum(refund_in)
+  claim result.sum(line => line.credited) == case.history.sum(credit_in)
+
+  var found = List<Line>()
+  for event in case.history {
+    if event is :decided(decision) {
+      found.push(line_for(flight, case.purchase, found.size + 1, decision))
+    }
+  }
+
+  found
 }
 
 fn line_for(flight: Str, purchase: Purchase, number: Int, decision: Decision) -> Line {

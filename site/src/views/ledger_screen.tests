@@ -35,3 +35,12 @@ test "the download has a row for each decision" {
   expect rows[3].join("|")
     == "R-8802/1|2027-01-04 14:20|Claire Dubois|R-8802|ZQ881-0103|Credited|70|15.00|0.00|3.00|"
 }
+
+test "a receipt's decisions are numbered in order, whatever else is in its history" {
+  tab = open_tab("/claims/R-8802")
+  tab.click("Pay $2.84")
+  tab.click("Ledger")
+  tab.click("Download all as CSV")
+  expect csv.rows(tab.downloads()[0].text(), ',')[1..].map(row => row[0])
+    == ["R-8802/2", "R-1003/1", "R-1002/1", "R-8802/1", "R-5102/1"]
+}
