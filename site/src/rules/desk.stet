@@ -38,110 +38,6 @@ pub Desk is StandIn {
   }
 }
 
-spec fn has_one_case_per_receipt(flights: [Flight]) -> Bool {
-  every i, flight in flights {
-    every j, case in flight.cases {
-      every k, other_flight in flights {
-        every l, other in other_flight.cases {
-          if case.purchase.receipt == other.purchase.receipt { i == k and j == l }
-        }
-      }
-    }
-  }
-}
-
-spec fn has_one_flight_per_id(flights: [Flight]) -> Bool {
-  every i, flight in flights {
-    every k, other in flights {
-      if flight.id == other.id { i == k }
-    }
-  }
-}
-
-spec fn keeps_every_record(before: Desk, after: Desk) -> Bool {
-  before.flights.size <= after.flights.size and every i, flight in before.flights {
-    is_same_trip(flight, after.flights[i])
-      and flight.cases.size <= after.flights[i].cases.size
-      and every j, case in flight.cases { keeps_record(case, after.flights[i].cases[j]) }
-  }
-}
-
-spec fn is_same_trip(a: Flight, b: Flight) -> Bool {
-  (a.id, a.number, a.origin, a.destination, a.airborne)
-    == (b.id, b.number, b.origin, b.destination, b.airborne)
-}
-
-spec fn gives_nothing(before: Desk, after: Desk) -> Bool {
-  every i, flight in after.flights {
-    every j, case in flight.cases {
-      if i < before.flights.size and j < before.flights[i].cases.size {
-        was = before.flights[i].cases[j]
-        case.given() == was.given() and has_chargeback(case) == has_chargeback(was)
-      } else {
-        case.given() == 0 and not has_chargeback(case)
-      }
-    }
-  }
-}
-
-// All of the desk is as it was, but for the cases of these receipts.
-spec fn changes_only_cases(before: Desk, after: Desk, receipts: [Text]) -> Bool {
-  after.flights.size == before.flights.size and every i, flight in before.flights {
-    is_same_trip(flight, after.flights[i])
-      and after.flights[i].service == flight.service
-      and after.flights[i].cases.size == flight.cases.size
-      and every j, case in flight.cases {
-        receipts.has(case.purchase.receipt) or after.flights[i].cases[j] == case
-      }
-  }
-}
-
-spec fn changes_only_flight(before: Desk, after: Desk, id: Str) -> Bool {
-  after.flights.size == before.flights.size
-    and every i, flight in before.flights { flight.id == id or after.flights[i] == flight }
-}
-
-spec fn overlaps(a: Span, b: Span) -> Bool { a.from < b.to and b.from < a.to }
-
-spec fn has_receipt(flights: [Flight], receipt: Str) -> Bool {
-  any flight in flights {
-    any case in flight.cases { case.purchase.receipt == receipt }
-  }
-}
-
-// This runs each time that a saved desk is read, so it can't afford to compare every pair.
-fn has_no_repeats(flights: [Flight]) -> Bool {
-  claim result == (has_one_case_per_receipt(flights) and has_one_flight_per_id(flights))
-
-  var ids = Set<Text>(), receipts = Set<Text>()
-  for i, flight in flights {
-    invariant has_one_case_per_receipt(flights[..i]) and has_one_flight_per_id(flights[..i])
-    invariant every id: Text {
-      ids.has(id) == any k in 0..i { flights[k].id == id }
-    }
-
-    invariant every receipt: Text { receipts.has(receipt) == has_receipt(flights[..i], receipt) }
-
-    if not ids.add(flight.id) { return false }
-    for j, case in flight.cases {
-      invariant flight.cases[..j].all_distinct(it => it.purchase.receipt)
-      invariant every l in 0..j {
-        not has_receipt(flights[..i], flight.cases[l].purchase.receipt)
-      }
-
-      invariant every receipt: Text {
-        receipts.has(receipt)
-          == (has_receipt(flights[..i], receipt)
-            or any l in 0..j { flight.cases[l].purchase.receipt == receipt })
-      }
-
-      if not receipts.add(case.purchase.receipt) { return false }
-    }
-  }
-
-  true
-}
-
 pub type Mismatch =
   | unknown_flight(Text)
   | unknown_receipt(Text)
@@ -341,4 +237,109 @@ pub fn Desk.withdraw_outage(edit self, flight_id: Str, outage: Outage) {
   }
 
   if @find_flight(flight_id) is some(i) { @flights[i].withdraw_outage(outage) }
+}
+
+// This runs each time that a saved desk is read, so it can't afford to compare every pair.
+fn has_no_repeats(flights: [Flight]) -> Bool {
+  claim result == (has_one_case_per_receipt(flights) and has_one_flight_per_id(flights))
+
+  var ids = Set<Text>(), receipts = Set<Text>()
+  for i, flight in flights {
+    invariant has_one_case_per_receipt(flights[..i]) and has_one_flight_per_id(flights[..i])
+    invariant every id: Text {
+      ids.has(id) == any k in 0..i { flights[k].id == id }
+    }
+
+    invariant every receipt: Text { receipts.has(receipt) == has_receipt(flights[..i], receipt) }
+
+    if not ids.add(flight.id) { return false }
+    for j, case in flight.cases {
+      invariant flight.cases[..j].all_distinct(it => it.purchase.receipt)
+      invariant every l in 0..j {
+        not has_receipt(flights[..i], flight.cases[l].purchase.receipt)
+      }
+
+      invariant every receipt: Text {
+        receipts.has(receipt)
+          == (has_receipt(flights[..i], receipt)
+            or any l in 0..j { flight.cases[l].purchase.receipt == receipt })
+      }
+
+      if not receipts.add(case.purchase.receipt) { return false }
+    }
+  }
+
+  true
+}
+
+// The rest are the terms that the claims above use.
+spec fn has_one_case_per_receipt(flights: [Flight]) -> Bool {
+  every i, flight in flights {
+    every j, case in flight.cases {
+      every k, other_flight in flights {
+        every l, other in other_flight.cases {
+          if case.purchase.receipt == other.purchase.receipt { i == k and j == l }
+        }
+      }
+    }
+  }
+}
+
+spec fn has_one_flight_per_id(flights: [Flight]) -> Bool {
+  every i, flight in flights {
+    every k, other in flights {
+      if flight.id == other.id { i == k }
+    }
+  }
+}
+
+spec fn keeps_every_record(before: Desk, after: Desk) -> Bool {
+  before.flights.size <= after.flights.size and every i, flight in before.flights {
+    is_same_trip(flight, after.flights[i])
+      and flight.cases.size <= after.flights[i].cases.size
+      and every j, case in flight.cases { keeps_record(case, after.flights[i].cases[j]) }
+  }
+}
+
+spec fn is_same_trip(a: Flight, b: Flight) -> Bool {
+  (a.id, a.number, a.origin, a.destination, a.airborne)
+    == (b.id, b.number, b.origin, b.destination, b.airborne)
+}
+
+spec fn gives_nothing(before: Desk, after: Desk) -> Bool {
+  every i, flight in after.flights {
+    every j, case in flight.cases {
+      if i < before.flights.size and j < before.flights[i].cases.size {
+        was = before.flights[i].cases[j]
+        case.given() == was.given() and has_chargeback(case) == has_chargeback(was)
+      } else {
+        case.given() == 0 and not has_chargeback(case)
+      }
+    }
+  }
+}
+
+// All of the desk is as it was, but for the cases of these receipts.
+spec fn changes_only_cases(before: Desk, after: Desk, receipts: [Text]) -> Bool {
+  after.flights.size == before.flights.size and every i, flight in before.flights {
+    is_same_trip(flight, after.flights[i])
+      and after.flights[i].service == flight.service
+      and after.flights[i].cases.size == flight.cases.size
+      and every j, case in flight.cases {
+        receipts.has(case.purchase.receipt) or after.flights[i].cases[j] == case
+      }
+  }
+}
+
+spec fn changes_only_flight(before: Desk, after: Desk, id: Str) -> Bool {
+  after.flights.size == before.flights.size
+    and every i, flight in before.flights { flight.id == id or after.flights[i] == flight }
+}
+
+spec fn overlaps(a: Span, b: Span) -> Bool { a.from < b.to and b.from < a.to }
+
+spec fn has_receipt(flights: [Flight], receipt: Str) -> Bool {
+  any flight in flights {
+    any case in flight.cases { case.purchase.receipt == receipt }
+  }
 }

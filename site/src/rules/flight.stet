@@ -168,9 +168,7 @@ pub fn Flight.withdraw_outage(edit self, outage: Outage) {
   claim if is_up_to_date(old self) { is_up_to_date(self) }
 
   @service.outages.retain(it => it.source == :logged or it != outage)
-  prove every case in @cases { lost_time(@service, case) <= lost_time(old @service, case) } by {
-    loses_no_more(old @service, @service, case)
-  }
+  prove every case in @cases { lost_time(@service, case) <= lost_time(old @service, case) }
 
   for edit case in @cases {
     case.forget_withdrawn(@service.outages, @service.tally(case.purchase.session).lost)
