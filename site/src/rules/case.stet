@@ -72,6 +72,14 @@ pub spec fn has_chargeback(case: Case) -> Bool {
   }
 }
 
+pub spec fn refund_in(event: Event) -> Usd {
+  if event is :decided(decision) and decision.outcome is :refund(amount) { amount } else { 0 }
+}
+
+pub spec fn credit_in(event: Event) -> Usd {
+  if event is :decided(decision) and decision.outcome is :credit(amount) { amount } else { 0 }
+}
+
 // What people have done: the letters, the decisions, and each time that an agent queued the case.
 pub spec fn acts(case: Case) -> [Event] { case.history.filter(is_act) }
 
@@ -128,7 +136,11 @@ pub fn Case.status(self) -> Status {
 }
 
 // The refunds and credits so far.
-pub fn Case.given(self) -> Usd { @history.sum(given_by) }
+pub fn Case.given(self) -> Usd {
+  claim result == @history.sum(event => refund_in(event) + credit_in(event))
+
+  @history.sum(given_by)
+}
 
 // Whether the card's issuer has returned the whole price.
 pub fn Case.is_charged_back(self) -> Bool {

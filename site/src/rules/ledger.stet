@@ -1,7 +1,7 @@
 // Every decision on the desk, as rows for a table or a spreadsheet.
 import csv
 import fields
-import ./case { Case, Event, Purchase }
+import ./case { Case, Purchase, credit_in, refund_in }
 import ./decision { Decision }
 import ./desk { Desk }
 import ./policy { Usd }
@@ -23,14 +23,6 @@ pub data Line {
 
 pub Line is fields.Fields
 Line is csv.Csv
-
-spec fn refund_in(event: Event) -> Usd {
-  if event is :decided(decision) and decision.outcome is :refund(amount) { amount } else { 0 }
-}
-
-spec fn credit_in(event: Event) -> Usd {
-  if event is :decided(decision) and decision.outcome is :credit(amount) { amount } else { 0 }
-}
 
 spec fn refunds(cases: [Case]) -> Usd { cases.sum(case => case.history.sum(refund_in)) }
 spec fn credits(cases: [Case]) -> Usd { cases.sum(case => case.history.sum(credit_in)) }
