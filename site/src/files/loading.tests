@@ -68,6 +68,17 @@ test "times that make no sense are refused" {
   ) == ["Line 2: give both down_from and down_to, or neither."]
 }
 
+test "a row may last just under a day, and cost just $10,000" {
+  expect problems_of(outages.replace("05 00:30", "05 23:29")) == []
+  expect problems_of(outages.replace("05 00:30", "05 23:30"))
+    == ["Line 2: that lasts a day or more, so a date must be wrong."]
+
+  another = purchases.replace("R-1", "R-2")
+  expect problems_of(another.replace(",24,", ",10000,")) == []
+  expect problems_of(another.replace(",24,", ",10000.01,"))
+    == ["Line 2: price must be from 0 to 10000."]
+}
+
 test "a file that isn't one of the five says what it lacks" {
   expect problems_of(purchases.replace("price", "cost"))
     == ["To load as purchases, it needs a column for price."]

@@ -22,3 +22,19 @@ test "a total in a reply is all that the passenger has had back, from anyone" (p
     expect total.starts_with("${from_airline + from_issuer} back")
   }
 }
+
+test "every decline tells the passenger why" {
+  reason = Reason.all[each(0..Reason.all.size)]
+  decision =
+    decided(:decline(reason), note: if reason == :other { "It's a duplicate." } else { "" })
+  words = match reason {
+    :already_repaid => "already been repaid"
+    :advertised_gap => "a coverage gap"
+    :no_outage => "no outage"
+    :slow => "can't promise a speed"
+    :charged_back => "reversed the charge"
+    :other => "It's a duplicate."
+  }
+
+  expect write(empty_flight(), Case(purchase("R-1", span(0, 600))), decision).contains(words)
+}

@@ -50,6 +50,9 @@ test "a decline offers only reasons that fit the records, and another needs a no
   tab.type("Note to the passenger", "Your company was refunded.")
   tab.click("Decline and close")
   expect tab.texts(css("article header .badge")) == ["Declined"]
+  expect tab.texts(css(".history p"))[0] == "85 min lost on record. Your company was refunded."
+  tab.click("Ledger")
+  expect tab.has_text(css("tbody tr:nth-child(1)"), "Your company was refunded.")
 }
 
 test "a claim about an advertised gap starts out as a decline for that reason" {
@@ -155,6 +158,20 @@ test "Undo takes decisions back, latest first" {
   tab.click("Undo")
   expect tab.is_visible("Undid the decision on R-1001.") and tab.is_visible("Open (9)")
   expect tab.is_disabled("Undo")
+}
+
+test "Undo goes back 20 changes, and no further" {
+  set_time_limit(120s)
+  tab = open_tab("/claims/R-1002")
+  for change in 0..21 {
+    tab.click(if change % 2 == 0 { "Reopen" } else { "Keep the decision" })
+  }
+
+  for _ in 0..20 { tab.click("Undo") }
+
+  expect tab.is_disabled("Undo")
+  expect tab.texts(css(".history b"))
+    == ["Put in the queue by an agent", "Refunded $8.50", "Claim C-203 received"]
 }
 
 test "a tab that hasn't heard of a payment can't make it again" {

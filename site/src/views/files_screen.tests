@@ -45,6 +45,23 @@ test "a late log reopens the claim that it changes, and its bad row is named" {
   expect tab.texts(css(".reports p")) == ["Line 3: there's no flight ZQ9."]
   tab.visit("/claims/R-5102")
   expect tab.is_visible("Pay $4.75")
+  expect tab.texts(css(".entry strong")).last() == "Leilani Kealoha"
+}
+
+test "a late purchase is queued if a confirmed outage hit it, and not if only the log did" {
+  tab = open_tab("/flights/ZQ104-0104?from=02:45&to=03:40")
+  tab.click("Confirm outage")
+  tab.click("Files")
+  purchases = """
+    receipt,flight,passenger,seat,plan,price,bought
+    R-1012,ZQ104-0104,Ada Byrne,1A,hour,8.00,2027-01-05 03:10
+    R-1013,ZQ104-0104,Ben Cole,1B,hour,8.00,2027-01-04 23:50
+    """
+
+  drop(tab, "late.csv", purchases)
+  expect tab.texts(css(".reports b")) == ["late.csv: 2 added, 0 already loaded"]
+  tab.visit("/claims/R-1012")
+  expect tab.is_visible("Pay $4.00") and tab.is_visible("Open (16)")
 }
 
 test "a file that isn't text gets advice" {

@@ -32,6 +32,7 @@ test "the download has a row for each decision" {
   tab.click("Download all as CSV")
   rows = csv.rows(tab.downloads()[0].text(), ',')
   expect rows.size == 5
+  expect tab.downloads()[0].body.starts_with("\u{feff}")
   expect rows[3].join("|")
     == "R-8802/1|2027-01-04 14:20|Claire Dubois|R-8802|ZQ881-0103|Credited|70|15.00|0.00|3.00|"
 }

@@ -43,6 +43,7 @@ test "a reopened claim is paid just the difference" {
   tab.click(css(".buyer a", text: "Tomas Lindqvist"))
   expect tab.texts(css(".suggested")) == ["$14.00"]
   expect tab.texts(css(".history b"))[0] == "Outage confirmed for 02:45–03:40"
+  expect tab.texts(css(".history p"))[0] == "Passenger reports"
   tab.click("Pay $5.50")
   expect tab.texts(css(".shares li")) == ["Refunded $14.00", "Rest of the price $10.00"]
   expect tab.texts(css("article header .badge")) == ["$14.00 in all"]

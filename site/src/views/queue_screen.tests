@@ -1,4 +1,4 @@
-import test_tabs { css, open_tab }
+import test_tabs { css, open_tab, wait }
 
 with test_tabs
 
@@ -14,6 +14,21 @@ test "the queue lists the open claims, oldest first, with what each is due" {
     == ["ZQ 104 · 85 min lost", "ZQ 104 · 55 min lost", "ZQ 881 · 255 min lost"]
   expect tab.texts(css(".entry .badge"))[5..7] == ["New claim", "Wrote again"]
   expect tab.texts(css("h1")) == ["Amara Okafor"]
+}
+
+test "a case joins the back of the queue, and one that's already waiting keeps its place" {
+  tab = open_tab("/claims/R-5102")
+  waiting = tab.texts(css(".entry strong"))
+  tab.click("Reopen")
+  wait(1m)
+  tab.visit("/flights/ZQ104-0104?from=04:00&to=04:10")
+  tab.click("Confirm outage")
+  tab.click("Queue")
+  expect tab.texts(css(".entry strong"))
+    == waiting + [
+      "Leilani Kealoha", "Tomas Lindqvist", "Priya Raman", "Gabriel Costa", "Noor Haddad",
+      "Jonas Weber", "Sofia Marchetti",
+    ]
 }
 
 test "decided cases have their own list, with the latest first" {
