@@ -50,15 +50,24 @@ and its suggestion, and is reopened like any other. A chargeback adds nothing to
 
 ## The rules that are proved
 
-These are claims in site/src/rules/, and hold for every call that returns.
+These are claims in site/src/rules/, but for the last, and hold for every call that returns.
 
 - **Each lost minute counts once, and only within the time purchased.** Usable, lost and advertised
   minutes add up to the session. The stretches that are given to the timeline cover just the
   session, and have each minute in its true state.
 - **Refunds and credits together never exceed the price paid.** That's part of a case's type, so no
   code can make a case that breaks it. An open case takes any payment that fits, unless it was
-  charged back, and a decided one takes none. Adding a purchase whose receipt is already on the desk
-  changes nothing.
+  charged back, and a decided one takes none.
+- **A receipt has one case, and an id has one flight.** That's part of the desk's type. Adding a
+  purchase whose receipt is already on the desk changes nothing.
+- **A decision touches only its own receipt.** It's recorded as it was given, with the minutes that
+  the case has lost, and one that's refused changes nothing. No other change gives money or records
+  a chargeback.
+- **A decline needs a reason.** "Another reason" needs a note that isn't blank, and "No change" needs
+  an earlier decision. A reason that the records contradict is refused, such as "No outage" for
+  someone who lost time. A decline starts only on a reason that the records show.
+- **No change loses a purchase, a letter, a decision or an agent's request,** or anything in a
+  history up to its latest decision.
 - **Once a case is charged back, nothing more is due, refunded or credited on it.** That decline
   records a chargeback, and no other decision does. No later change to the case removes it. Payments
   that a saved desk already has after a chargeback are kept.
@@ -67,19 +76,44 @@ These are claims in site/src/rules/, and hold for every call that returns.
   something. What's due is the suggestion less what's been given, or nothing if that's been passed
   or the case was charged back.
 - **Confirming an outage opens every claim from that flight, and queues every buyer who paid for
-  one of its minutes outside a gap.** The flight's other cases stay as they were, and no payment is
-  forgotten. It's refused just when it runs outside the flight or adds no lost minute.
-- **The queue's list has exactly the open cases.**
+  one of its minutes outside a gap.** Each gains one line of history, and all other cases stay as
+  they were. It's refused just when it runs outside the flight or adds no lost minute.
+- **Once an outage is withdrawn, cases that were waiting only for it leave the queue.** One of that
+  flight's cases stays just if it has an unanswered letter or an agent's request, is waiting for an
+  outage that's still on record, or has lost more than it was last decided on. The log alone doesn't
+  hold a silent buyer who has had no decision. Nobody joins the queue, and no line of the log goes.
+- **A late log reopens just the decided cases that it costs time.** It adds a line to the open ones
+  that it costs time, and leaves the rest alone. A late gap changes no case's history.
+- **A late purchase is queued just if a confirmed outage covers a minute that it paid for, outside a
+  gap.** A new claim opens its own case. Neither changes any other.
+- **No change leaves a case closed on less lost time than the records show.**
+- **The queue's list has exactly the open cases.** A case's fellow buyers are exactly those who lost
+  one of the same minutes, and the ones offered for queueing are those who paid, lost time and have
+  no history.
+- **The ledger has as many lines as there are decisions,** and they add up to all the refunds and all
+  the credits.
+- **The page wipes the desk or withdraws an outage only after a yes in a dialog.** That's in
+  site/src/app.stet, and rests on Stet's experimental model of a page.
+
+### Where the proofs stop
+
+- Undo, "Empty the desk" and "Restore the sample" replace the whole desk, so the rules about changes
+  don't cover them.
+- A saved desk is checked as it's read. If a case is over its price, or a receipt or a flight is
+  repeated, the page says that it couldn't read the desk and shows the sample. Its histories are
+  otherwise taken as they are.
+- A decision records the lost time that's on the desk when it's saved. A tab that hasn't yet heard of
+  another's outage may have shown the agent less.
 
 ## What's only tested
 
-- All that the page draws, and that its controls pass the right case and amount to those rules.
-- Reading CSV and times, the plans' rated minutes, the queue's order, the totals and the replies.
-- Telling from a case's history whether it's open and whether its buyer wrote in. The claims use
-  those same two helpers.
-- That a decline needs a reason, which one it starts on, and that only the agent picks a chargeback.
-- Finding fellow buyers and possible missing outages.
-- Who's queued after a late log, a late purchase or a withdrawn outage.
+- All that the page draws, and that its controls pass the right case, amount, reason and time to
+  those rules. That includes that only the agent picks a chargeback.
+- Reading CSV and times, and adding flights and gaps.
+- The order of the queue and the ledger, each ledger line's details, a flight's totals, an outage's
+  preview and the replies.
+- Finding possible missing outages.
+- That a withdrawn outage leaves the history of a case that stays in the queue for another reason.
 - Saving, Undo, and two tabs on one desk. Browsers have no lock on this storage, so if two tabs save
   within a few milliseconds, one change may be lost.
 
@@ -94,7 +128,8 @@ These are claims in site/src/rules/, and hold for every call that returns.
 - A log that's loaded late reopens the decided cases that it costs time. Silent buyers who were hit
   only by a logged outage are listed, and queued when the agent asks.
 - A confirmed outage can be withdrawn. Cases that were waiting only for it leave the queue, and what
-  was paid stays paid.
+  was paid stays paid. If the log has the same minutes by then, a reopened case that lost them stays
+  open, and its history still names the withdrawn outage.
 - Credit counts at face value from the moment that it's offered.
 - Undo goes back 20 changes, until the page is reloaded or another tab changes the desk.
 
