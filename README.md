@@ -63,9 +63,9 @@ These are claims in site/src/rules/, but for the last, and hold for every call t
 - **A decision touches only its own receipt.** It's recorded as it was given, with the minutes that
   the case has lost, and one that's refused changes nothing. No other change gives money or records
   a chargeback.
-- **A decline needs a reason.** "Another reason" needs a note that isn't blank, and "No change" needs
-  an earlier decision. A reason that the records contradict is refused, such as "No outage" for
-  someone who lost time. A decline starts only on a reason that the records show.
+- **A decline needs a reason.** "Another reason" needs a note that isn't blank, and "No change"
+  needs an earlier decision. A reason that the records contradict is refused, such as "No outage"
+  for someone who lost time. A decline starts only on a reason that the records show.
 - **No change loses a purchase, a letter, a decision or an agent's request,** or anything in a
   history up to its latest decision.
 - **Once a case is charged back, nothing more is due, refunded or credited on it.** That decline
@@ -90,8 +90,8 @@ These are claims in site/src/rules/, but for the last, and hold for every call t
 - **The queue's list has exactly the open cases.** A case's fellow buyers are exactly those who lost
   one of the same minutes, and the ones offered for queueing are those who paid, lost time and have
   no history.
-- **The ledger has as many lines as there are decisions,** and they add up to all the refunds and all
-  the credits.
+- **The ledger has as many lines as there are decisions,** and they add up to all the refunds and
+  all the credits.
 - **The page wipes the desk or withdraws an outage only after a yes in a dialog.** That's in
   site/src/app.stet, and rests on Stet's experimental model of a page.
 
@@ -102,8 +102,8 @@ These are claims in site/src/rules/, but for the last, and hold for every call t
 - A saved desk is checked as it's read. If a case is over its price, or a receipt or a flight is
   repeated, the page says that it couldn't read the desk and shows the sample. Its histories are
   otherwise taken as they are.
-- A decision records the lost time that's on the desk when it's saved. A tab that hasn't yet heard of
-  another's outage may have shown the agent less.
+- A decision records the lost time that's on the desk when it's saved. A tab that hasn't yet heard
+  of another's outage may have shown the agent less.
 
 ## What's only tested
 
