@@ -57,6 +57,14 @@ test "a reopened claim that lost nothing more is closed in one press" {
   expect tab.has_text(css(".letter"), "our earlier decision stands")
 }
 
+test "a decline for no outage can't be kept once an outage is confirmed" {
+  tab = reviewing()
+  tab.click("Confirm outage")
+  tab.click(css(".buyer a", text: "Priya Raman"))
+  expect tab.texts(css(".history p"))[1] == "0 min lost on record. No outage during the session."
+  expect tab.texts(css(".segmented button")) == ["Refund", "Credit", "Decline"]
+}
+
 test "a buyer who never complained gets a reply that says so" {
   tab = reviewing()
   tab.click("Confirm outage")
