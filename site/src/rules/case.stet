@@ -1,7 +1,7 @@
 // A case is one purchase, with everything that's been said and paid about it. The money is kept
 // with the purchase and not with a claim, so that writing in twice can't get anyone paid twice.
 import json { Json }
-import ./decision { Decision, is_blank }
+import ./decision { Decision, Outcome, Reason, is_blank }
 import ./policy { Plan, Price, Usd }
 import ./service { Outage }
 import ./span { Minute, Span }
@@ -69,6 +69,19 @@ pub spec fn wrote_in(case: Case) -> Bool {
 pub spec fn has_chargeback(case: Case) -> Bool {
   any event in case.history {
     event is :decided(Decision { outcome: :decline(:charged_back), .. })
+  }
+}
+
+// Whether an outcome turns the passenger down for this reason. "No change" says again what the
+// last other decision said.
+pub spec fn is_told(case: Case, outcome: Outcome, reason: Reason) -> Bool {
+  if outcome != :unchanged { return outcome == :decline(reason) }
+  any i, event in case.history {
+    event is :decided(said)
+      and said.outcome == :decline(reason)
+      and every k, later in case.history {
+        k <= i or later is not :decided(since) or since.outcome == :unchanged
+      }
   }
 }
 

@@ -1,8 +1,10 @@
 // The desk is all that the page saves: every flight, with its cases. It finds things by their ids,
 // and sees that nothing is added twice. Each `add_` returns false for a record that it already has.
 import json { Json }
-import ./case { Case, Complaint, Purchase, gains_only, has_chargeback, is_open, keeps_record }
-import ./decision { Decision, Outcome, is_borne_out }
+import ./case {
+  Case, Complaint, Purchase, gains_only, has_chargeback, is_open, is_told, keeps_record,
+}
+import ./decision { Decision, Outcome, Reason, is_borne_out }
 import ./flight {
   Flight, can_confirm, is_confirmation, is_logging, is_queueing, is_sale, is_up_to_date,
   is_withdrawal,
@@ -189,8 +191,12 @@ pub fn Desk.decide(edit self, receipt: Str, outcome: Outcome, note: Str, now: Mi
       }
 
       if case.purchase.receipt == receipt {
-        is_true =
-          outcome is not :decline(reason) or is_borne_out(reason, flight.assess(case), case.given())
+        is_true = every reason: Reason {
+          if is_told(case, outcome, reason) {
+            is_borne_out(reason, flight.assess(case), case.given())
+          }
+        }
+
         succeeds == (is_true and case.refusal(made) is none)
           and (fails or gains_only(case, @flights[i].cases[j], :decided(made)))
       }
