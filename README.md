@@ -32,8 +32,8 @@ slider, confirm, and go back to the queue.
   get the same suggestion. The page prompts the agent to give the whole price, unless it was charged
   back.
 - **An outage inside an advertised gap isn't lost time,** as no service was promised.
-- **A confirmed outage reopens every earlier claim from that flight.** One that lost nothing more
-  can be closed with "No change".
+- **A confirmed outage reopens every earlier claim from that flight.** "No change" closes one
+  again, unless it was declined for a reason that the records now contradict.
 - **A decline starts on a reason only where the records support it:** already repaid, an advertised
   gap or no outage. Otherwise the agent has to pick one, so a chargeback is always her own choice.
 
@@ -64,8 +64,8 @@ These are claims in site/src/rules/, but for the last, and hold for every call t
   the case has lost, and one that's refused changes nothing. No other change gives money or records
   a chargeback.
 - **A decline needs a reason.** "Another reason" needs a note that isn't blank, and "No change"
-  needs an earlier decision. A reason that the records contradict is refused, such as "No outage"
-  for someone who lost time. A decline starts only on a reason that the records show.
+  needs an earlier decision. A reason that the records contradict can't be given or kept, such as
+  "No outage" for someone who lost time. A decline starts only on a reason that the records show.
 - **No change loses a purchase, a letter, a decision or an agent's request,** or anything in a
   history up to its latest decision.
 - **Once a case is charged back, nothing more is due, refunded or credited on it.** That decline

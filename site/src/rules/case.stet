@@ -190,6 +190,16 @@ fn decision_in(event: Event) -> Decision? {
   if event is :decided(decision) { decision } else { none }
 }
 
+// Returns the reason for which this outcome would turn the passenger down, if it would.
+pub fn Case.reason_told(self, outcome: Outcome) -> Reason? {
+  claim every reason: Reason { (result == reason) == is_told(self, outcome, reason) }
+
+  if outcome is :decline(reason) { return reason }
+  if outcome != :unchanged { return none }
+  at = try @history.find_last_where(it => it is :decided(said) and said.outcome != :unchanged)
+  if @history[at] is :decided(kept) and kept.outcome is :decline(reason) { reason } else { none }
+}
+
 // Returns the position in the history just after the latest decision.
 pub fn Case.wait_start(self) -> Int {
   claim 0 <= result <= @history.size and (result == 0 or @history[result - 1] is :decided(_))

@@ -206,11 +206,12 @@ pub fn Desk.decide(edit self, receipt: Str, outcome: Outcome, note: Str, now: Mi
   (i, j) = @locate(receipt) else fail Mismatch.unknown_receipt(receipt)
   edit flight = @flights[i]
   assessment = flight.assess(flight.cases[j])
-  if outcome is :decline(reason) and not reason.fits(assessment, flight.cases[j].given()) {
+  edit case = flight.cases[j]
+  if case.reason_told(outcome) is some(reason) and not reason.fits(assessment, case.given()) {
     fail UntrueReason {}
   }
 
-  flight.cases[j].decide(Decision { at: now, outcome, note, lost: assessment.minutes.lost })
+  case.decide(Decision { at: now, outcome, note, lost: assessment.minutes.lost })
 }
 
 pub fn Desk.confirm_outage(edit self, flight_id: Str, down: Span, cause: Str, now: Minute) {

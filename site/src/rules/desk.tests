@@ -30,6 +30,17 @@ test "a decision records the lost time that it rested on" {
   expect paid_desk().flights[0].cases[0].decisions().map(it => it.lost) == [20]
 }
 
+test "a reason that has become untrue can't be kept, however often it was kept before" {
+  var desk = paid_desk()
+  for outcome in [Outcome.decline(:already_repaid), :unchanged, :unchanged] {
+    desk.enqueue(["R-1"], 4000)
+    desk.decide("R-1", outcome, "", 4000)
+  }
+
+  desk.confirm_outage("F-1", Span { from: 200, to: 210 }, "", 5000)
+  expect desk.decide("R-1", :unchanged, "", 5000) fails UntrueReason {}
+}
+
 test "a second claim reopens the same case" {
   var desk = paid_desk()
   expect desk.add_complaint("R-1", complaint("C-2"))

@@ -14,12 +14,13 @@ table Choice | label: Str {
 }
 
 pub view DecisionForm(case: Case, assessment: Assessment) {
-  live was_decided = not case.decisions().is_empty()
   live reasons = Reason.all.filter(it => it.fits(assessment, case.given()))
+  live can_keep = not case.decisions().is_empty()
+    and (case.reason_told(:unchanged) is not some(kept) or @reasons.has(kept))
 
   var choice: Choice = if assessment.due > 0 {
     :refund
-  } else if @was_decided {
+  } else if @can_keep {
     :keep
   } else {
     :decline
@@ -52,7 +53,7 @@ pub view DecisionForm(case: Case, assessment: Assessment) {
     <div class="row">
       <h2>"Your decision"</h2>
       <div class="segmented end" role="group" aria-label="Kind of decision">
-        for option in Choice.all if option != :keep or @was_decided {
+        for option in Choice.all if option != :keep or @can_keep {
           <button
             type="button"
             aria-pressed={@choice == option}
