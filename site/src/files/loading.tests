@@ -86,6 +86,11 @@ test "a file that isn't one of the five says what it lacks" {
     == ["Its first line doesn't name the columns of any of the five files."]
 }
 
+test "an outage log that also names an area isn't taken for advertised gaps" {
+  expect problems_of("flight,from,to,cause,area\nF-1,2027-01-04 23:30,2027-01-05 00:30,Reset,Ocean")
+    == ["It could be gaps or outages, so remove the columns that it doesn't need."]
+}
+
 test "broken CSV says where reading stopped" {
   expect problems_of("{claims}\nC-2,R-1") == [
     "The rest wasn't read, because a row has a different number of cells than the header, on line 3.",
