@@ -91,6 +91,30 @@ test "an outage log that also names an area isn't taken for advertised gaps" {
     == ["It could be gaps or outages, so remove the columns that it doesn't need."]
 }
 
+// Returns a file of one row, with a column for each of these names that it lacks.
+fn widened(text: Str, names: Str) -> Text {
+  [header, row] = text.replace(";", ",").lines() else panic("it has one row")
+  known = header.lower_ascii().replace(" ", "").split(',').list().map(name => "{name}")
+  extra = names.split(' ').list().filter(name => not known.has(name))
+  "{header}{extra.map(name => ",{name}").join("")}\n{row}{",x".repeat(extra.size)}"
+}
+
+test "whatever other columns a file has, it's loaded as its own kind or is refused" {
+  files: List<Text> = [flights, gaps, outages, purchases, claims]
+  (own, other) = (each(0..files.size), each(0..files.size))
+  var before = Desk()
+  _ = load_texts(edit before, files[..own].map(it => it[..]))
+  var plain = copy before, wide = copy before
+  _ = load_texts(edit plain, [files[own]])
+  report = load_texts(edit wide, [widened(files[own], "{Kind.all[other].columns} remark")])[0]
+
+  if own == other {
+    expect wide == plain and report.problems.is_empty()
+  } else {
+    expect wide == before and report.kind is none and report.problems.size == 1
+  }
+}
+
 test "broken CSV says where reading stopped" {
   expect problems_of("{claims}\nC-2,R-1") == [
     "The rest wasn't read, because a row has a different number of cells than the header, on line 3.",
