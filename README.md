@@ -123,6 +123,8 @@ These are claims in site/src/rules/, but for the last, and hold for every call t
   refused, and so is a price over $10,000.
 - A session starts at the purchase or at takeoff, whichever is later, and ends by landing.
 - A second claim about a purchase reopens its case. A claim with no purchase isn't loaded.
+- A file's kind is told from its columns. Others are ignored, but a file that has all the columns of
+  two kinds is refused.
 - A row that's already loaded is skipped, and a bad one is named by its line. Loaded rows can't be
   edited, so undo the load or empty the desk.
 - A log that's loaded late reopens the decided cases that it costs time. Silent buyers who were hit

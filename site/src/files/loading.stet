@@ -35,9 +35,14 @@ fn open(sheet: Sheet) -> csv.Reader {
   reader
 }
 
+// A file that fits two kinds has neither, since an outage that's taken for a gap is never refunded.
 fn kind_of(sheet: Sheet) -> Kind? {
   reader = open(sheet) catch _ { return none }
-  Kind.all.first_where(kind => missing_columns(kind, reader.names).is_empty())
+  if kinds_that_fit(reader.names) is [kind] { kind } else { none }
+}
+
+fn kinds_that_fit(names: [Text]) -> List<Kind> {
+  Kind.all.filter(kind => missing_columns(kind, names).is_empty())
 }
 
 fn missing_columns(kind: Kind, names: [Text]) -> List<Text> {
@@ -67,8 +72,14 @@ fn describe_cell(cell: csv.RecordError) -> Text {
   "{cell.column} {cell.message}{hint}"
 }
 
-// Names what the header lacks for the kind of file that it's most like.
+// Says why a header gives no kind: it fits several, or what it lacks for the one that it's most
+// like.
 fn describe_header(names: [Text]) -> Text {
+  fitting = kinds_that_fit(names).map(kind => kind.name)
+  if fitting.size > 1 {
+    return "It could be {fitting.join(" or ")}, so remove the columns that it doesn't need."
+  }
+
   nearest = Kind.all.min_by(kind => missing_columns(kind, names).size) else panic("there are kinds")
   missing = missing_columns(nearest, names)
   if missing.size > 2 {
