@@ -7,6 +7,18 @@ fn drop(tab: BrowserTab, name: Str, contents: [u8]) {
   tab.drop_files(css(".drop-zone"), [name])
 }
 
+// The row after the bad ones has a comma outside quotes, which hides the good one that follows.
+fn broken_after(bad_rows: Int) -> Text {
+  "claim,receipt,received,message\n"
+    + "C-1,R-0,2027-01-07 10:00,Down\n".repeat(bad_rows)
+    + "C-2,R-5103,2027-01-07 10:00,Slow, then down\n"
+    + "C-3,R-5104,2027-01-07 10:00,Down"
+}
+
+fn cut_short_at(line: Int) -> Text {
+  "The rest wasn't read, because a row has a different number of cells than the header, on line {line}."
+}
+
 fn emptied() -> BrowserTab {
   tab = open_tab("/files")
   tab.click("Empty the desk")
@@ -62,6 +74,12 @@ test "a late purchase is queued if a confirmed outage hit it, and not if only th
   expect tab.texts(css(".reports b")) == ["late.csv: 2 added, 0 already loaded"]
   tab.visit("/claims/R-1012")
   expect tab.is_visible("Pay $4.00") and tab.is_visible("Open (16)")
+}
+
+test "the agent is told that the rest of a file wasn't read, even after 20 bad rows" {
+  tab = open_tab("/files")
+  drop(tab, "claims.csv", broken_after(20))
+  expect tab.texts(css(".reports p")).last() == cut_short_at(22)
 }
 
 test "a file that isn't text gets advice" {
