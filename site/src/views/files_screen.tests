@@ -76,10 +76,16 @@ test "a late purchase is queued if a confirmed outage hit it, and not if only th
   expect tab.is_visible("Pay $4.00") and tab.is_visible("Open (16)")
 }
 
-test "the agent is told that the rest of a file wasn't read, even after 20 bad rows" {
+test "each bad row is named or counted, and the agent is always told if the rest wasn't read" {
+  set_time_limit(120s)
+  bad_rows = each(0, 19, 20, 21, 45)
   tab = open_tab("/files")
-  drop(tab, "claims.csv", broken_after(20))
-  expect tab.texts(css(".reports p")).last() == cut_short_at(22)
+  drop(tab, "claims.csv", broken_after(bad_rows))
+
+  var expected = List.filled_by(min(bad_rows, 20), i => "Line {i + 2}: there's no purchase R-0.")
+  if bad_rows > 20 { expected.push("And {bad_rows - 20} more.") }
+  expected.push(cut_short_at(bad_rows + 2))
+  expect tab.texts(css(".reports .warning p")) == expected
 }
 
 test "a file that isn't text gets advice" {
