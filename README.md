@@ -125,8 +125,9 @@ These are claims in site/src/rules/, but for the last, and hold for every call t
 - A second claim about a purchase reopens its case. A claim with no purchase isn't loaded.
 - A file's kind is told from its columns. Others are ignored, but a file that has all the columns of
   two kinds is refused.
-- A row that's already loaded is skipped, and a bad one is named by its line. Loaded rows can't be
-  edited, so undo the load or empty the desk.
+- A row that's already loaded is skipped, and a bad one is named by its line, up to 20 a file.
+  Broken CSV, such as a comma outside quotes, stops the file there, and the page says so.
+- Loaded rows can't be edited, so undo the load or empty the desk.
 - A log that's loaded late reopens the decided cases that it costs time. Silent buyers who were hit
   only by a logged outage are listed, and queued when the agent asks.
 - A confirmed outage can be withdrawn. Cases that were waiting only for it leave the queue, and what

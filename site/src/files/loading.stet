@@ -6,12 +6,15 @@ import ./rows { Kind }
 
 pub data Sheet { name: Text, text: Text }
 
+// `stopped_by` is why the rest of a file wasn't read. It's kept apart from the `problems`, so that
+// a long list of those can't hide it.
 pub data Report {
   name: Text,
   kind: Kind?,
   added: Int = 0,
   already_loaded: Int = 0,
   problems: List<Text> = [],
+  stopped_by: Text? = none,
 }
 
 // The files may be in any order. A bad row is left out, and the good ones round it still load.
@@ -19,9 +22,7 @@ pub fn load(edit desk: Desk, sheets: [Sheet], now: Minute) -> List<Report> {
   var reports = List<Report>()
   for sheet in sheets.sorted_by(it => kind_of(it).map(kind => Int(kind)) else 0) {
     var report = Report { name: sheet.name, kind: kind_of(sheet) }
-    load_rows(edit desk, sheet, now, edit report) catch problem {
-      report.problems.push("The rest wasn't read, because {problem}.")
-    }
+    load_rows(edit desk, sheet, now, edit report) catch problem { report.stopped_by = "{problem}" }
 
     reports.push(report)
   }

@@ -13,17 +13,23 @@ fn load_texts(edit desk: Desk, texts: [Str]) -> List<Report> {
   load(edit desk, texts.map(text => Sheet { name: "file.csv", text }), 0)
 }
 
-// Returns the problems of a file that's loaded after one flight and one purchase.
-fn problems_of(text: Str) -> List<Text> {
+// Returns the report on a file that's loaded after one flight and one purchase.
+fn report_on(text: Str) -> Report {
   var desk = Desk()
   _ = load_texts(edit desk, [flights, purchases])
-  load_texts(edit desk, [text])[0].problems
+  load_texts(edit desk, [text])[0]
+}
+
+fn problems_of(text: Str) -> List<Text> {
+  report = report_on(text)
+  expect report.stopped_by is none
+  report.problems
 }
 
 test "files load in any order, and loading them again adds nothing" {
   var desk = Desk()
   first = load_texts(edit desk, [claims, purchases, outages, gaps, flights])
-  expect first.all(it => it.added == 1 and it.problems.is_empty())
+  expect first.all(it => it.added == 1 and it.problems.is_empty() and it.stopped_by is none)
   again = load_texts(edit desk, [flights, gaps, outages, purchases, claims])
   expect again.all(it => it.added == 0 and it.already_loaded == 1)
 
@@ -116,11 +122,11 @@ test "whatever other columns a file has, it's loaded as its own kind or is refus
 }
 
 test "broken CSV says where reading stopped" {
-  expect problems_of("{claims}\nC-2,R-1") == [
-    "The rest wasn't read, because a row has a different number of cells than the header, on line 3.",
-  ]
+  report = report_on("{claims}\nC-2,R-1")
+  expect report.stopped_by == "a row has a different number of cells than the header, on line 3"
+  expect report.added == 1 and report.problems.is_empty()
 }
 
 test "no text can make loading panic" (text: Text) {
-  _ = problems_of("{each("", flights, purchases, claims)}\n{text}")
+  _ = report_on("{each("", flights, purchases, claims)}\n{text}")
 }

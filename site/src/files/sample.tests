@@ -2,6 +2,7 @@ test "every row of the sample loads" {
   var desk = Desk()
   reports = loading.load(edit desk, Kind.all.map(sheet), 0)
   expect reports.flat_map(it => it.problems) == []
+  expect reports.all(it => it.stopped_by is none)
   expect reports.map(it => it.added) == [5, 4, 8, 32, 13]
 }
 

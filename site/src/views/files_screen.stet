@@ -86,12 +86,14 @@ view FilesScreen() at "/files" in Shell {
 
 view FileReport(report: Report) {
   live hidden = report.problems.size - max_problems_shown
+  live is_whole = report.problems.is_empty() and report.stopped_by is none
 
-  <div class={if report.problems.is_empty() { "alert success" } else { "alert warning" }}>
+  <div class={if @is_whole { "alert success" } else { "alert warning" }}>
     <div>
       <b>"{report.name}: {report.added} added, {report.already_loaded} already loaded"</b>
       for i, problem in report.problems if i < max_problems_shown key i { <p>{problem}</p> }
       if @hidden > 0 { <p>"And {@hidden} more."</p> }
+      if report.stopped_by is some(why) { <p>"The rest wasn't read, because {why}."</p> }
     </div>
   </div>
 }
