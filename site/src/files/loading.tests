@@ -64,6 +64,15 @@ test "each bad row is named, and the good ones load" {
   ]
 }
 
+test "a receipt that's loaded again for another flight isn't called already loaded" {
+  var desk = Desk()
+  pass = "{purchases_header}\nR-1,F-1,Ann,1A,hour,8,2027-01-04 23:00"
+  _ = load_texts(edit desk, [flights, flights.replace("F-1", "F-2"), pass])
+  report = load_texts(edit desk, [pass.replace("F-1", "F-2")])[0]
+  expect report.already_loaded == 0
+  expect report.problems == ["Line 2: R-1 is already loaded, with different details."]
+}
+
 test "times that make no sense are refused" {
   expect problems_of(outages.replace("05 00:30", "04 00:30"))
     == ["Line 2: the end has to be at least a minute after the start."]
