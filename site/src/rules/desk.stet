@@ -1,5 +1,6 @@
 // The desk is all that the page saves: every flight, with its cases. It finds things by their ids,
-// and sees that nothing is added twice. Each `add_` returns false for a record that it already has.
+// and sees that nothing is added twice. Each `add_` returns false for a record that it already has,
+// so unless it fails, the desk then has that record, just where it was asked to put it.
 import json { Json }
 import ./case {
   Case, Complaint, Purchase, gains_only, has_chargeback, is_open, is_told, keeps_record,
@@ -82,6 +83,9 @@ pub fn Desk.locate(self, receipt: Str) -> (Int, Int)? {
 
 pub fn Desk.add_flight(edit self, flight: Flight) -> Bool {
   proved require flight.cases.is_empty()
+  claim if succeeds {
+    any known in @flights { is_same_trip(known, flight) }
+  }
 
   if @flight(flight.id) is some(known) {
     if Flight { ..known, service: Service {}, cases: [] } == flight { return false }
@@ -95,6 +99,9 @@ pub fn Desk.add_flight(edit self, flight: Flight) -> Bool {
 pub fn Desk.add_gap(edit self, flight_id: Str, gap: Gap) -> Bool {
   claim changes_only_flight(old self, self, flight_id)
   claim every i, flight in old @flights { @flights[i].cases == flight.cases }
+  claim if succeeds {
+    any flight in @flights { flight.id == flight_id and flight.service.gaps.has(gap) }
+  }
 
   i = @find_flight(flight_id) else fail Mismatch.unknown_flight(flight_id)
   edit flight = @flights[i]
@@ -108,6 +115,10 @@ pub fn Desk.add_outage(edit self, flight_id: Str, down: Span, cause: Str, now: M
   spec line = Outage { span: down, source: :logged, cause }
   claim changes_only_flight(old self, self, flight_id)
   claim if fails or not result { identical(self, old self) }
+  claim if succeeds {
+    any flight in @flights { flight.id == flight_id and flight.service.outages.has(line) }
+  }
+
   claim every i, flight in old @flights {
     if flight.id == flight_id {
       is_new = overlaps(down, flight.airborne) and not flight.service.outages.has(line)
@@ -125,6 +136,12 @@ pub fn Desk.add_outage(edit self, flight_id: Str, down: Span, cause: Str, now: M
 
 pub fn Desk.add_purchase(edit self, flight_id: Str, purchase: Purchase, now: Minute) -> Bool {
   claim changes_only_flight(old self, self, flight_id)
+  claim if succeeds {
+    any flight in @flights {
+      flight.id == flight_id and any case in flight.cases { case.purchase == purchase }
+    }
+  }
+
   claim if has_receipt(old @flights, purchase.receipt) {
     identical(self, old self) and (fails or not result)
   } else {
@@ -148,6 +165,13 @@ pub fn Desk.add_purchase(edit self, flight_id: Str, purchase: Purchase, now: Min
 pub fn Desk.add_complaint(edit self, receipt: Str, complaint: Complaint) -> Bool {
   claim changes_only_cases(old self, self, [receipt])
   claim if fails or not result { identical(self, old self) }
+  claim if succeeds {
+    any flight in @flights {
+      any case in flight.cases {
+        case.purchase.receipt == receipt and case.history.has(:wrote(complaint))
+      }
+    }
+  }
 
   // A new claim opens its case, and one that's loaded again doesn't.
   claim every i, flight in old @flights {
