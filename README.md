@@ -60,6 +60,7 @@ These are claims in site/src/rules/, but for the last, and hold for every call t
   charged back, and a decided one takes none.
 - **A receipt has one case, and an id has one flight.** That's part of the desk's type. Adding a
   purchase whose receipt is already on the desk changes nothing.
+- **A record is skipped only if the desk already has it,** on the flight or receipt that it names.
 - **A decision touches only its own receipt.** It's recorded as it was given, with the minutes that
   the case has lost, and one that's refused changes nothing. No other change gives money or records
   a chargeback.

@@ -153,7 +153,7 @@ pub fn Desk.add_purchase(edit self, flight_id: Str, purchase: Purchase, now: Min
   }
 
   if @locate(purchase.receipt) is some((i, j)) {
-    if @flights[i].cases[j].purchase == purchase { return false }
+    if @flights[i].id == flight_id and @flights[i].cases[j].purchase == purchase { return false }
     fail Mismatch.id_taken(purchase.receipt)
   }
 
