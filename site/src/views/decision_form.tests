@@ -183,6 +183,18 @@ test "a tab that hasn't heard of a payment can't make it again" {
   expect second.texts(css(".shares li"))[0] == "Refunded $8.50"
 }
 
+test "a tab that hasn't heard of a payment can't make it again once the case is reopened" {
+  (first, second) = (open_tab("/", browser: "other"), open_tab("/"))
+  first.click("Pay $8.50")
+  first.visit("/flights/ZQ104-0104?from=02:45&to=03:40")
+  first.click("Confirm outage")
+  second.store(:local, "desk", first.stored(:local, "desk"), is_heard: false)
+  second.click("Pay $8.50")
+  expect second.texts(css(".shares li"))[0] == "Refunded $8.50"
+  expect second.is_visible("This case was just changed in another tab, so nothing was done.")
+  expect second.value("Amount in dollars") == "5.50"
+}
+
 test "a tab that hasn't heard of an outage can't tell the passenger that there was none" {
   first = open_tab("/flights/ZQ260-0106?from=07:05&to=08:10", browser: "other")
   second = open_tab("/claims/R-2602")
