@@ -103,8 +103,6 @@ These are claims in site/src/rules/, but for the last, and hold for every call t
 - A saved desk is checked as it's read. If a case is over its price, or a receipt or a flight is
   repeated, the page says that it couldn't read the desk and shows the sample. Its histories are
   otherwise taken as they are.
-- A decision records the lost time that's on the desk when it's saved. A tab that hasn't yet heard
-  of another's outage may have shown the agent less.
 
 ## What's only tested
 
@@ -115,7 +113,8 @@ These are claims in site/src/rules/, but for the last, and hold for every call t
   preview and the replies.
 - Finding possible missing outages.
 - That a withdrawn outage leaves the history of a case that stays in the queue for another reason.
-- Saving, Undo, and two tabs on one desk. Browsers have no lock on this storage, so if two tabs save
+- Saving, Undo, and two tabs on one desk. A decision is refused if another tab has changed its case
+  or its minutes since they were shown. Browsers have no lock on this storage, so if two tabs save
   within a few milliseconds, one change may be lost.
 
 ## Other things that you'd notice

@@ -4,8 +4,10 @@ import extra/undo
 import widgets/toasts
 import ./files/loading { Report, Sheet }
 import ./files/sample
+import ./rules/case { Case }
 import ./rules/decision { Outcome }
 import ./rules/desk { Desk }
+import ./rules/flight { Assessment }
 import ./rules/queue
 import ./rules/service { Outage }
 import ./rules/span { Minute, Span }
@@ -13,6 +15,8 @@ import ./rules/times
 
 // A desk, and the name of the change that made it.
 data Version { desk: Desk, made_by: Text? }
+
+pub type OutOfDate {}
 
 live saved = storage.slot("desk", sample.week(), on.outside_change: forget_versions())
 var versions = undo.History<Version>.new(max_steps: 20)
@@ -24,9 +28,13 @@ pub live is_unreadable = @saved.is_unreadable
 pub live open_cases = queue.entries(@desk, :open)
 pub live decided_cases = queue.entries(@desk, :decided)
 
-pub fn decide(receipt: Str, outcome: Outcome, note: Str) {
-  at = now()
-  change("the decision on {receipt}", it => it.decide(receipt, outcome, note, at))
+// `shown` and `assessment` are what the agent decided on, which another tab may have changed since.
+pub fn decide(shown: Case, assessment: Assessment, outcome: Outcome, note: Str) {
+  (receipt, at) = (shown.purchase.receipt, now())
+  change("the decision on {receipt}", it => {
+    if not it.still_has(shown, assessment) { fail OutOfDate {} }
+    it.decide(receipt, outcome, note, at)
+  })
 }
 
 pub fn confirm_outage(flight_id: Str, down: Span, evidence: Str) {

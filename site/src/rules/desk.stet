@@ -7,7 +7,7 @@ import ./case {
 }
 import ./decision { Decision, Outcome, Reason, is_borne_out }
 import ./flight {
-  Flight, can_confirm, is_confirmation, is_logging, is_queueing, is_sale, is_up_to_date,
+  Assessment, Flight, can_confirm, is_confirmation, is_logging, is_queueing, is_sale, is_up_to_date,
   is_withdrawal,
 }
 import ./service { Gap, Outage, Service }
@@ -58,7 +58,7 @@ pub Mismatch is Shown {
   }
 }
 
-// The form doesn't offer such a reason, but another tab may have changed the records under it.
+// The records contradict the reason that the passenger would be told.
 pub type UntrueReason {}
 
 pub fn Desk.new() -> Desk { Desk {} }
@@ -79,6 +79,16 @@ pub fn Desk.locate(self, receipt: Str) -> (Int, Int)? {
   }
 
   none
+}
+
+// Whether a case is on the desk just as it was shown, with the same minutes and the same amount due.
+pub fn Desk.still_has(self, shown: Case, assessment: Assessment) -> Bool {
+  claim result == any flight in @flights {
+    flight.cases.has(shown) and flight.assess(shown) == assessment
+  }
+
+  (i, j) = @locate(shown.purchase.receipt) else return false
+  @flights[i].cases[j] == shown and @flights[i].assess(shown) == assessment
 }
 
 pub fn Desk.add_flight(edit self, flight: Flight) -> Bool {

@@ -42,7 +42,7 @@ pub view DecisionForm(case: Case, assessment: Assessment) {
   fn submit() {
     chosen = copy (@outcome else return)
     if @problem is not none { return }
-    state.decide(case.purchase.receipt, chosen, @note.trim()) catch _ {
+    state.decide(case, assessment, chosen, @note.trim()) catch _ {
       toasts.show("This case was just changed in another tab, so nothing was done.", kind: :error)
     }
 
