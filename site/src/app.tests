@@ -29,6 +29,15 @@ test "a saved desk that breaks the price rule isn't used, and the agent is told"
   expect tab.is_visible("The saved desk couldn't be read, so this is the sample.")
 }
 
+const unreadable = "The saved desk couldn't be read, so this is the sample."
+
+test "the sample's ledger isn't passed off as the agent's own" {
+  tab = open_tab("/ledger")
+  tab.store(:local, "desk", "cut short")
+  tab.reload()
+  expect tab.is_visible(unreadable)
+}
+
 test "a double click pays once" {
   tab = open_tab("/")
   tab.resize(1440, 1000)
