@@ -2,6 +2,12 @@ import test_tabs { css, open_tab }
 
 with test_tabs
 
+const screens: List<Text> = [
+  "/", "/claims/R-8802", "/flights", "/flights/ZQ104-0104?from=02:45&to=03:40", "/ledger", "/files",
+]
+
+const unreadable = "The saved desk couldn't be read, so this is the sample."
+
 test "an address that leads nowhere says so" {
   expect open_tab("/nowhere").is_visible("There's no such page")
   expect open_tab("/claims/R-0").is_visible("There's no such purchase")
@@ -11,10 +17,7 @@ test "every screen fits a phone" {
   set_time_limit(120s)
   tab = open_tab("/")
   tab.resize(360, 800)
-  for address in [
-    "/", "/claims/R-8802", "/flights", "/flights/ZQ104-0104?from=02:45&to=03:40", "/ledger",
-    "/files",
-  ] {
+  for address in screens {
     tab.visit(address)
     expect not tab.overflows_horizontally(css("html"))
     if tab.count(css(".chosen-case")) > 0 { expect not tab.overflows_horizontally(css("article")) }
@@ -26,16 +29,19 @@ test "a saved desk that breaks the price rule isn't used, and the agent is told"
   tab.click("Pay $7.34")
   tab.store(:local, "desk", (tab.stored(:local, "desk") else "").replace("7.34", "8.01"))
   tab.reload()
-  expect tab.is_visible("The saved desk couldn't be read, so this is the sample.")
+  expect tab.is_visible(unreadable)
 }
 
-const unreadable = "The saved desk couldn't be read, so this is the sample."
-
-test "the sample's ledger isn't passed off as the agent's own" {
-  tab = open_tab("/ledger")
+test "no screen passes the sample off as the agent's own desk" {
+  set_time_limit(120s)
+  tab = open_tab("/")
+  tab.resize(each(1440, 360), 800)
+  expect not tab.is_visible(unreadable)
   tab.store(:local, "desk", "cut short")
-  tab.reload()
-  expect tab.is_visible(unreadable)
+  for address in screens {
+    tab.visit(address)
+    expect tab.is_visible(unreadable)
+  }
 }
 
 test "a double click pays once" {
