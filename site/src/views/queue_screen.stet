@@ -59,11 +59,6 @@ view CaseList() {
   live matching = @listed.filter(entry => matches(entry, @search))
 
   <section class="case-list" aria-label="Cases">
-    if state.is_unreadable {
-      <p class="alert warning" role="alert">
-        "The saved desk couldn't be read, so this is the sample."
-      </p>
-    }
     <tabs.Tabs
       id="cases"
       aria-label="Status"

@@ -8,6 +8,7 @@
 .shell > header nav { margin-inline: 0 auto; }
 .shell > header > button { margin-inline-start: 0; }
 .tagline { color: var(--muted-foreground); }
+.unreadable { margin: 0; border-radius: 0; }
 
 @media (max-width: 62rem) {
   .tagline { display: none; }

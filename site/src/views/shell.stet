@@ -18,6 +18,11 @@ pub view Shell(children: view()) {
       <small class="tagline">"Inflight internet refunds. No real money moves."</small>
       <UndoButton/>
     </header>
+    if state.is_unreadable {
+      <p class="alert warning unreadable" role="alert">
+        "The saved desk couldn't be read, so this is the sample."
+      </p>
+    }
     children()
   </div>
   <tooltips.Tooltips/>
