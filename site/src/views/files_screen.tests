@@ -88,6 +88,20 @@ test "each bad row is named or counted, and the agent is always told if the rest
   expect tab.texts(css(".reports .warning p")) == expected
 }
 
+test "a file with the newest claim first doesn't cost a passenger their place" {
+  tab = open_tab("/files")
+  claims = """
+    claim,receipt,received,message
+    C-2,R-5103,2027-01-07 10:00,I'm still waiting.
+    C-1,R-5103,2027-01-03 10:00,It was down.
+    """
+
+  drop(tab, "claims.csv", claims)
+  tab.visit("/claims/R-5103")
+  expect tab.texts(css(".entry strong")).first() == "Owen Pritchard"
+  expect tab.texts(css("blockquote p")) == ["“I'm still waiting.”"]
+}
+
 test "a file that isn't text gets advice" {
   tab = open_tab("/files")
   drop(tab, "claims.xlsx", [0x50, 0x4b, 0xff, 0xfe])
