@@ -1,4 +1,9 @@
-import test_tabs { css, open_tab, wait }
+import json
+import test_tabs { css, open_blank_tab, open_tab, wait }
+import ../rules/case { Complaint }
+import ../rules/desk { Desk }
+import ../rules/fixtures { complaint, empty_flight, purchase, span }
+import ../rules/span as spans { Minute }
 
 with test_tabs
 
@@ -50,4 +55,37 @@ test "a search narrows the list, and stays while a case is opened" {
 
 test "a passenger who wrote twice is quoted from their latest letter" {
   expect open_tab("/claims/R-8802").has_text(css("blockquote"), "Thank you for the credit")
+}
+
+fn write(edit desk: Desk, receipt: Str, received: Minute) {
+  _ = desk.add_complaint(receipt, Complaint { ..complaint("C-{received}"), received })
+}
+
+test "unanswered letters go by when they were received, in whatever order they were loaded" {
+  order = each([1, 3, 5], [1, 5, 3], [3, 1, 5], [3, 5, 1], [5, 1, 3], [5, 3, 1])
+  is_reopened = each(false, true)
+  var desk = Desk()
+  _ = desk.add_flight(empty_flight())
+  for receipt in ["R-1", "R-2"] {
+    _ = desk.add_purchase("F-1", purchase(receipt, span(0, 600)), 0)
+  }
+
+  // This letter is the newest of all, but it has had its answer.
+  if is_reopened {
+    write(edit desk, "R-2", 8)
+    desk.decide("R-2", :refund(1.00), "", 9)
+  }
+
+  write(edit desk, "R-1", 2)
+  for received in order { write(edit desk, "R-2", received) }
+
+  tab = open_blank_tab()
+  tab.store(:local, "desk", json.encode(desk))
+  tab.visit("/claims/R-2")
+  expect tab.texts(css(".entry strong")) == ["R-2", "R-1"]
+  expect tab.texts(css("blockquote small")) == ["Claim C-5, received Jan 1"]
+
+  var history = [5, 3, 1].map(it => "Claim C-{it} received")
+  if is_reopened { history.extend(["Refunded $1.00", "Claim C-8 received"]) }
+  expect tab.texts(css(".history b")) == history
 }
