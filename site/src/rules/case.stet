@@ -173,6 +173,21 @@ pub fn Case.has_complained(self) -> Bool {
   @history.any(event => event is :wrote(_))
 }
 
+// Returns the history in order of time, whatever order its files were in. Nothing moves past a
+// decision, so a letter that was loaded after one still shows as unanswered.
+pub fn Case.chronicle(self) -> List<Event> {
+  var events = @history, start = 0
+  for at, event in @history {
+    if event is :decided(_) {
+      events[start..at].sort_by(it => it.time())
+      start = at + 1
+    }
+  }
+
+  events[start..].sort_by(it => it.time())
+  events
+}
+
 pub fn Case.complaints(self) -> List<Complaint> {
   @history.filter_map(event => if event is :wrote(complaint) { some(complaint) } else { none })
 }

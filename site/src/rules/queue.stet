@@ -42,6 +42,6 @@ pub fn cause(case: Case) -> Cause {
 
 // Returns the minute at which the case came to its present status.
 fn since(case: Case) -> Int {
-  event = case.history.get(case.wait_start()) else case.history.last() else return 0
+  event = case.chronicle().get(case.wait_start()) else case.history.last() else return 0
   event.time()
 }

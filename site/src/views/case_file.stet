@@ -76,7 +76,7 @@ view Heading(flight: Flight, case: Case) {
 }
 
 view LatestMessage(case: Case) {
-  if case.complaints().last() is some(complaint) {
+  if case.chronicle().last_where(it => it is :wrote(_)) is some(:wrote(complaint)) {
     <blockquote>
       <p>"“{complaint.message}”"</p>
       <small class="muted">"Claim {complaint.id}, received {times.day(complaint.received)}"</small>

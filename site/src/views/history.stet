@@ -7,7 +7,7 @@ pub view History(case: Case) {
   <section class="card stack" aria-label="History">
     <h2>"History"</h2>
     <ol class="history">
-      for i, step in reverse case.history key i {
+      for i, step in reverse case.chronicle() key i {
         <li>
           <small class="muted">"{times.day(step.time())}, {times.clock(step.time())}"</small>
           <div>
