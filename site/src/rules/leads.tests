@@ -1,3 +1,4 @@
+import ./case { Purchase }
 import ./fixtures { complaint, empty_flight, purchase }
 
 fn reported(
@@ -5,8 +6,10 @@ fn reported(
   name: Str,
   reports: [Span],
   session: Span = Span { from: 0, to: 600 },
+  seat: Text = "1A",
 ) {
-  var case = Case(purchase(name, session))
+  bought = Purchase { ..purchase("R-{flight.cases.size}", session), passenger: name, seat }
+  var case = Case(bought)
   for report in reports { case.open(:wrote(complaint(name, reported: report))) }
   flight.cases.push(case)
 }
@@ -37,4 +40,11 @@ test "nobody is a witness twice, or for time that they didn't buy" {
   reported(edit flight, "Ann", [early, late])
   reported(edit flight, "Bo", [late], session: Span { from: 300, to: 360 })
   expect find(flight) == [] and for_case(flight, flight.cases[1]) is none
+}
+
+test "a passenger who bought two passes doesn't back herself up" {
+  var flight = empty_flight()
+  reported(edit flight, "Ann", [early])
+  reported(edit flight, "Ann", [early], session: Span { from: 100, to: 160 })
+  expect find(flight) == [] and for_case(flight, flight.cases[0])?.witnesses == ["Ann"]
 }
