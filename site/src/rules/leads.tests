@@ -48,3 +48,34 @@ test "a passenger who bought two passes doesn't back herself up" {
   reported(edit flight, "Ann", [early], session: Span { from: 100, to: 160 })
   expect find(flight) == [] and for_case(flight, flight.cases[0])?.witnesses == ["Ann"]
 }
+
+// Two of these share a name, and two a seat.
+const passengers: List<(Text, Text)> = [("Ann", "1A"), ("Ann", "2B"), ("Bo", "1A")]
+
+type Pick = Int where 0 <= it <= 2
+data Letter { who: Pick, when: Pick }
+
+fn down(letter: Letter) -> Span { Span { from: letter.when * 10, to: letter.when * 10 + 15 } }
+
+fn names_within(letters: [Letter], span: Span) -> List<Text> {
+  heard = letters.filter(it => down(it).from < span.to and span.from < down(it).to)
+  [0, 1, 2].filter(who => heard.any(it => it.who == who)).map(who => passengers[who].0)
+}
+
+test "a lead rests on different passengers, however many passes each has" (letters: List<Letter>) {
+  var flight = empty_flight()
+  for letter in letters {
+    (name, seat) = passengers[letter.who]
+    reported(edit flight, name, [down(letter)], seat: seat)
+  }
+
+  found = find(flight)
+  for lead in found {
+    expect lead.witnesses.sorted() == names_within(letters, lead.span)
+  }
+
+  for minute in 0..40 {
+    is_agreed = names_within(letters, Span { from: minute, to: minute + 1 }).size >= 2
+    expect found.any(lead => lead.span.has(minute)) == is_agreed
+  }
+}
