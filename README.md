@@ -122,6 +122,8 @@ These are claims in site/src/rules/, but for the last, and hold for every call t
 - Times are whole minutes in UTC, and money is US dollars. A row whose times span a day or more is
   refused, and so is a price over $10,000.
 - A session starts at the purchase or at takeoff, whichever is later, and ends by landing.
+- Reports with the same name and seat count as one passenger's. Elsewhere, each purchase counts as a
+  buyer.
 - A second claim about a purchase reopens its case. A claim with no purchase isn't loaded.
 - A file's kind is told from its columns. Others are ignored, but a file that has all the columns of
   two kinds is refused.

@@ -1,4 +1,5 @@
 // Finds the outages that the log may have missed, from what passengers report.
+import unicode
 import ./case { Case }
 import ./flight { Flight }
 import ./span { Span }
@@ -8,6 +9,8 @@ const min_witnesses = 2
 
 // A time that the records call usable, and the passengers who say that it wasn't.
 pub data Lead { span: Span, witnesses: List<Text> }
+
+data Witness { name: Text, unexplained: List<Span> = [] }
 
 // Returns the parts of a passenger's reports that are in their session, and that no outage or gap
 // explains.
@@ -19,11 +22,11 @@ pub fn unexplained(flight: Flight, case: Case) -> List<Span> {
 
 // Returns each run of minutes on which enough passengers agree, in order.
 pub fn find(flight: Flight) -> List<Lead> {
-  reports =
-    flight.cases.map(case => unexplained(flight, case)).filter(spans => not spans.is_empty())
+  witnesses = witnesses_on(flight)
   var runs = List<Span>()
   for minute in flight.airborne.from..flight.airborne.to {
-    if reports.count(spans => spans.any(it => it.has(minute))) < min_witnesses { continue }
+    agreeing = witnesses.count(witness => witness.unexplained.any(it => it.has(minute)))
+    if agreeing < min_witnesses { continue }
     if runs.last()?.to == minute {
       runs[runs.size - 1].to += 1
     } else {
@@ -31,7 +34,10 @@ pub fn find(flight: Flight) -> List<Lead> {
     }
   }
 
-  runs.map(span => Lead { span, witnesses: witnesses(flight, span) })
+  runs.map(span => Lead {
+    span,
+    witnesses: witnesses.filter(it => touches(it.unexplained, span)).map(it => it.name),
+  })
 }
 
 // Returns the lead that this passenger's report is part of. If nobody backs them up, that's the
@@ -46,8 +52,19 @@ pub fn for_case(flight: Flight, case: Case) -> Lead? {
   Lead { span: longest, witnesses: [case.purchase.passenger] }
 }
 
-fn witnesses(flight: Flight, span: Span) -> List<Text> {
-  flight.cases.filter(it => touches(unexplained(flight, it), span)).map(it => it.purchase.passenger)
+// A passenger may have bought several passes, so one is known by their name and seat.
+fn witnesses_on(flight: Flight) -> List<Witness> {
+  var found = Map<(Text, Text), Witness>()
+  for case in flight.cases {
+    spans = unexplained(flight, case)
+    if spans.is_empty() { continue }
+    name = case.purchase.passenger
+    edit witness =
+      found.get_or_insert((unicode.name_key(name), case.purchase.seat), Witness { name })
+    witness.unexplained.append(spans)
+  }
+
+  found.values()
 }
 
 fn touches(spans: [Span], other: Span) -> Bool { spans.any(it => it.overlap(other) is not none) }
