@@ -1,4 +1,4 @@
-import test_tabs { css, open_tab }
+import test_tabs { css, open_tab, role }
 import ./helpers { session_bars }
 
 with test_tabs
@@ -37,4 +37,11 @@ test "an outage that began on the ground is cut off at takeoff and landing" {
   tab = open_tab("/claims/R-3701")
   expect tab.bounding_box(css(".bar.logged")).width
     == tab.bounding_box(css(".one-session .session")).width
+}
+
+test "the keyboard can find out when a logged outage was" {
+  tab = open_tab("/claims/R-3701")
+  tab.focus(css("hgroup a"))
+  tab.press("tab")
+  expect tab.texts(role(:tooltip)) == ["Logged outage 14:00–16:35 (Cabin router never started)"]
 }
