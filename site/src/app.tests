@@ -44,6 +44,16 @@ test "no screen passes the sample off as the agent's own desk" {
   }
 }
 
+test "whatever has a tooltip takes the focus, unless its row links to the same facts" {
+  set_time_limit(120s)
+  tab = open_tab("/")
+  expect tab.count(css(".bar[data-tip]")) > 0
+  for address in screens {
+    tab.visit(address)
+    expect tab.texts(css("[data-tip]:not(button, [tabindex='0'], .buyer *, a *)")) == []
+  }
+}
+
 test "a double click pays once" {
   tab = open_tab("/")
   tab.resize(1440, 1000)
