@@ -19,7 +19,7 @@ pub view BuyerLane(flight: Flight, case: Case, children: view()) {
         children()
       </div>
     }
-    <Session flight={flight} session={purchase.session}/>
+    <Session flight={flight} session={purchase.session} is_in_list={true}/>
   </Lane>
 }
 

@@ -45,6 +45,7 @@
   font-weight: 500;
 }
 
+.bar:focus-visible { z-index: 1; outline: 2px solid var(--ring); outline-offset: 1px; }
 .bar span { overflow: hidden; padding-inline: 3px; text-align: center; text-overflow: ellipsis; white-space: nowrap; }
 
 /* A caption that can't be read is left to the tooltip. */

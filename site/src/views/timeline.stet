@@ -104,8 +104,9 @@ view MarkLane(title: Str, airborne: Span, marks: [Mark]) {
   </Lane>
 }
 
-// The time that one passenger bought, cut into what could and couldn't be used.
-pub view Session(flight: Flight, session: Span) {
+// The time that one passenger bought, cut into what could and couldn't be used. In a list, the
+// keyboard skips its bars, since each row's link leads to a screen that has them.
+pub view Session(flight: Flight, session: Span, is_in_list: Bool = false) {
   <div class="bars session">
     for i, stretch in flight.service.stretches(session) key i {
       mark = Mark {
@@ -113,12 +114,12 @@ pub view Session(flight: Flight, session: Span) {
         style: style_of(stretch.state),
         caption: "{stretch.span.length()} min",
       }
-      <Bar airborne={flight.airborne} mark={mark}/>
+      <Bar airborne={flight.airborne} mark={mark} takes_focus={not is_in_list}/>
     }
   </div>
 }
 
-view Bar(airborne: Span, mark: Mark) {
+view Bar(airborne: Span, mark: Mark, takes_focus: Bool = true) {
   shown = mark.span.overlap(airborne) else return
   summary = "{mark.style.label} {times.range(mark.span)} ({mark.caption})"
   left = layout.percent(airborne, shown.from)
@@ -128,6 +129,7 @@ view Bar(airborne: Span, mark: Mark) {
     role="img"
     aria-label={summary}
     data-tip={summary}
+    tabindex={if takes_focus { 0 }}
     style.left="{left}%"
     style.width="{layout.percent(airborne, shown.to) - left}%"
   >
