@@ -9,6 +9,25 @@ It's written in Stet, whose pages are experimental, and it has only been tried i
     stet run --watch    # serves the page, and needs Node 22.15 or later
     stet prove && stet test
 
+## Questions for the owner
+
+The spec doesn't settle these. Each says what the page does today.
+
+1. **Should a mistaken chargeback or a wrong row be correctable?** After a reload, only emptying the
+   desk removes one. A chargeback blocks every payment, and a gap that's too long cancels the lost
+   time under it.
+2. **Should "No change" need a reason when more is due?** A passenger who was refunded $8.50, and is
+   then due $5.50 more, can be told only that the earlier decision stands.
+3. **Should a decline start on "Advertised coverage gap" if the passenger reported another time?**
+   It does whenever the session has a gap and no lost time, and the reply blames the gap.
+4. **How long before takeoff can a pass be bought?** Any time is taken, so a purchase that's dated a
+   day early starts at takeoff, and is judged on the wrong minutes with no warning.
+5. **May one claim id cover two receipts?** It's loaded for both. That suits one letter about two
+   passes, but a row whose receipt was corrected leaves a claim on the wrong passenger too.
+6. **Does the desk need a backup?** It's only in this browser, which can lose the last minute of
+   saves if it's killed. Only the ledger can be downloaded. A save that can't be read is set aside
+   at the next change, and the page can't bring it back.
+
 ## Using it
 
 The page opens on a made-up week. For a tour, press **Review outage** on the first claim, drag the
@@ -67,7 +86,7 @@ These are claims in site/src/rules/, but for the last, and hold for every call t
 - **A decline needs a reason.** "Another reason" needs a note that isn't blank, and "No change"
   needs an earlier decision. A reason that the records contradict can't be given or kept, such as
   "No outage" for someone who lost time. A decline starts only on a reason that the records show.
-- **No change loses a purchase, a letter, a decision or an agent's request,** or anything in a
+- **A change never loses a purchase, a letter, a decision or an agent's request,** or anything in a
   history up to its latest decision.
 - **Once a case is charged back, nothing more is due, refunded or credited on it.** That decline
   records a chargeback, and no other decision does. No later change to the case removes it. Payments
@@ -87,14 +106,14 @@ These are claims in site/src/rules/, but for the last, and hold for every call t
   that it costs time, and leaves the rest alone. A late gap changes no case's history.
 - **A late purchase is queued just if a confirmed outage covers a minute that it paid for, outside a
   gap.** A new claim opens its own case. Neither changes any other.
-- **No change leaves a case closed on less lost time than the records show.**
+- **A change never leaves a case closed on less lost time than the records show.**
 - **The queue's list has exactly the open cases.** A case's fellow buyers are exactly those who lost
   one of the same minutes, and the ones offered for queueing are those who paid, lost time and have
   no history.
 - **The ledger has as many lines as there are decisions,** and they add up to all the refunds and
   all the credits.
-- **The page wipes the desk or withdraws an outage only after a yes in a dialog.** That's in
-  site/src/app.stet, and rests on Stet's experimental model of a page.
+- **The page wipes the desk or withdraws an outage only after a yes in a dialog,** though Undo
+  doesn't ask. That's in site/src/app.stet, and rests on Stet's experimental model of a page.
 
 ### Where the proofs stop
 
@@ -108,9 +127,9 @@ These are claims in site/src/rules/, but for the last, and hold for every call t
 
 - All that the page draws, and that its controls pass the right case, amount, reason and time to
   those rules. That includes that only the agent picks a chargeback.
-- Reading CSV and times, and adding flights and gaps.
-- The order of the queue and the ledger, each ledger line's details, a flight's totals, an outage's
-  preview and the replies.
+- Reading CSV and times, telling a file's kind, and which flights and gaps are refused.
+- The order of the queue, a history and the ledger, each ledger line's details, a flight's totals,
+  an outage's preview and the replies.
 - Finding possible missing outages.
 - That a withdrawn outage leaves the history of a case that stays in the queue for another reason.
 - Saving, Undo, and two tabs on one desk. A decision is refused if another tab has changed its case
@@ -136,6 +155,9 @@ These are claims in site/src/rules/, but for the last, and hold for every call t
   was paid stays paid. If the log has the same minutes by then, a reopened case that lost them stays
   open, and its history still names the withdrawn outage.
 - Credit counts at face value from the moment that it's offered.
+- The browser holds about 25,000 purchases. Past that the page says that it couldn't save, and a
+  reload goes back to the last desk that fitted.
+- A flight with 300 buyers and 100 outages takes seconds to draw.
 - Undo goes back 20 changes, until the page is reloaded or another tab changes the desk.
 
 ## The code

@@ -81,7 +81,8 @@ pub fn Desk.locate(self, receipt: Str) -> (Int, Int)? {
   none
 }
 
-// Whether a case is on the desk just as it was shown, with the same minutes and the same amount due.
+// Whether a case is on the desk just as it was shown, with the same minutes and the same amount
+// due.
 pub fn Desk.still_has(self, shown: Case, assessment: Assessment) -> Bool {
   claim result == any flight in @flights {
     flight.cases.has(shown) and flight.assess(shown) == assessment

@@ -39,7 +39,9 @@ view FlightCard(flight: Flight) {
         <span class="badge warning end">"Possible missing outage"</span>
       }
     </div>
-    <div aria-hidden="true"><Session flight={flight} session={flight.airborne} is_in_list={true}/></div>
+    <div aria-hidden="true">
+      <Session flight={flight} session={flight.airborne} is_in_list={true}/>
+    </div>
     <p class="muted">
       "{@total.buyers_who_lost} of {flight.cases.size.with_noun("buyer", "buyers")} lost time"
       " · {@total.open_cases} in the queue · ${@total.given} given back"
