@@ -1,0 +1,22 @@
+// A desk that an earlier version saved still opens, though it has what would now be refused.
+import json
+import test_tabs { css, open_blank_tab }
+import ../rules/desk { Desk }
+
+// The sample week, with R-1002 closed by "No change" with $5.50 due and no note, and with R-1101,
+// which was dated 22 and a half hours before takeoff.
+const saved: Str = embed "early_pass_and_no_note.json"
+
+test "a desk with an early purchase and an unexplained \"No change\" is read whole" {
+  expect json.encode(json.decode<Desk>(saved)) == saved.trim()
+}
+
+test "that desk opens with the purchase, and with the case still decided" with test_tabs {
+  tab = open_blank_tab()
+  tab.store(:local, "desk", saved)
+  tab.visit("/claims/R-1101")
+  expect tab.texts(css("h1")) == ["Ada Boyle"] and tab.texts(css(".suggested")) == ["$0.00"]
+  tab.visit("/claims/R-1002")
+  expect tab.texts(css(".history b"))[0] == "Decision kept" and tab.is_visible("Reopen")
+  expect tab.texts(css(".shares li"))[..2] == ["Refunded $8.50", "Suggested, not given $5.50"]
+}
