@@ -38,7 +38,8 @@ test "a reason that has become untrue can't be kept, however often it was kept b
   }
 
   desk.confirm_outage("F-1", Span { from: 200, to: 210 }, "", 5000)
-  expect desk.decide("R-1", :unchanged, "", 5000) fails UntrueReason {}
+  note = each("", "We gave you miles.")
+  expect desk.decide("R-1", :unchanged, note, 5000) fails UntrueReason {}
 }
 
 test "a second claim reopens the same case" {
