@@ -52,6 +52,15 @@ pub spec fn is_blank(note: Str) -> Bool {
   every c in note.chars { c.is_space() or unicode.is_default_ignorable(c) }
 }
 
+// The passenger gets some money, or else is told why not.
+pub spec fn gives_or_explains(outcome: Outcome, note: Str) -> Bool {
+  match outcome {
+    :refund(amount) | :credit(amount) => amount > 0
+    :decline(reason) => reason != :other or not is_blank(note)
+    :unchanged => not is_blank(note)
+  }
+}
+
 pub fn Decision.lacks_reason(self) -> Bool {
   claim result == (@outcome == :decline(:other) and is_blank(@note))
 

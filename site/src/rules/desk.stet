@@ -5,7 +5,7 @@ import json { Json }
 import ./case {
   Case, Complaint, Purchase, gains_only, has_chargeback, is_open, is_told, keeps_record,
 }
-import ./decision { Decision, Outcome, Reason, is_borne_out }
+import ./decision { Decision, Outcome, Reason, gives_or_explains, is_borne_out }
 import ./flight {
   Assessment, Flight, can_confirm, is_confirmation, is_logging, is_queueing, is_sale, is_up_to_date,
   is_withdrawal,
@@ -234,6 +234,15 @@ pub fn Desk.decide(edit self, receipt: Str, outcome: Outcome, note: Str, now: Mi
 
         succeeds == (is_true and case.refusal(made) is none)
           and (fails or gains_only(case, @flights[i].cases[j], :decided(made)))
+      }
+    }
+  }
+
+  // Nobody who's due money is sent away with neither a payment nor a reason.
+  claim every flight in old @flights {
+    every case in flight.cases {
+      if succeeds and case.purchase.receipt == receipt and flight.assess(case).due > 0 {
+        gives_or_explains(outcome, note)
       }
     }
   }
