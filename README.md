@@ -16,15 +16,13 @@ The spec doesn't settle these. Each says what the page does today.
 1. **Should a mistaken chargeback or a wrong row be correctable?** After a reload, only emptying the
    desk removes one. A chargeback blocks every payment, and a gap that's too long cancels the lost
    time under it.
-2. **Should "No change" need a reason when more is due?** A passenger who was refunded $8.50, and is
-   then due $5.50 more, can be told only that the earlier decision stands.
-3. **Should a decline start on "Advertised coverage gap" if the passenger reported another time?**
+2. **Should a decline start on "Advertised coverage gap" if the passenger reported another time?**
    It does whenever the session has a gap and no lost time, and the reply blames the gap.
-4. **How long before takeoff can a pass be bought?** Any time is taken, so a purchase that's dated a
+3. **How long before takeoff can a pass be bought?** Any time is taken, so a purchase that's dated a
    day early starts at takeoff, and is judged on the wrong minutes with no warning.
-5. **May one claim id cover two receipts?** It's loaded for both. That suits one letter about two
+4. **May one claim id cover two receipts?** It's loaded for both. That suits one letter about two
    passes, but a row whose receipt was corrected leaves a claim on the wrong passenger too.
-6. **Does the desk need a backup?** It's only in this browser, which can lose the last minute of
+5. **Does the desk need a backup?** It's only in this browser, which can lose the last minute of
    saves if it's killed. Only the ledger can be downloaded. A save that can't be read is set aside
    at the next change, and the page can't bring it back.
 
@@ -53,6 +51,8 @@ slider, confirm, and go back to the queue.
 - **An outage inside an advertised gap isn't lost time,** as no service was promised.
 - **A confirmed outage reopens every earlier claim from that flight.** "No change" closes one
   again, unless it was declined for a reason that the records now contradict.
+- **While anything is due, "No change" needs a note,** which goes into the reply, the history and
+  the ledger. Where nothing is due, as after a chargeback, it needs none.
 - **A decline starts on a reason only where the records support it:** already repaid, an advertised
   gap or no outage. Otherwise the agent has to pick one, so a chargeback is always her own choice.
 
@@ -86,6 +86,8 @@ These are claims in site/src/rules/, but for the last, and hold for every call t
 - **A decline needs a reason.** "Another reason" needs a note that isn't blank, and "No change"
   needs an earlier decision. A reason that the records contradict can't be given or kept, such as
   "No outage" for someone who lost time. A decline starts only on a reason that the records show.
+- **While money is due on a case, every decision on it gives something or has a reason.** "No
+  change" needs a note that isn't blank just when something is due.
 - **A change never loses a purchase, a letter, a decision or an agent's request,** or anything in a
   history up to its latest decision.
 - **Once a case is charged back, nothing more is due, refunded or credited on it.** That decline
@@ -121,7 +123,7 @@ These are claims in site/src/rules/, but for the last, and hold for every call t
   don't cover them.
 - A saved desk is checked as it's read. If a case is over its price, or a receipt or a flight is
   repeated, the page says that it couldn't read the desk and shows the sample. Its histories are
-  otherwise taken as they are.
+  otherwise taken as they are, so an earlier version's "No change" may have money due and no note.
 
 ## What's only tested
 

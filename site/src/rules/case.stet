@@ -27,7 +27,13 @@ pub type Event =
 // A buyer is `quiet` until they write in or are queued.
 pub type Status = quiet | open | decided
 
-pub type Refusal = not_open | charged_back | over_price | no_reason | nothing_to_keep
+pub type Refusal =
+  | not_open
+  | charged_back
+  | over_price
+  | no_reason
+  | nothing_to_keep
+  | still_due(Usd)
 
 pub type Case { pub readonly purchase: Purchase, pub readonly history: List<Event> }
   // Refunds and credits together never exceed the price paid.
@@ -167,6 +173,12 @@ pub fn Case.remaining(self) -> Usd {
   if @is_charged_back() { 0 } else { @purchase.price - @given() }
 }
 
+// The part of the suggestion for `lost` minutes that's still owed.
+pub fn Case.due(self, lost: Size) -> Usd {
+  if @is_charged_back() { return 0 }
+  max(policy.suggest(@purchase.plan, @purchase.price, lost) - @given(), 0)
+}
+
 pub fn Case.has_complained(self) -> Bool {
   claim result == wrote_in(self)
 
@@ -240,7 +252,12 @@ pub fn Case.refusal(self, decision: Decision) -> Refusal? {
   }
 
   if decision.lacks_reason() { return :no_reason }
-  if decision.outcome == :unchanged and @decisions().is_empty() { return :nothing_to_keep }
+  if decision.outcome == :unchanged {
+    if @decisions().is_empty() { return :nothing_to_keep }
+    due = @due(decision.lost)
+    if due > 0 and decision.has_blank_note() { return :still_due(due) }
+  }
+
   none
 }
 
@@ -275,9 +292,14 @@ pub fn Case.decide(edit self, decision: Decision) {
     succeeds == (is_open(old self) and (reason != :other or not is_blank(decision.note)))
   }
 
-  // "No change" needs an earlier decision, so it can't turn a claim down without a reason.
+  // "No change" needs an earlier decision, and a note too while anything is due.
   claim if decision.outcome == :unchanged {
-    succeeds == (is_open(old self) and any event in old @history { event is :decided(_) })
+    suggested = policy.suggest(@purchase.plan, @purchase.price, decision.lost)
+    is_settled = has_chargeback(old self) or old @given() >= suggested
+    succeeds
+      == (is_open(old self)
+        and (any event in old @history { event is :decided(_) })
+        and (is_settled or not is_blank(decision.note)))
   }
 
   if @refusal(decision) is some(refusal) { fail refusal }

@@ -64,8 +64,11 @@ pub spec fn gives_or_explains(outcome: Outcome, note: Str) -> Bool {
 pub fn Decision.lacks_reason(self) -> Bool {
   claim result == (@outcome == :decline(:other) and is_blank(@note))
 
-  @outcome == :decline(:other)
-    and @note.chars.all(c => c.is_space() or unicode.is_default_ignorable(c))
+  @outcome == :decline(:other) and @has_blank_note()
+}
+
+pub fn Decision.has_blank_note(self) -> Bool {
+  @note.chars.all(c => c.is_space() or unicode.is_default_ignorable(c))
 }
 
 // Nobody who lost time is told that they didn't, and nobody who's owed is told that they've been

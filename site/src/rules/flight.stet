@@ -43,8 +43,7 @@ pub fn Flight.assess(self, case: Case) -> Assessment {
 
   minutes = @service.tally(case.purchase.session)
   suggested = policy.suggest(case.purchase.plan, case.purchase.price, minutes.lost)
-  due = if case.is_charged_back() { 0 } else { max(suggested - case.given(), 0) }
-  Assessment { minutes, suggested, due }
+  Assessment { minutes, suggested, due: case.due(minutes.lost) }
 }
 
 spec fn lost_time(service: Service, case: Case) -> Int {

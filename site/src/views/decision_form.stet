@@ -37,7 +37,7 @@ pub view DecisionForm(case: Case, assessment: Assessment) {
     :keep => :unchanged
   }
 
-  live problem = problem_with(case, @choice, @outcome, @note)
+  live problem = problem_with(case, assessment.minutes.lost, @choice, @outcome, @note)
 
   fn submit() {
     chosen = copy (@outcome else return)
@@ -109,10 +109,10 @@ fn read_amount(typed: Str) -> Amount? {
   Amount.of(try Usd.read(typed.trim().strip_prefix("$") else typed.trim()))
 }
 
-fn problem_with(case: Case, choice: Choice, outcome: Outcome?, note: Str) -> Text? {
+fn problem_with(case: Case, lost: Size, choice: Choice, outcome: Outcome?, note: Str) -> Text? {
   if choice == :decline and outcome is none { return "Choose a reason." }
   chosen = outcome else return explain(case, :over_price)
-  explain(case, try case.refusal(Decision { at: 0, outcome: chosen, note }))
+  explain(case, try case.refusal(Decision { at: 0, outcome: chosen, note, lost }))
 }
 
 fn explain(case: Case, refusal: Refusal) -> Text {
@@ -123,6 +123,7 @@ fn explain(case: Case, refusal: Refusal) -> Text {
     :no_reason => "Give the reason in the note."
     :not_open => "This case isn't in the queue."
     :nothing_to_keep => "There's no earlier decision to keep."
+    :still_due(due) => "${due} is still due, so say in the note why it isn't given."
   }
 }
 
