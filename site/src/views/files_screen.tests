@@ -1,11 +1,7 @@
 import test_tabs { BrowserTab, css, open_tab }
+import ./helpers { drop }
 
 with test_tabs
-
-fn drop(tab: BrowserTab, name: Str, contents: [u8]) {
-  tab.add_file(name, "text/csv", contents)
-  tab.drop_files(css(".drop-zone"), [name])
-}
 
 // The row after the bad ones has a comma outside quotes, which hides the good one that follows.
 fn broken_after(bad_rows: Int) -> Text {

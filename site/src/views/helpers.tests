@@ -11,3 +11,9 @@ pub fn session_bars(tab: BrowserTab, scope: Str = ".one-session") -> List<Text> 
 
   labels
 }
+
+// Loads a file, in a tab that shows the Files screen.
+pub fn drop(tab: BrowserTab, name: Str, contents: [u8]) {
+  tab.add_file(name, "text/csv", contents)
+  tab.drop_files(css(".drop-zone"), [name])
+}
