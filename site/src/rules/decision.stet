@@ -1,7 +1,9 @@
 // What an agent can decide about a case.
 import unicode
-import ./flight { Assessment }
+import ./case { Case }
+import ./flight { Assessment, Flight }
 import ./policy { Price, Usd }
+import ./service { is_advertised }
 import ./span { Minute }
 
 pub table Reason | label: Str {
@@ -97,11 +99,20 @@ pub fn Reason.fits(self, assessment: Assessment, given: Usd) -> Bool {
   }
 }
 
+// Whether any of the passenger's claims reports a minute that's in none of the flight's gaps.
+spec fn reported_outside_gaps(flight: Flight, case: Case) -> Bool {
+  any event in case.history {
+    event is :wrote(complaint)
+      and complaint.reported is some(down)
+      and any minute in down.from..down.to { not is_advertised(flight.service, minute) }
+  }
+}
+
 // Returns the reason that a decline starts on, if the records show one. Only the agent can know of
 // the others, so she has to pick them.
-pub fn Reason.from_records(assessment: Assessment, given: Usd) -> Reason? {
-  spec minutes = assessment.minutes
-  spec is_repaid = assessment.suggested > 0 and given >= assessment.suggested
+pub fn Reason.from_records(flight: Flight, case: Case) -> Reason? {
+  spec minutes = flight.assess(case).minutes
+  spec is_repaid = 0 < flight.assess(case).suggested <= case.given()
   claim match result {
     some(:already_repaid) => is_repaid
     some(:advertised_gap) => minutes.lost == 0 and minutes.advertised > 0
@@ -110,5 +121,9 @@ pub fn Reason.from_records(assessment: Assessment, given: Usd) -> Reason? {
     none => not is_repaid and (minutes.lost > 0 or minutes.usable + minutes.advertised == 0)
   }
 
+  // Nobody who wrote about another time is told by default that it was a gap.
+  claim if reported_outside_gaps(flight, case) { result != :advertised_gap }
+
+  (assessment, given) = (flight.assess(case), case.given())
   [Reason.already_repaid, :advertised_gap, :no_outage].first_where(it => it.fits(assessment, given))
 }

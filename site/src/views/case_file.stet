@@ -1,6 +1,7 @@
 // Everything about one purchase, on one screen.
 import avatar { Avatar }
 import ../rules/case { Case }
+import ../rules/decision { Reason }
 import ../rules/flight { Assessment, Flight }
 import ../rules/times
 import ../state
@@ -39,6 +40,8 @@ view Details(flight: Flight, case: Case) {
 }
 
 view NextStep(flight: Flight, case: Case, assessment: Assessment) {
+  live starting_reason = Reason.from_records(flight, case)
+
   match case.history.last() {
     none => <NotQueued receipt={case.purchase.receipt}/>
     some(:decided(decision)) => <Decided flight={flight} case={case} decision={decision}/>
@@ -47,6 +50,7 @@ view NextStep(flight: Flight, case: Case, assessment: Assessment) {
       key={(assessment, case.history.size)}
       case={case}
       assessment={assessment}
+      starting_reason={@starting_reason}
     />
   }
 }

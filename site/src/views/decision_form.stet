@@ -13,7 +13,7 @@ table Choice | label: Str {
   keep       | "No change"
 }
 
-pub view DecisionForm(case: Case, assessment: Assessment) {
+pub view DecisionForm(case: Case, assessment: Assessment, starting_reason: Reason?) {
   live reasons = Reason.all.filter(it => it.fits(assessment, case.given()))
   live can_keep = not case.decisions().is_empty()
     and (case.reason_told(:unchanged) is not some(kept) or @reasons.has(kept))
@@ -27,7 +27,7 @@ pub view DecisionForm(case: Case, assessment: Assessment) {
   }
 
   var amount = "{assessment.due}"
-  var reason = Reason.from_records(assessment, case.given())
+  var reason = starting_reason
   var note = ""
 
   live outcome: Outcome? = match @choice {
