@@ -16,13 +16,11 @@ The spec doesn't settle these. Each says what the page does today.
 1. **Should a mistaken chargeback or a wrong row be correctable?** After a reload, only emptying the
    desk removes one. A chargeback blocks every payment, and a gap that's too long cancels the lost
    time under it.
-2. **Should a decline start on "Advertised coverage gap" if the passenger reported another time?**
-   It does whenever the session has a gap and no lost time, and the reply blames the gap.
-3. **How long before takeoff can a pass be bought?** Any time is taken, so a purchase that's dated a
+2. **How long before takeoff can a pass be bought?** Any time is taken, so a purchase that's dated a
    day early starts at takeoff, and is judged on the wrong minutes with no warning.
-4. **May one claim id cover two receipts?** It's loaded for both. That suits one letter about two
+3. **May one claim id cover two receipts?** It's loaded for both. That suits one letter about two
    passes, but a row whose receipt was corrected leaves a claim on the wrong passenger too.
-5. **Does the desk need a backup?** It's only in this browser, which can lose the last minute of
+4. **Does the desk need a backup?** It's only in this browser, which can lose the last minute of
    saves if it's killed. Only the ledger can be downloaded. A save that can't be read is set aside
    at the next change, and the page can't bring it back.
 
@@ -55,6 +53,8 @@ slider, confirm, and go back to the queue.
   the ledger. Where nothing is due, as after a chargeback, it needs none.
 - **A decline starts on a reason only where the records support it:** already repaid, an advertised
   gap or no outage. Otherwise the agent has to pick one, so a chargeback is always her own choice.
+- **It doesn't start on the gap if any of the case's claims reports a minute outside the flight's
+  gaps.** It then starts on no reason, and the agent can still pick that one.
 
 ### Chargebacks
 
@@ -85,7 +85,10 @@ These are claims in site/src/rules/, but for the last, and hold for every call t
   a chargeback.
 - **A decline needs a reason.** "Another reason" needs a note that isn't blank, and "No change"
   needs an earlier decision. A reason that the records contradict can't be given or kept, such as
-  "No outage" for someone who lost time. A decline starts only on a reason that the records show.
+  "No outage" for someone who lost time.
+- **A decline starts only on a reason that the records show,** and never on the advertised gap for a
+  passenger who reported a time outside the gaps. For anyone else whose session has a gap and no
+  lost time, it does start there.
 - **While money is due on a case, every decision on it gives something or has a reason.** "No
   change" needs a note that isn't blank just when something is due.
 - **A change never loses a purchase, a letter, a decision or an agent's request,** or anything in a
@@ -128,7 +131,8 @@ These are claims in site/src/rules/, but for the last, and hold for every call t
 ## What's only tested
 
 - All that the page draws, and that its controls pass the right case, amount, reason and time to
-  those rules. That includes that only the agent picks a chargeback.
+  those rules. That includes that only the agent picks a chargeback, and that the form opens on the
+  starting reason and follows it.
 - Reading CSV and times, telling a file's kind, and which flights and gaps are refused.
 - The order of the queue, a history and the ledger, each ledger line's details, a flight's totals,
   an outage's preview and the replies.

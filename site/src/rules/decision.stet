@@ -113,17 +113,24 @@ spec fn reported_outside_gaps(flight: Flight, case: Case) -> Bool {
 pub fn Reason.from_records(flight: Flight, case: Case) -> Reason? {
   spec minutes = flight.assess(case).minutes
   spec is_repaid = 0 < flight.assess(case).suggested <= case.given()
+  spec is_gap = minutes.lost == 0 and minutes.advertised > 0
   claim match result {
     some(:already_repaid) => is_repaid
-    some(:advertised_gap) => minutes.lost == 0 and minutes.advertised > 0
+    some(:advertised_gap) => is_gap
     some(:no_outage) => minutes.lost == 0 and minutes.advertised == 0
     some(:slow | :charged_back | :other) => false
-    none => not is_repaid and (minutes.lost > 0 or minutes.usable + minutes.advertised == 0)
+    none => not is_repaid and (minutes.lost > 0 or (is_gap and reported_outside_gaps(flight, case)))
   }
 
   // Nobody who wrote about another time is told by default that it was a gap.
   claim if reported_outside_gaps(flight, case) { result != :advertised_gap }
 
   (assessment, given) = (flight.assess(case), case.given())
-  [Reason.already_repaid, :advertised_gap, :no_outage].first_where(it => it.fits(assessment, given))
+  shown = [Reason.already_repaid, :advertised_gap, :no_outage]
+  reason = try shown.first_where(it => it.fits(assessment, given))
+  if reason == :advertised_gap and not case.reports().all(it => flight.service.is_all_gap(it)) {
+    return none
+  }
+
+  reason
 }

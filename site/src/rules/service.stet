@@ -61,6 +61,13 @@ pub fn Service.tally(self, session: Span) -> Tally {
   Tally { usable, lost, advertised }
 }
 
+// Whether the advertised gaps, between them, cover every minute of a span.
+pub fn Service.is_all_gap(self, span: Span) -> Bool {
+  claim result == every minute in span.from..span.to { is_advertised(self, minute) }
+
+  @tally(span).advertised == span.length()
+}
+
 pub fn Service.state_at(self, minute: Int) -> State {
   claim (result == :lost) == is_lost(self, minute)
   claim (result == :advertised) == is_advertised(self, minute)

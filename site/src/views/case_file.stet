@@ -47,7 +47,7 @@ view NextStep(flight: Flight, case: Case, assessment: Assessment) {
     some(:decided(decision)) => <Decided flight={flight} case={case} decision={decision}/>
     // The form starts over if the facts change under it.
     some(_) => <DecisionForm
-      key={(assessment, case.history.size)}
+      key={(assessment, case.history.size, @starting_reason)}
       case={case}
       assessment={assessment}
       starting_reason={@starting_reason}
