@@ -72,6 +72,30 @@ test "a late purchase is queued if a confirmed outage hit it, and not if only th
   expect tab.is_visible("Pay $4.00") and tab.is_visible("Open (16)")
 }
 
+test "a purchase that's dated over six hours before takeoff is named, and the rest load" {
+  set_time_limit(120s)
+  tab = open_tab("/files")
+  purchases = """
+    receipt,flight,passenger,seat,plan,price,bought
+    R-1101,ZQ104-0104,Ada Boyle,20C,hour,8.00,2027-01-04 00:00
+    R-1102,ZQ104-0104,Ben Cole,21C,flight,24.00,2027-01-04 16:30
+    R-1103,ZQ104-0104,Cy Dunn,22C,flight,24.00,2027-01-04 16:29
+    R-1104,ZQ104-0104,Di Eng,23C,hour,8.00,2027-01-05 00:00
+    """
+
+  drop(tab, "early.csv", purchases)
+  expect tab.texts(css(".reports b")) == ["early.csv: 2 added, 0 already loaded"]
+  why = "that's more than 6 hours before takeoff, so check the date, "
+    + "or give the takeoff time if the pass really was bought in advance"
+  expect tab.texts(css(".reports p")) == ["Line 2: {why}.", "Line 4: {why}."]
+
+  for (receipt, lost, suggested) in [("R-1102", "85 min", "$8.50"), ("R-1104", "50 min", "$6.67")] {
+    tab.visit("/claims/{receipt}")
+    expect tab.texts(css(".minutes dd")).last() == lost
+    expect tab.texts(css(".suggested")) == [suggested]
+  }
+}
+
 test "each bad row is named or counted, and the agent is always told if the rest wasn't read" {
   set_time_limit(120s)
   bad_rows = each(0, 19, 20, 21, 45)
