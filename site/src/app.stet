@@ -2,6 +2,8 @@
 // state.stet keeps the desk, and views/ draws it.
 import calls { CallError }
 import widgets/dialog
+import ./files/rows
+import ./rules/desk { Desk }
 import ./state
 import ./views/files_screen
 import ./views/flight_screen
@@ -13,6 +15,9 @@ import ./views/shell { NotFound, Shell }
 // Nothing is wiped or withdrawn until the agent has said yes.
 claim before state.start_over(_) { dialog.confirm returned true }
 claim before state.withdraw_outage(_, _) { dialog.confirm returned true }
+
+// A purchase gets onto the desk only by way of the function that checks its row's date.
+claim never uses Desk.add_purchase except [rows.add_purchase]
 
 view OtherAddress(_error: CallError) at else in Shell {
   <title>"Lost Minutes"</title>

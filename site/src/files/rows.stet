@@ -111,6 +111,13 @@ fn add_flight(edit desk: Desk, row: FlightRow) -> Bool {
 }
 
 fn add_purchase(edit desk: Desk, row: PurchaseRow, now: Minute) -> Bool {
+  // A row that's dated more than six hours before its flight's takeoff is refused.
+  claim every flight in old desk.flights {
+    if flight.id == row.flight and flight.airborne.from - row.bought.minute > 6 * 60 {
+      fails and identical(desk, old desk)
+    }
+  }
+
   PurchaseRow { receipt, passenger, seat, plan, price, .. } = row
   airborne = desk.flight(row.flight)?.airborne else fail Mismatch.unknown_flight(row.flight)
   session = plan.session(row.bought.minute, airborne) else fail Mismatch.not_in_flight(row.flight)
