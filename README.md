@@ -16,11 +16,9 @@ The spec doesn't settle these. Each says what the page does today.
 1. **Should a mistaken chargeback or a wrong row be correctable?** After a reload, only emptying the
    desk removes one. A chargeback blocks every payment, and a gap that's too long cancels the lost
    time under it.
-2. **How long before takeoff can a pass be bought?** Any time is taken, so a purchase that's dated a
-   day early starts at takeoff, and is judged on the wrong minutes with no warning.
-3. **May one claim id cover two receipts?** It's loaded for both. That suits one letter about two
+2. **May one claim id cover two receipts?** It's loaded for both. That suits one letter about two
    passes, but a row whose receipt was corrected leaves a claim on the wrong passenger too.
-4. **Does the desk need a backup?** It's only in this browser, which can lose the last minute of
+3. **Does the desk need a backup?** It's only in this browser, which can lose the last minute of
    saves if it's killed. Only the ledger can be downloaded. A save that can't be read is set aside
    at the next change, and the page can't bring it back.
 
@@ -69,7 +67,7 @@ and its suggestion, and is reopened like any other. A chargeback adds nothing to
 
 ## The rules that are proved
 
-These are claims in site/src/rules/, but for the last, and hold for every call that returns.
+These are claims in site/src/rules/, but for the last two, and hold for every call that returns.
 
 - **Each lost minute counts once, and only within the time purchased.** Usable, lost and advertised
   minutes add up to the session. The stretches that are given to the timeline cover just the
@@ -117,6 +115,9 @@ These are claims in site/src/rules/, but for the last, and hold for every call t
   no history.
 - **The ledger has as many lines as there are decisions,** and they add up to all the refunds and
   all the credits.
+- **No file adds a purchase that's dated more than six hours before takeoff.** A new receipt that's
+  dated from then until landing is added. That's in site/src/files/rows.stet, and is about the row
+  once it's been read. Reading its date is only tested.
 - **The page wipes the desk or withdraws an outage only after a yes in a dialog,** though Undo
   doesn't ask. That's in site/src/app.stet, and rests on Stet's experimental model of a page.
 
@@ -126,7 +127,8 @@ These are claims in site/src/rules/, but for the last, and hold for every call t
   don't cover them.
 - A saved desk is checked as it's read. If a case is over its price, or a receipt or a flight is
   repeated, the page says that it couldn't read the desk and shows the sample. Its histories are
-  otherwise taken as they are, so an earlier version's "No change" may have money due and no note.
+  otherwise taken as they are, so an earlier version's "No change" may have money due and no note,
+  and its purchases may have been dated any time before takeoff.
 
 ## What's only tested
 
@@ -147,6 +149,9 @@ These are claims in site/src/rules/, but for the last, and hold for every call t
 - Times are whole minutes in UTC, and money is US dollars. A row whose times span a day or more is
   refused, and so is a price over $10,000.
 - A session starts at the purchase or at takeoff, whichever is later, and ends by landing.
+- A purchase that's dated more than six hours before takeoff is refused, and exactly six is fine.
+  For a pass that really was bought earlier, give the takeoff time. Such a row is refused even if an
+  earlier version loaded it, and that purchase stays on the desk.
 - Reports with the same name and seat count as one passenger's. Elsewhere, each purchase counts as a
   buyer.
 - A second claim about a purchase reopens its case. A claim with no purchase isn't loaded.

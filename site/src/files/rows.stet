@@ -17,7 +17,10 @@ pub table Kind | title: Str      | columns: Str {
   claims       | "Claims"        | "claim receipt received message"
 }
 
-pub type RowProblem = backwards | too_long | half_a_time
+// A pass with the wrong date would start at takeoff, and be judged on the wrong minutes.
+const max_hours_before_takeoff = 6
+
+pub type RowProblem = backwards | too_long | half_a_time | too_early
 
 pub RowProblem is Shown {
   fn text(self) -> Text {
@@ -25,6 +28,9 @@ pub RowProblem is Shown {
       :backwards => "the end has to be at least a minute after the start"
       :too_long => "that lasts a day or more, so a date must be wrong"
       :half_a_time => "give both down_from and down_to, or neither"
+      :too_early =>
+        "that's more than {max_hours_before_takeoff} hours before takeoff, so check the date, "
+          + "or give the takeoff time if the pass really was bought in advance"
     }
   }
 }
@@ -118,8 +124,17 @@ fn add_purchase(edit desk: Desk, row: PurchaseRow, now: Minute) -> Bool {
     }
   }
 
+  // A new receipt is added if it's dated from six hours before takeoff until landing.
+  claim every flight in old desk.flights {
+    is_in_time = flight.airborne.from - 6 * 60 <= row.bought.minute < flight.airborne.to
+    if flight.id == row.flight and is_in_time and old desk.locate(row.receipt) is none {
+      succeeds and result
+    }
+  }
+
   PurchaseRow { receipt, passenger, seat, plan, price, .. } = row
   airborne = desk.flight(row.flight)?.airborne else fail Mismatch.unknown_flight(row.flight)
+  if airborne.from - row.bought.minute > max_hours_before_takeoff * 60 { fail RowProblem.too_early }
   session = plan.session(row.bought.minute, airborne) else fail Mismatch.not_in_flight(row.flight)
   desk.add_purchase(row.flight, Purchase { receipt, passenger, seat, plan, price, session }, now)
 }

@@ -1,6 +1,7 @@
 // A desk that an earlier version saved still opens, though it has what would now be refused.
 import json
 import test_tabs { css, open_blank_tab }
+import ../files/loading { Sheet }
 import ../rules/desk { Desk }
 
 // The sample week, with R-1002 closed by "No change" with $5.50 due and no note, and with R-1101,
@@ -19,4 +20,16 @@ test "that desk opens with the purchase, and with the case still decided" with t
   tab.visit("/claims/R-1002")
   expect tab.texts(css(".history b"))[0] == "Decision kept" and tab.is_visible("Reopen")
   expect tab.texts(css(".shares li"))[..2] == ["Refunded $8.50", "Suggested, not given $5.50"]
+}
+
+test "the early row is refused if it's loaded again, and its purchase stays" {
+  var desk = json.decode<Desk>(saved)
+  text = """
+    receipt,flight,passenger,seat,plan,price,bought
+    R-1101,ZQ104-0104,Ada Boyle,20C,hour,8.00,2027-01-04 00:00
+    """
+
+  report = loading.load(edit desk, [Sheet { name: "again.csv", text }], 0)[0]
+  expect report.problems.size == 1 and report.problems[0].contains("6 hours before takeoff")
+  expect desk == json.decode<Desk>(saved)
 }
