@@ -9,19 +9,6 @@ It's written in Stet, whose pages are experimental, and it has only been tried i
     stet run --watch    # serves the page, and needs Node 22.15 or later
     stet prove && stet test
 
-## Questions for the owner
-
-The spec doesn't settle these. Each says what the page does today.
-
-1. **Should a mistaken chargeback or a wrong row be correctable?** After a reload, only emptying the
-   desk removes one. A chargeback blocks every payment, and a gap that's too long cancels the lost
-   time under it.
-2. **May one claim id cover two receipts?** It's loaded for both. That suits one letter about two
-   passes, but a row whose receipt was corrected leaves a claim on the wrong passenger too.
-3. **Does the desk need a backup?** It's only in this browser, which can lose the last minute of
-   saves if it's killed. Only the ledger can be downloaded. A save that can't be read is set aside
-   at the next change, and the page can't bring it back.
-
 ## Using it
 
 The page opens on a made-up week. For a tour, press **Review outage** on the first claim, drag the
@@ -155,16 +142,27 @@ These are claims in site/src/rules/, but for the last two, and hold for every ca
 - Reports with the same name and seat count as one passenger's. Elsewhere, each purchase counts as a
   buyer.
 - A second claim about a purchase reopens its case. A claim with no purchase isn't loaded.
+- One claim id may cover two receipts, and is loaded for both. So if a row's receipt is corrected
+  and it's loaded again, the first passenger keeps the claim too.
 - A file's kind is told from its columns. Others are ignored, but a file that has all the columns of
   two kinds is refused.
 - A row that's already loaded is skipped, and a bad one is named by its line, up to 20 a file.
   Broken CSV, such as a comma outside quotes, stops the file there, and the page says so.
-- Loaded rows can't be edited, so undo the load or empty the desk.
+- Loaded rows can't be edited, so undo the load. After a reload, neither a row nor a chargeback can
+  be corrected, and only emptying the desk removes one.
+- There's no backup. The desk is only in this browser, which can lose the last minute of saves if
+  it's killed, and only the ledger can be downloaded. A save that can't be read is set aside at the
+  next change, and the page can't bring it back.
 - A log that's loaded late reopens the decided cases that it costs time. Silent buyers who were hit
   only by a logged outage are listed, and queued when the agent asks.
+- An outage's preview counts a charged-back buyer in what it adds to the suggestions, though nothing
+  will be due to them.
 - A confirmed outage can be withdrawn. Cases that were waiting only for it leave the queue, and what
-  was paid stays paid. If the log has the same minutes by then, a reopened case that lost them stays
-  open, and its history still names the withdrawn outage.
+  was paid stays paid. The log alone doesn't then hold a silent buyer in the queue. If the log has
+  the same minutes by then, a reopened case that lost them stays open, and its history still names
+  the withdrawn outage.
+- A case that an old version left in the queue for a withdrawn outage waits for "No change", or for
+  the next withdrawal on its flight.
 - Credit counts at face value from the moment that it's offered.
 - The browser holds about 25,000 purchases. Past that the page says that it couldn't save, and a
   reload goes back to the last desk that fitted.

@@ -48,6 +48,14 @@ test "a second claim reopens the same case" {
   expect desk.flights[0].cases.map(it => (it.status().name, it.given().units)) == [("open", 200)]
 }
 
+test "one claim id may cover two receipts" {
+  var desk = paid_desk()
+  _ = desk.add_purchase("F-1", purchase("R-2", whole), 0)
+  expect desk.add_complaint("R-2", complaint("C-1"))
+  expect desk.flights[0].cases.map(it => it.complaints())
+    == [[complaint("C-1")], [complaint("C-1")]]
+}
+
 test "an id can't be reused for something else" {
   var desk = paid_desk()
   _ = desk.add_flight(empty_flight(id: "F-2"))

@@ -43,6 +43,12 @@ test "a charged-back case that an outage reopens keeps its suggestion, and is du
   expect tab.texts(css(".stats dd")) == ["5", "$8.50", "$3.00", "$89.29"]
 }
 
+test "an outage's preview counts a charged-back buyer in what it adds to the suggestions" {
+  tab = charge_back("R-1001")
+  tab.visit("/flights/ZQ104-0104?from=02:45&to=03:40")
+  expect tab.texts(css(".impact"))[0].ends_with("adds $35.94 to the suggested refunds.")
+}
+
 test "a chargeback outlasts a later decision, and another kind of decline can still be paid" {
   tab = reopened_by_outage()
   tab.click("Keep the decision")
