@@ -52,6 +52,33 @@ and its suggestion, and is reopened like any other. A chargeback adds nothing to
   been reloaded, even if it was a mistake.
 - **Partial chargebacks aren't handled.** Every chargeback counts as the whole price.
 
+### Settling a flight
+
+**Settle this flight** previews the flight's open cases, and the buyers with no history who are due
+money. A case is left for the agent for the first of these that applies, and its row says which:
+
+1. She reopened it herself since its last decision. Queueing a silent buyer isn't reopening.
+2. Its last decision left money due, on the minutes known then.
+3. Its unanswered claims report more than 10 minutes of its session that the records call usable.
+   Each minute counts once.
+4. Its page prompts her to give the whole price.
+5. Nothing is due, and it has an unanswered claim or can't take "No change".
+
+Every other case is paid exactly what's due, or is closed with "No change" if that's nothing.
+
+- **She can untick any row that isn't left,** chooses refund or credit for all the payments, and may
+  write one note for all the replies. Confirming needs a ticked row.
+- **Each ticked case gets an ordinary decision,** and the rest stay as they were. A silent buyer is
+  queued and decided in one go, so their history has both lines, as it would by hand. One Undo takes
+  it all back.
+- **If another tab has changed the flight since the preview was shown, nothing is done,** and the
+  page says so.
+- **Settlements are numbered S-1, S-2 and so on, across the desk.** A decision shows its number in
+  the history and the ledger, whose CSV has it in a last column, `settlement`.
+- **A flight lists its settlements, each with "Download replies".** That's a CSV with a row for each
+  decision, sorted by receipt. It gives the replies as they were when she settled, whatever happens
+  later.
+
 ## The rules that are proved
 
 These are claims in site/src/rules/, but for the last two, and hold for every call that returns.
