@@ -2,6 +2,7 @@
 // with the purchase and not with a claim, so that writing in twice can't get anyone paid twice.
 import json { Json }
 import ./decision { Decision, Outcome, Reason, is_blank }
+import ./flight { Assessment }
 import ./policy { Plan, Price, Usd }
 import ./service { Outage }
 import ./span { Minute, Span }
@@ -225,6 +226,18 @@ pub fn Case.reason_told(self, outcome: Outcome) -> Reason? {
   if outcome != :unchanged { return none }
   at = try @history.find_last_where(it => it is :decided(said) and said.outcome != :unchanged)
   if @history[at] is :decided(kept) and kept.outcome is :decline(reason) { reason } else { none }
+}
+
+// Whether there's an earlier decision for "No change" to keep, and the records still allow it.
+pub fn Case.can_keep(self, assessment: Assessment) -> Bool {
+  not @decisions().is_empty()
+    and (@reason_told(:unchanged) is not some(kept) or kept.fits(assessment, @given()))
+}
+
+// Whether the agent is prompted to give the whole price, as the suggestion falls short of it though
+// not one minute was usable.
+pub fn Case.may_deserve_whole_price(self, assessment: Assessment) -> Bool {
+  assessment.minutes.usable == 0 and assessment.minutes.lost > 0 and assessment.due < @remaining()
 }
 
 // Returns the position in the history just after the latest decision.

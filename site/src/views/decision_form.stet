@@ -15,8 +15,7 @@ table Choice | label: Str {
 
 pub view DecisionForm(case: Case, assessment: Assessment, starting_reason: Reason?) {
   live reasons = Reason.all.filter(it => it.fits(assessment, case.given()))
-  live can_keep = not case.decisions().is_empty()
-    and (case.reason_told(:unchanged) is not some(kept) or @reasons.has(kept))
+  live can_keep = case.can_keep(assessment)
 
   var choice: Choice = if assessment.due > 0 {
     :refund

@@ -14,7 +14,7 @@ pub view Suggestion(case: Case, assessment: Assessment) {
       <p class="suggested">"${assessment.suggested}"</p>
       <p class="working muted">{working(case.purchase, minutes.lost)}</p>
     </div>
-    if minutes.usable == 0 and minutes.lost > 0 and assessment.due < case.remaining() {
+    if case.may_deserve_whole_price(assessment) {
       <p class="alert warning">
         "Not one minute was usable. Consider giving back the whole price."
       </p>
