@@ -1,0 +1,88 @@
+// Sorts a flight's cases into those that a settlement can decide and those that need the agent.
+// It's all that a settlement's preview shows.
+import ./case { Case, Event }
+import ./decision { Amount }
+import ./flight { Assessment, Flight }
+import ./policy { Usd }
+import ./service { Service }
+
+// A passenger's times are seldom exact, so a report may run this far past the records.
+pub const max_disputed_minutes = 10
+
+// Why a case is left for the agent.
+pub type Hold = reopened | left_short | disputed | whole_price | needs_answer
+
+pub type Verdict = pay(Amount) | close | leave(Hold)
+
+pub data Row { receipt: Text, passenger: Text, lost: Size, due: Usd, verdict: Verdict }
+
+// `unticked` counts the rows that could have been paid or closed, and `amount` is all the payments.
+pub data Totals { paid: Int, closed: Int, left: Int, unticked: Int, amount: Usd }
+
+pub fn rows(flight: Flight) -> List<Row> { flight.cases.filter_map(case => row_for(flight, case)) }
+
+// Returns none for a case that a settlement doesn't list.
+pub fn row_for(flight: Flight, case: Case) -> Row? {
+  assessment = flight.assess(case)
+  status = case.status()
+  if status == :decided or (status == :quiet and assessment.due == 0) { return none }
+
+  verdict: Verdict = match hold_on(flight.service, case, assessment) {
+    some(hold) => :leave(hold)
+    none if assessment.due > 0 => :pay(assessment.due)
+    none => :close
+  }
+
+  Row {
+    receipt: case.purchase.receipt,
+    passenger: case.purchase.passenger,
+    lost: assessment.minutes.lost,
+    due: assessment.due,
+    verdict,
+  }
+}
+
+fn hold_on(service: Service, case: Case, assessment: Assessment) -> Hold? {
+  start = case.wait_start()
+  waiting = case.history[start..]
+  if start > 0 and case.history[start - 1] is :decided(latest) {
+    if waiting.any(it => it is :queued_by_agent(_)) { return :reopened }
+    if case.due(latest.lost) > 0 { return :left_short }
+  }
+
+  if disputed_minutes(service, case) > max_disputed_minutes { return :disputed }
+  if case.may_deserve_whole_price(assessment) { return :whole_price }
+  if assessment.due > 0 { return none }
+  if waiting.any(it => it is :wrote(_)) or not case.can_keep(assessment) { return :needs_answer }
+  none
+}
+
+// Counts the minutes of the session that the records call usable, and an unanswered claim doesn't.
+fn disputed_minutes(service: Service, case: Case) -> Int {
+  waiting = case.history[case.wait_start()..]
+  var count = 0
+  for minute in case.purchase.session.from..case.purchase.session.to {
+    if waiting.any(it => reports(it, minute)) and service.state_at(minute) == :usable { count += 1 }
+  }
+
+  count
+}
+
+fn reports(event: Event, minute: Int) -> Bool {
+  event is :wrote(complaint) and complaint.reported is some(down) and down.has(minute)
+}
+
+// Every row starts ticked, but for those that are left, which can't be.
+pub fn Row.is_ticked(self, unticked: Set<Text>) -> Bool {
+  @verdict is not :leave(_) and not unticked.has(@receipt)
+}
+
+pub fn totals(listed: [Row], unticked: Set<Text>) -> Totals {
+  Totals {
+    paid: listed.count(row => row.is_ticked(unticked) and row.verdict is :pay(_)),
+    closed: listed.count(row => row.is_ticked(unticked) and row.verdict == :close),
+    left: listed.count(row => row.verdict is :leave(_)),
+    unticked: listed.count(row => row.verdict is not :leave(_) and unticked.has(row.receipt)),
+    amount: listed.sum(row => if row.is_ticked(unticked) { row.due } else { 0 }),
+  }
+}
