@@ -20,8 +20,15 @@ pub type Amount = Price where it > 0
 // `unchanged` closes a reopened case, and lets the earlier decision stand.
 pub type Outcome = refund(Amount) | credit(Amount) | decline(Reason) | unchanged
 
-// `lost` is how many minutes were known to be lost when the decision was made.
-pub data Decision { at: Minute, outcome: Outcome, note: Text = "", lost: Size = 0 }
+// `lost` is how many minutes were known to be lost when the decision was made. `settlement` is the
+// number of the one that made it, and is none if it was made by hand.
+pub data Decision {
+  at: Minute,
+  outcome: Outcome,
+  note: Text = "",
+  lost: Size = 0,
+  settlement: Int? = none,
+}
 
 pub fn Outcome.title(self) -> Text {
   match self {

@@ -11,16 +11,21 @@ import ./flight {
   is_withdrawal,
 }
 import ./service { Gap, Outage, Service }
+import ./settlement { Settlement, Terms }
 import ./span { Minute, Span }
 
-pub type Desk { pub readonly flights: List<Flight> = [] }
+pub type Desk {
+  pub readonly flights: List<Flight> = [],
+  pub readonly settlements: List<Settlement> = [],
+}
   // A second case for one receipt would let its price be given back twice.
   claim has_one_case_per_receipt(@flights)
   claim has_one_flight_per_id(@flights)
   // No change drops a flight or a case, or anything that's been said or decided about one.
   claim every method { keeps_every_record(old self, self) }
-  // Only a decision gives money or records a chargeback.
-  claim every method except [decide] { gives_nothing(old self, self) }
+  // Only a decision gives money or records a chargeback, whether it's made by hand or in a
+  // settlement.
+  claim every method except [decide, settle] { gives_nothing(old self, self) }
   // No change leaves a case closed on less lost time than the records now show.
   claim every method {
     every i, flight in @flights {
@@ -31,13 +36,15 @@ pub type Desk { pub readonly flights: List<Flight> = [] }
 pub Desk is Json
 
 // A desk as it's saved, which isn't trusted to keep those claims.
-pub data SavedDesk { flights: List<Flight> = [] }
+pub data SavedDesk { flights: List<Flight> = [], settlements: List<Settlement> = [] }
+pub SavedDesk is Json { omits_defaults = true }
 
 pub Desk is StandIn {
-  fn stand_in(self) -> SavedDesk { SavedDesk { flights: @flights } }
+  fn stand_in(self) -> SavedDesk { SavedDesk { flights: @flights, settlements: @settlements } }
 
   fn from_stand_in(take saved: SavedDesk) -> Desk? {
-    if has_no_repeats(saved.flights) { Desk { flights: take saved.flights } } else { none }
+    if not has_no_repeats(saved.flights) { return none }
+    Desk { flights: take saved.flights, settlements: take saved.settlements }
   }
 }
 
@@ -60,6 +67,9 @@ pub Mismatch is Shown {
 
 // The records contradict the reason that the passenger would be told.
 pub type UntrueReason {}
+
+// The flight is no longer as a settlement's preview showed it.
+pub type StalePreview {}
 
 pub fn Desk.new() -> Desk { Desk {} }
 
@@ -256,6 +266,19 @@ pub fn Desk.decide(edit self, receipt: Str, outcome: Outcome, note: Str, now: Mi
   }
 
   case.decide(Decision { at: now, outcome, note, lost: assessment.minutes.lost })
+}
+
+// Decides the ticked cases in the preview of the flight that was `shown`, and returns the
+// settlement's number.
+pub fn Desk.settle(edit self, shown: Flight, terms: Terms, now: Minute) -> Int {
+  i = @find_flight(shown.id) else fail StalePreview {}
+  if @flights[i] != shown { fail StalePreview {} }
+
+  number = @settlements.size + 1
+  (settled, record) = settlement.carry_out(@flights[i], terms, number, now)
+  @flights[i] = settled
+  @settlements.push(record)
+  number
 }
 
 pub fn Desk.confirm_outage(edit self, flight_id: Str, down: Span, cause: Str, now: Minute) {
