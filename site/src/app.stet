@@ -10,6 +10,7 @@ import ./views/flight_screen
 import ./views/flights_screen
 import ./views/ledger_screen
 import ./views/queue_screen
+import ./views/settle_screen
 import ./views/shell { NotFound, Shell }
 
 // Nothing is wiped or withdrawn until the agent has said yes.

@@ -4,12 +4,14 @@ with test_tabs
 
 const screens: List<Text> = [
   "/", "/claims/R-8802", "/flights", "/flights/ZQ104-0104?from=02:45&to=03:40", "/ledger", "/files",
+  "/flights/ZQ104-0104/settle",
 ]
 
 const unreadable = "The saved desk couldn't be read, so this is the sample."
 
 test "an address that leads nowhere says so" {
   expect open_tab("/nowhere").is_visible("There's no such page")
+  expect open_tab("/flights/ZQ0/settle").is_visible("There's no such flight")
   expect open_tab("/claims/R-0").is_visible("There's no such purchase")
 }
 

@@ -7,9 +7,10 @@ import ./files/sample
 import ./rules/case { Case }
 import ./rules/decision { Outcome }
 import ./rules/desk { Desk }
-import ./rules/flight { Assessment }
+import ./rules/flight { Assessment, Flight }
 import ./rules/queue
 import ./rules/service { Outage }
+import ./rules/settlement { Terms }
 import ./rules/span { Minute, Span }
 import ./rules/times
 
@@ -22,6 +23,7 @@ live saved = storage.slot("desk", sample.week(), on.outside_change: forget_versi
 var versions = undo.History<Version>.new(max_steps: 20)
 
 pub var last_change: Text? = none
+pub var undo_count = 0
 pub live can_undo = @versions.can_undo()
 pub live desk = @saved.value
 pub live is_unreadable = @saved.is_unreadable
@@ -35,6 +37,12 @@ pub fn decide(shown: Case, assessment: Assessment, outcome: Outcome, note: Str) 
     if not it.still_has(shown, assessment) { fail OutOfDate {} }
     it.decide(receipt, outcome, note, at)
   })
+}
+
+// `shown` is the flight as it was previewed. Returns the settlement's number.
+pub fn settle(shown: Flight, terms: Terms) -> Int {
+  at = now()
+  change("the settlement of {shown.id}", it => it.settle(shown, terms, at))
 }
 
 pub fn confirm_outage(flight_id: Str, down: Span, evidence: Str) {
@@ -69,6 +77,7 @@ pub fn undo_last_change() {
   toasts.show("Undid {@last_change else "the last change"}.")
   @saved.set(version.desk)
   @last_change = version.made_by
+  @undo_count += 1
 }
 
 // Going back past another tab's change would erase it.

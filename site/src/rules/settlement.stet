@@ -29,6 +29,8 @@ pub data Settlement { flight_id: Text, at: Minute, totals: Totals, letters: List
 
 pub type NothingTicked {}
 
+pub fn name(number: Int) -> Text { "S-{number}" }
+
 // Returns the flight as a settlement leaves it, and that settlement's record.
 pub fn carry_out(flight: Flight, terms: Terms, number: Int, now: Minute) -> (Flight, Settlement) {
   totals = triage.totals(triage.rows(flight), terms.unticked)

@@ -1,5 +1,6 @@
 // Sorts a flight's cases into those that a settlement can decide and those that need the agent.
 // It's all that a settlement's preview shows.
+import fields
 import ./case { Case, Event }
 import ./decision { Amount }
 import ./flight { Assessment, Flight }
@@ -15,6 +16,7 @@ pub type Hold = reopened | left_short | disputed | whole_price | needs_answer
 pub type Verdict = pay(Amount) | close | leave(Hold)
 
 pub data Row { receipt: Text, passenger: Text, lost: Size, due: Usd, verdict: Verdict }
+pub Row is fields.Fields
 
 // `unticked` counts the rows that could have been paid or closed, and `amount` is all the payments.
 pub data Totals { paid: Int, closed: Int, left: Int, unticked: Int, amount: Usd }

@@ -9,6 +9,7 @@ import ../rules/times
 import ../state
 import ./fellow_buyers { QueueButton }
 import ./lead_notice { LeadNotice }
+import ./settle_screen { SettleLink }
 
 pub view FlightActions(flight: Flight, on.review: Span) {
   for lead in leads.find(flight) key lead.span.from {
@@ -17,6 +18,7 @@ pub view FlightActions(flight: Flight, on.review: Span) {
     </LeadNotice>
   }
   <div class="row" tabindex="-1">
+    <SettleLink flight_id={flight.id}/>
     <button on.click={on.review(first_half_hour(flight.airborne))}>
       <Icon name={icons.plus}/>"Add a missing outage"
     </button>

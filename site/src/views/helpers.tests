@@ -17,3 +17,9 @@ pub fn drop(tab: BrowserTab, name: Str, contents: [u8]) {
   tab.add_file(name, "text/csv", contents)
   tab.drop_files(css(".drop-zone"), [name])
 }
+
+// Confirms the outage that ZQ 104's log lacks, and stays on that flight's screen.
+pub fn confirm_missing_outage(tab: BrowserTab) {
+  tab.visit("/flights/ZQ104-0104?from=02:45&to=03:40")
+  tab.click("Confirm outage")
+}

@@ -1,13 +1,9 @@
 // When "No change" needs a note, and where the note goes.
 import csv
 import test_tabs { BrowserTab, css, open_tab, role }
+import ./helpers { confirm_missing_outage }
 
 with test_tabs
-
-fn confirm_missing_outage(tab: BrowserTab) {
-  tab.visit("/flights/ZQ104-0104?from=02:45&to=03:40")
-  tab.click("Confirm outage")
-}
 
 // R-1002 was refunded $8.50, and is now due $5.50 more.
 fn keeping_a_short_refund() -> BrowserTab {

@@ -2,6 +2,7 @@
 import ../rules/decision { Outcome }
 import ../rules/flight { Flight }
 import ../rules/times
+import ../rules/triage { Totals }
 
 pub fn route(flight: Flight) -> Text {
   "{flight.origin} → {flight.destination}, {times.day(flight.airborne.from)}"
@@ -13,4 +14,9 @@ pub fn outcome(decided: Outcome) -> Text {
   } else {
     decided.title()
   }
+}
+
+pub fn counts(totals: Totals) -> Text {
+  unticked = if totals.unticked > 0 { ", {totals.unticked} unticked" } else { "" }
+  "{totals.paid} paid, {totals.closed} closed, {totals.left} left{unticked}"
 }
