@@ -5,6 +5,7 @@ import ./case { Case, Purchase, credit_in, refund_in }
 import ./decision { Decision }
 import ./desk { Desk }
 import ./policy { Usd }
+import ./settlement
 import ./times { Stamp }
 
 pub data Line {
@@ -19,6 +20,7 @@ pub data Line {
   refunded: Usd,
   credited: Usd,
   reason: Text,
+  settlement: Text,
 }
 
 pub Line is fields.Fields
@@ -72,6 +74,7 @@ fn line_for(flight: Str, purchase: Purchase, number: Int, decision: Decision) ->
     refunded: decision.outcome.refunded(),
     credited: decision.outcome.credited(),
     reason: decision.grounds(),
+    settlement: decision.settlement.map(settlement.name) else "",
   }
 }
 

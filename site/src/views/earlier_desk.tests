@@ -33,3 +33,15 @@ test "the early row is refused if it's loaded again, and its purchase stays" {
   expect report.problems.size == 1 and report.problems[0].contains("6 hours before takeoff")
   expect desk == json.decode<Desk>(saved)
 }
+
+test "none of that desk's decisions is in a settlement, and its first is S-1" with test_tabs {
+  tab = open_blank_tab()
+  tab.store(:local, "desk", saved)
+  tab.visit("/ledger")
+  expect tab.texts(css("tbody tr > :last-child")) == List<Text>.filled(5, "–")
+  tab.visit("/flights/ZQ37-0105/settle")
+  tab.click("Settle 2 cases")
+  tab.visit("/ledger")
+  expect tab.texts(css("tbody tr > :last-child")).sorted()
+    == List<Text>.filled(2, "S-1") + List<Text>.filled(5, "–")
+}

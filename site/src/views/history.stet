@@ -1,5 +1,6 @@
 // What has happened to a case, with the latest first.
 import ../rules/case { Case, Event }
+import ../rules/settlement
 import ../rules/times
 import ./words
 
@@ -25,6 +26,8 @@ fn headline(step: Event) -> Text {
     :wrote(complaint) => "Claim {complaint.id} received"
     :outage_found(_, outage) => "Outage {outage.source.name} for {times.range(outage.span)}"
     :queued_by_agent(_) => "Put in the queue by an agent"
+    :decided(decision) if decision.settlement is some(number) =>
+      "{words.outcome(decision.outcome)} in settlement {settlement.name(number)}"
     :decided(decision) => words.outcome(decision.outcome)
   }
 }

@@ -46,6 +46,7 @@ view Decisions(lines: List<Line>) {
     column("price", "Price"),
     column("refunded", "Refunded"),
     column("credited", "Credited"),
+    column("settlement", "Settlement"),
   ]
 
   live table = data_table.table(lines, line => line.id, @columns)
@@ -60,6 +61,7 @@ view Decisions(lines: List<Line>) {
         "price" => "${line.price}"
         "refunded" => "{amount_or_dash(line.refunded)}"
         "credited" => "{amount_or_dash(line.credited)}"
+        "settlement" if line.settlement.is_empty() => "–"
         else => "{@table.cell_text(line, field)}"
       }
     }

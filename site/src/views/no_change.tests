@@ -39,7 +39,7 @@ test "the note goes into the reply, the history and the ledger" {
   expect tab.texts(css("tbody tr:nth-child(1) > *"))[3] == "Decision kept {note}"
   expect tab.texts(css(".stats dd"))[..2] == ["5", "$8.50"]
   tab.click("Download all as CSV")
-  expect csv.rows(tab.downloads()[0].text(), ',')[1].last() == note
+  expect csv.rows(tab.downloads()[0].text(), ',')[1][10..] == [note, ""]
 }
 
 test "\"No change\" needs a note until the last cent that's due is paid" {
