@@ -6,6 +6,7 @@ import ./decision { Decision }
 import ./desk { Desk }
 import ./policy { Usd }
 import ./settlement
+import ./spreadsheet
 import ./times { Stamp }
 
 pub data Line {
@@ -80,12 +81,5 @@ fn line_for(flight: Str, purchase: Purchase, number: Int, decision: Decision) ->
 
 pub fn to_csv(rows: [Line]) -> Text {
   // The second column is left unmarked, so that a spreadsheet reads it as a time.
-  var writer = csv.Writer.for_people(',', [:words, :general])
-  writer.write_header<Line>()
-  for row in rows {
-    writer.write_record(row) catch _ { panic("a line fits its own header") }
-  }
-
-  // Excel needs this mark to read the names as UTF-8.
-  "\u{feff}{writer.take_text()}"
+  spreadsheet.write(rows, [:words, :general])
 }

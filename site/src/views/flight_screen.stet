@@ -8,6 +8,7 @@ import ../state
 import ./buyer_lane { BuyerLane, BuyersHeading }
 import ./flight_actions { FlightActions }
 import ./outage_form { OutageForm, Sketch, SliderLane, sketch_of }
+import ./settlements { Settlements }
 import ./shell { NotFound, Shell }
 import ./status_badge { StatusBadge }
 import ./timeline { ReportsLane, ServiceLanes, Timeline }
@@ -57,6 +58,7 @@ view Details(flight: Flight, first_sketch: Sketch?) {
     />
   } else {
     <FlightActions flight={flight} on.review={@sketch = sketch_of(value)}/>
+    <Settlements flight_id={flight.id}/>
   }
   <section class="card stack" aria-label="Timeline">
     <Timeline airborne={flight.airborne} has_figures={true} band={@pending?.span}>
