@@ -320,7 +320,7 @@ pub fn Case.decide(edit self, decision: Decision) {
 }
 
 // Whether nothing has been decided from this position in the history on.
-spec fn is_pending(case: Case, from: Int) -> Bool {
+pub spec fn is_pending(case: Case, from: Int) -> Bool {
   every i, event in case.history { i < from or event is not :decided(_) }
 }
 

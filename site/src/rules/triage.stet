@@ -1,11 +1,11 @@
 // Sorts a flight's cases into those that a settlement can decide and those that need the agent.
 // It's all that a settlement's preview shows.
 import fields
-import ./case { Case, Event }
-import ./decision { Amount }
+import ./case { Case, Event, has_chargeback, is_open, is_pending, is_quiet, is_told }
+import ./decision { Amount, Reason, is_borne_out }
 import ./flight { Assessment, Flight }
 import ./policy { Usd }
-import ./service { Service }
+import ./service { Service, is_usable, minutes_of }
 
 // A passenger's times are seldom exact, so a report may run this far past the records.
 pub const max_disputed_minutes = 10
@@ -21,10 +21,27 @@ pub Row is fields.Fields
 // `unticked` counts the rows that could have been paid or closed, and `amount` is all the payments.
 pub data Totals { paid: Int, closed: Int, left: Int, unticked: Int, amount: Usd }
 
-pub fn rows(flight: Flight) -> List<Row> { flight.cases.filter_map(case => row_for(flight, case)) }
+pub fn rows(flight: Flight) -> List<Row> {
+  claim result.map(row => row.receipt)
+    == flight.cases.filter(case => is_listed(flight, case)).map(case => case.purchase.receipt)
+
+  flight.cases.filter_map(case => row_for(flight, case))
+}
 
 // Returns none for a case that a settlement doesn't list.
 pub fn row_for(flight: Flight, case: Case) -> Row? {
+  claim (result is not none) == is_listed(flight, case)
+  claim if result is some(row) {
+    (row.receipt, row.passenger) == (case.purchase.receipt, case.purchase.passenger)
+      and row.lost == flight.assess(case).minutes.lost
+      and row.due == flight.assess(case).due
+      and match row.verdict {
+        :leave(hold) => first_hold(flight, case) == hold
+        :pay(amount) => first_hold(flight, case) is none and amount == row.due
+        :close => first_hold(flight, case) is none and row.due == 0
+      }
+  }
+
   assessment = flight.assess(case)
   status = case.status()
   if status == :decided or (status == :quiet and assessment.due == 0) { return none }
@@ -61,6 +78,8 @@ fn hold_on(service: Service, case: Case, assessment: Assessment) -> Hold? {
 
 // Counts the minutes of the session that the records call usable, and an unanswered claim doesn't.
 fn disputed_minutes(service: Service, case: Case) -> Int {
+  claim result == minutes_of(case.purchase.session).count(it => is_disputed(service, case, it))
+
   waiting = case.history[case.wait_start()..]
   var count = 0
   for minute in case.purchase.session.from..case.purchase.session.to {
@@ -86,5 +105,61 @@ pub fn totals(listed: [Row], unticked: Set<Text>) -> Totals {
     left: listed.count(row => row.verdict is :leave(_)),
     unticked: listed.count(row => row.verdict is not :leave(_) and unticked.has(row.receipt)),
     amount: listed.sum(row => if row.is_ticked(unticked) { row.due } else { 0 }),
+  }
+}
+
+// The rest are the terms that the claims use.
+pub spec fn is_listed(flight: Flight, case: Case) -> Bool {
+  is_open(case) or (is_quiet(case) and flight.assess(case).due > 0)
+}
+
+pub spec fn first_hold(flight: Flight, case: Case) -> Hold? {
+  assessment = flight.assess(case)
+  minutes = assessment.minutes
+  if was_reopened_by_agent(case) { return :reopened }
+  if was_left_short(case) { return :left_short }
+  if minutes_of(case.purchase.session).count(it => is_disputed(flight.service, case, it)) > 10 {
+    return :disputed
+  }
+
+  is_short_of_price =
+    not has_chargeback(case) and case.given() + assessment.due < case.purchase.price
+  if minutes.usable == 0 and minutes.lost > 0 and is_short_of_price { return :whole_price }
+  if assessment.due == 0 and (awaits_answer(case) or not takes_no_change(case, assessment)) {
+    return :needs_answer
+  }
+
+  none
+}
+
+spec fn was_reopened_by_agent(case: Case) -> Bool {
+  not is_pending(case, 0)
+    and any i, event in case.history { is_pending(case, i) and event is :queued_by_agent(_) }
+}
+
+spec fn was_left_short(case: Case) -> Bool {
+  not has_chargeback(case) and any i, event in case.history {
+    is_pending(case, i + 1)
+      and event is :decided(latest)
+      and case.given() < policy.suggest(case.purchase.plan, case.purchase.price, latest.lost)
+  }
+}
+
+spec fn is_disputed(service: Service, case: Case, minute: Int) -> Bool {
+  is_usable(service, minute) and any i, event in case.history {
+    is_pending(case, i)
+      and event is :wrote(complaint)
+      and complaint.reported is some(down)
+      and down.from <= minute < down.to
+  }
+}
+
+pub spec fn awaits_answer(case: Case) -> Bool {
+  any i, event in case.history { is_pending(case, i) and event is :wrote(_) }
+}
+
+spec fn takes_no_change(case: Case, assessment: Assessment) -> Bool {
+  not is_pending(case, 0) and every reason: Reason {
+    if is_told(case, :unchanged, reason) { is_borne_out(reason, assessment, case.given()) }
   }
 }
