@@ -11,8 +11,9 @@ import ./flight {
   is_withdrawal,
 }
 import ./service { Gap, Outage, Service }
-import ./settlement { Settlement, Terms }
+import ./settlement { Settlement, Terms, is_fair, is_record, is_settling }
 import ./span { Minute, Span }
+import ./triage { is_ticked }
 
 pub type Desk {
   pub readonly flights: List<Flight> = [],
@@ -26,6 +27,8 @@ pub type Desk {
   // Only a decision gives money or records a chargeback, whether it's made by hand or in a
   // settlement.
   claim every method except [decide, settle] { gives_nothing(old self, self) }
+  // No change alters or drops a settlement, so its number, its totals and its replies all last.
+  claim every method { (old @settlements).is_prefix_of(@settlements) }
   // No change leaves a case closed on less lost time than the records now show.
   claim every method {
     every i, flight in @flights {
@@ -271,6 +274,22 @@ pub fn Desk.decide(edit self, receipt: Str, outcome: Outcome, note: Str, now: Mi
 // Decides the ticked cases in the preview of the flight that was `shown`, and returns the
 // settlement's number.
 pub fn Desk.settle(edit self, shown: Flight, terms: Terms, now: Minute) -> Int {
+  // It's refused just if the flight has changed or no row is ticked, and then touches nothing.
+  claim succeeds
+    == ((old @flights).has(shown)
+      and any case in shown.cases { is_ticked(shown, case, terms.unticked) })
+  claim if fails { identical(self, old self) }
+  claim changes_only_flight(old self, self, shown.id)
+
+  claim if succeeds { result == @settlements.size == old @settlements.size + 1 }
+  claim every i, flight in old @flights {
+    if succeeds and flight.id == shown.id {
+      is_settling(shown, @flights[i], terms, result, now)
+        and is_record(@settlements[result - 1], shown, @flights[i], terms, now)
+        and every j, case in shown.cases { is_fair(shown, case, @flights[i].cases[j]) }
+    }
+  }
+
   i = @find_flight(shown.id) else fail StalePreview {}
   if @flights[i] != shown { fail StalePreview {} }
 

@@ -108,12 +108,57 @@ pub fn totals(listed: [Row], unticked: Set<Text>) -> Totals {
   }
 }
 
+// The preview makes these same two calls, and keeps the rows between ticks.
+pub fn totals_of(flight: Flight, unticked: Set<Text>) -> Totals {
+  claim is_summary(result, flight, unticked)
+
+  proof rows_add_up(flight, flight.cases, unticked)
+  totals(rows(flight), unticked)
+}
+
+// Adding up a flight's rows comes to the same as adding up its cases.
+proof fn rows_add_up(flight: Flight, cases: [Case], unticked: Set<Text>) {
+  spec listed = cases.filter_map(case => row_for(flight, case))
+  claim listed.count(row => row.is_ticked(unticked) and row.verdict is :pay(_))
+    == cases.count(it => is_ticked(flight, it, unticked) and flight.assess(it).due > 0)
+  claim listed.count(row => row.is_ticked(unticked) and row.verdict == :close)
+    == cases.count(it => is_ticked(flight, it, unticked) and flight.assess(it).due == 0)
+  claim listed.count(row => row.verdict is :leave(_)) == cases.count(it => is_left(flight, it))
+  claim listed.sum(row => if row.is_ticked(unticked) { row.due } else { 0 })
+    == cases.sum(it => payment(flight, it, unticked))
+
+  if cases.size > 0 { rows_add_up(flight, cases[..cases.size - 1], unticked) }
+}
+
 // The rest are the terms that the claims use.
-pub spec fn is_listed(flight: Flight, case: Case) -> Bool {
+spec fn is_listed(flight: Flight, case: Case) -> Bool {
   is_open(case) or (is_quiet(case) and flight.assess(case).due > 0)
 }
 
-pub spec fn first_hold(flight: Flight, case: Case) -> Hold? {
+pub spec fn is_ticked(flight: Flight, case: Case, unticked: Set<Text>) -> Bool {
+  is_listed(flight, case)
+    and first_hold(flight, case) is none
+    and not unticked.has(case.purchase.receipt)
+}
+
+spec fn is_left(flight: Flight, case: Case) -> Bool {
+  is_listed(flight, case) and first_hold(flight, case) is not none
+}
+
+pub spec fn is_summary(sums: Totals, flight: Flight, unticked: Set<Text>) -> Bool {
+  cases = flight.cases
+  sums.paid == cases.count(it => is_ticked(flight, it, unticked) and flight.assess(it).due > 0)
+    and sums.closed
+      == cases.count(it => is_ticked(flight, it, unticked) and flight.assess(it).due == 0)
+    and sums.left == cases.count(it => is_left(flight, it))
+    and sums.amount == cases.sum(it => payment(flight, it, unticked))
+}
+
+pub spec fn payment(flight: Flight, case: Case, unticked: Set<Text>) -> Usd {
+  if is_ticked(flight, case, unticked) { flight.assess(case).due } else { 0 }
+}
+
+spec fn first_hold(flight: Flight, case: Case) -> Hold? {
   assessment = flight.assess(case)
   minutes = assessment.minutes
   if was_reopened_by_agent(case) { return :reopened }
