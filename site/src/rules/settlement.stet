@@ -128,7 +128,6 @@ fn letter_for(flight: Flight, case: Case, decision: Decision) -> Letter {
   }
 }
 
-// The rest are the terms that the claims use.
 // Each ticked case gains one decision, which gives just what's due, and nothing else changes.
 pub spec fn is_settling(
   before: Flight,

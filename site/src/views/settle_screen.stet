@@ -76,11 +76,12 @@ view Preview(flight: Flight) {
 
     toasts.show("Settled as {settlement.name(number)}.", kind: :success)
     router.replace("/flights/{flight.id}")
+    Window.focus("flight-title")
   }
 
   <header>
     <hgroup>
-      <h1 id="settle-title" tabindex="-1">"Settle {flight.number}"</h1>
+      <h1 id="settle-title" tabindex="-1" autofocus>"Settle {flight.number}"</h1>
       <p>"{words.route(flight)}. Nothing changes until you confirm."</p>
     </hgroup>
     <a class="button" href="/flights/{flight.id}">"Back to the flight"</a>

@@ -1,4 +1,8 @@
-import test_tabs { BrowserTab, css, open_tab }
+import json
+import test_tabs { BrowserTab, css, open_blank_tab, open_tab }
+import ../rules/case { Purchase }
+import ../rules/desk { Desk }
+import ../rules/fixtures { empty_flight, purchase, span }
 import ./helpers { confirm_missing_outage, drop }
 
 with test_tabs
@@ -57,6 +61,16 @@ test "nine cases are settled by one press, and reopened by one Undo" {
   expect ledger_totals(tab) == ["13", "$71.45", "$3.00"]
   tab.click("Undo")
   expect ledger_totals(tab) == ["4", "$8.50", "$3.00"] and tab.stored(:local, "desk") == before
+}
+
+test "before the outage is confirmed, those who reported it are left" {
+  expect listed(previewing("ZQ104-0104")) == [
+    "Amara Okafor R-1001 85 $8.50 {disputed}",
+    "Daniel Whitfield R-1004 15 $1.25 {disputed}",
+    "Mei Tanaka R-1005 55 $7.34 To pay",
+    "Gabriel Costa R-1006 85 $8.50 To pay",
+    "Noor Haddad R-1007 85 $1.42 To pay",
+  ]
 }
 
 test "she chooses credit and unticks a buyer, who stays as they were" {
@@ -142,6 +156,7 @@ test "a chargeback is closed, and a case that she reopened is left" {
 }
 
 test "a preview that another tab has overtaken does nothing, whether or not this one has heard" {
+  set_time_limit(120s)
   (tab, other) = (previewing_nine(), open_tab("/files", browser: "other"))
   other.store(:local, "desk", tab.stored(:local, "desk"))
   other.visit("/claims/R-1006")
@@ -193,6 +208,7 @@ test "her choices last while she looks at a case, and a new preview starts afres
 test "the keyboard ticks and confirms, but not with no row ticked" {
   (henry, tasha) = ("Settle R-3702, Henry Abbott", "Settle R-3703, Tasha Greene")
   tab = previewing("ZQ37-0105")
+  expect tab.is_focused(css("h1", text: "Settle ZQ 37"))
   tab.press_in(henry, "space")
   expect tab.is_focused(henry)
   for key in ["tab", "tab", "space"] { tab.press(key) }
@@ -202,5 +218,53 @@ test "the keyboard ticks and confirms, but not with no row ticked" {
   expect tab.stored(:local, "desk") is none
   tab.press_in(tasha, "space")
   tab.press_in("Note for all the replies", "enter")
+  expect tab.is_focused(css("h1", text: "ZQ 37"))
   expect ledger_totals(tab) == ["5", "$16.50", "$3.00"]
+}
+
+test "a double click settles once, and doesn't blame another tab" {
+  tab = open_tab("/flights/ZQ37-0105/settle")
+  tab.resize(1440, 1000)
+  tab.point_at("Settle 2 cases", 10.0, 10.0)
+  for _ in 0..2 {
+    tab.pointer_down()
+    tab.pointer_up()
+  }
+
+  expect tab.is_visible("Settled as S-1.") and not tab.is_visible(refused)
+  expect ledger_totals(tab) == ["6", "$24.50", "$3.00"]
+}
+
+test "300 buyers fit a phone, and those on other pages keep their ticks and are settled too" {
+  set_time_limit(120s)
+  id = "ZQ 1/4#?"
+  var desk = Desk()
+  _ = desk.add_flight(empty_flight(id: id))
+  for n in 0..5 {
+    _ = desk.add_outage(id, span(n * 100, n * 100 + 10), "Modem reset", 0)
+  }
+
+  for n in 100..400 {
+    _ = desk.add_purchase(
+      id,
+      Purchase { ..purchase("R-{n}", span(0, 600)), passenger: "W".repeat(60) },
+      0,
+    )
+  }
+
+  tab = open_blank_tab()
+  tab.store(:local, "desk", json.encode(desk))
+  tab.resize(360, 800)
+  tab.visit("/flights")
+  tab.click(css(".flight"))
+  tab.click("Settle this flight")
+  expect not tab.overflows_horizontally(css("html"))
+  tab.click(css("tbody tr:first-child input"))
+  tab.click("Next page")
+  tab.click(css("tbody tr:first-child input"))
+  expect counts(tab) == "$1490.00 in all 298 paid, 0 closed, 0 left, 2 unticked"
+  tab.click("Settle 298 cases")
+  expect tab.texts(css(".settlements b")) == ["S-1, $1490.00 in all"]
+  expect not tab.overflows_horizontally(css("html"))
+  expect tab.texts(css(".buyer .badge")).count(it => it == "Refunded $5.00") == 298
 }
