@@ -12,13 +12,13 @@ It's written in Stet, whose pages are experimental, and it has only been tried i
 ## Using it
 
 The page opens on a made-up week. For a tour, press **Review outage** on the first claim, drag the
-slider, confirm, and go back to the queue.
+slider, confirm, and press **Settle this flight**.
 
 - **Queue** shows each case on a timeline, with its usable minutes and suggestion. Pay, offer credit
   or decline with a reason, and copy the reply. Below are the others who lost the same minutes.
 - **Flights** shows every buyer's session, and points out times that several passengers report and
   the log lacks. Before you confirm an outage, it shows whom that reopens and queues, and what it
-  adds to the suggestions.
+  adds to the suggestions. You can settle all of a flight's plain cases at once.
 - **Ledger** lists every decision, and downloads as CSV.
 - **Files** loads your own flights, gaps, outage logs, purchases and claims from CSV. It has a
   sample of each to download.
@@ -67,17 +67,21 @@ money. A case is left for the agent for the first of these that applies, and its
 Every other case is paid exactly what's due, or is closed with "No change" if that's nothing.
 
 - **She can untick any row that isn't left,** chooses refund or credit for all the payments, and may
-  write one note for all the replies. Confirming needs a ticked row.
+  write one note for all the replies. Confirming needs a ticked row. Unticked rows are counted apart
+  from those that are left, and a search or a filter changes no tick. Her choices last if she looks
+  at a case and comes back, while **Settle this flight** or a reload starts afresh.
 - **Each ticked case gets an ordinary decision,** and the rest stay as they were. A silent buyer is
   queued and decided in one go, so their history has both lines, as it would by hand. One Undo takes
   it all back.
 - **If another tab has changed the flight since the preview was shown, nothing is done,** and the
-  page says so.
+  page says so. The preview stays as it was until she asks for a fresh one, which keeps her choices.
+  It follows her own Undo, and a change to another flight doesn't stop it.
 - **Settlements are numbered S-1, S-2 and so on, across the desk.** A decision shows its number in
   the history and the ledger, whose CSV has it in a last column, `settlement`.
 - **A flight lists its settlements, each with "Download replies".** That's a CSV with a row for each
-  decision, sorted by receipt. It gives the replies as they were when she settled, whatever happens
-  later.
+  decision, sorted by receipt as text, so R-10 comes before R-9. It gives the replies as they were
+  when she settled, whatever happens later. As in the ledger's, an apostrophe goes before whatever a
+  spreadsheet might run as a formula.
 
 ## The rules that are proved
 
@@ -92,9 +96,9 @@ These are claims in site/src/rules/, but for the last two, and hold for every ca
 - **A receipt has one case, and an id has one flight.** That's part of the desk's type. Adding a
   purchase whose receipt is already on the desk changes nothing.
 - **A record is skipped only if the desk already has it,** on the flight or receipt that it names.
-- **A decision touches only its own receipt.** It's recorded as it was given, with the minutes that
-  the case has lost, and one that's refused changes nothing. No other change gives money or records
-  a chargeback.
+- **A decision that's made by hand touches only its own receipt.** It's recorded as it was given,
+  with the minutes that the case has lost, and one that's refused changes nothing. No other change
+  records a chargeback, and none but a settlement gives money.
 - **A decline needs a reason.** "Another reason" needs a note that isn't blank, and "No change"
   needs an earlier decision. A reason that the records contradict can't be given or kept, such as
   "No outage" for someone who lost time.
@@ -127,6 +131,17 @@ These are claims in site/src/rules/, but for the last two, and hold for every ca
 - **The queue's list has exactly the open cases.** A case's fellow buyers are exactly those who lost
   one of the same minutes, and the ones offered for queueing are those who paid, lost time and have
   no history.
+- **A preview lists just the open cases, and the buyers with no history who are due money.** A case
+  is left just if one of the five reasons applies, and for the first that does.
+- **A settlement does all that its preview showed, or nothing.** It's refused just if the flight has
+  changed or no row is ticked. Otherwise each ticked case gains one decision, for exactly what was
+  due, with her choice of refund or credit, her note and the next number. No other case changes.
+- **A settlement never decides a case that's left for the agent, and never declines anyone.** It
+  leaves nothing due on a case that it decides, and pays nobody past their suggestion. Its "No
+  change" never answers a claim, or keeps a reason that the records contradict.
+- **A settlement's record has the preview's counts, a total that's just what was given, and one
+  reply for each of its decisions.** No later change alters or drops it. The replies' wording, and
+  the file that's made from the record, are only tested.
 - **The ledger has as many lines as there are decisions,** and they add up to all the refunds and
   all the credits.
 - **No file adds a purchase that's dated more than six hours before takeoff.** A new receipt that's
@@ -142,13 +157,16 @@ These are claims in site/src/rules/, but for the last two, and hold for every ca
 - A saved desk is checked as it's read. If a case is over its price, or a receipt or a flight is
   repeated, the page says that it couldn't read the desk and shows the sample. Its histories are
   otherwise taken as they are, so an earlier version's "No change" may have money due and no note,
-  and its purchases may have been dated any time before takeoff.
+  and its purchases may have been dated any time before takeoff. Its settlements are taken as they
+  are too.
 
 ## What's only tested
 
 - All that the page draws, and that its controls pass the right case, amount, reason and time to
   those rules. That includes that only the agent picks a chargeback, and that the form opens on the
   starting reason and follows it.
+- That a settlement's preview draws its rows and counts, and passes on her ticks and the flight as
+  it was shown. That its decisions and replies match those that would be made by hand.
 - Reading CSV and times, telling a file's kind, and which flights and gaps are refused.
 - The order of the queue, a history and the ledger, each ledger line's details, a flight's totals,
   an outage's preview and the replies.
@@ -178,8 +196,8 @@ These are claims in site/src/rules/, but for the last two, and hold for every ca
 - Loaded rows can't be edited, so undo the load. After a reload, neither a row nor a chargeback can
   be corrected, and only emptying the desk removes one.
 - There's no backup. The desk is only in this browser, which can lose the last minute of saves if
-  it's killed, and only the ledger can be downloaded. A save that can't be read is set aside at the
-  next change, and the page can't bring it back.
+  it's killed, and only the ledger and settlements' replies can be downloaded. A save that can't be
+  read is set aside at the next change, and the page can't bring it back.
 - A log that's loaded late reopens the decided cases that it costs time. Silent buyers who were hit
   only by a logged outage are listed, and queued when the agent asks.
 - An outage's preview counts a charged-back buyer in what it adds to the suggestions, though nothing
@@ -192,7 +210,10 @@ These are claims in site/src/rules/, but for the last two, and hold for every ca
   the next withdrawal on its flight.
 - Credit counts at face value from the moment that it's offered.
 - The browser holds about 25,000 purchases. Past that the page says that it couldn't save, and a
-  reload goes back to the last desk that fitted.
+  reload goes back to the last desk that fitted. A settlement keeps its replies, so each case that
+  it decides takes about as much room as two more purchases.
+- With 300 buyers and five outages, a tick takes about 30 ms and settling under a second. With 5,000
+  buyers, settling and drawing the flight again takes about 8 seconds.
 - A flight with 300 buyers and 100 outages takes seconds to draw.
 - Undo goes back 20 changes, until the page is reloaded or another tab changes the desk.
 
@@ -205,7 +226,9 @@ The page uses Stet's look, data_table, range_slider, uploads, undo, icons, avata
 tabs and tooltips. It leaves these:
 
 - **data_table** for the queue and the buyers' lanes, since one is a list of links and the other a
-  drawing on a shared time axis.
+  drawing on a shared time axis. A flight's few settlements are a plain list too.
+- **data_table's own selection** in a settlement's preview, since its rows start unticked and any of
+  them can be ticked. The preview draws its own boxes in the table's cells.
 - **panes,** since the queue gains nothing from more width, and gives way to the case on a phone.
 - **zoomable,** since it would scale a timeline's labels too, and a whole flight fits.
 - **menus, combobox and shortcuts,** since the few choices fit plain buttons and one select.
