@@ -159,6 +159,8 @@ These are claims in site/src/rules/, but for the last two, and hold for every ca
   otherwise taken as they are, so an earlier version's "No change" may have money due and no note,
   and its purchases may have been dated any time before takeoff. Its settlements are taken as they
   are too.
+- A version of the page from before settlements drops their records and numbers when it saves, though
+  it keeps the decisions. So reload any tab that's still open on one.
 
 ## What's only tested
 
