@@ -9,6 +9,13 @@ It's written in Stet, whose pages are experimental, and it has only been tried i
     stet run --watch    # serves the page, and needs Node 22.15 or later
     stet prove && stet test
 
+## A question for the owner
+
+**May a bonus take a passenger past the price that they paid?** SPEC.md says that refunds and
+credits together never exceed it, and the ticket for the bonus doesn't lift that. So for now the
+price wins, as [the bonus's rules](#a-bonus-for-taking-credit) say. A passenger who's due the whole
+price then has no reason to prefer credit. In the sample, that's three of the five to pay on ZQ 881.
+
 ## Using it
 
 The page opens on a made-up week. For a tour, press **Review outage** on the first claim, drag the
@@ -41,6 +48,24 @@ slider, confirm, and press **Settle this flight**.
 - **It doesn't start on the gap if any of the case's claims reports a minute outside the flight's
   gaps.** It then starts on no reason, and the agent can still pick that one.
 
+### A bonus for taking credit
+
+A credit earns a bonus of a quarter of its amount, rounded up to a cent for each passenger. The
+amount is what the agent enters, or in a settlement what's due. The two are offered as one credit.
+
+- **She sees it before she confirms.** The button gives the whole credit, and the form names the
+  bonus. While credit is chosen in a preview, each row to pay shows its bonus, and the total
+  includes them.
+- **The reply and the history name the bonus.** Badges, the ledger, both downloads and every total
+  give the whole credit.
+- **It isn't payment for lost time.** What's due, and whether a passenger is "Already repaid", are
+  worked out from the amounts before their bonuses.
+- **It counts against the price, like any credit.** So it's cut to what the amount leaves of the
+  price, and the page says so. On a $24.00 pass, $20.00 earns $4.00, and $24.00 earns nothing.
+- **What's due is never more than what's left of the price,** though a bonus may have used some of
+  that. Whoever has had the whole price back is due nothing, and counts as repaid.
+- **Credits from before there was a bonus have none.** That includes R-8802's in the sample.
+
 ### Chargebacks
 
 Declining as "Already charged back" records that the card's issuer has returned the whole price.
@@ -64,7 +89,8 @@ money. A case is left for the agent for the first of these that applies, and its
 4. Its page prompts her to give the whole price.
 5. Nothing is due, and it has an unanswered claim or can't take "No change".
 
-Every other case is paid exactly what's due, or is closed with "No change" if that's nothing.
+Every other case is paid exactly what's due, with its bonus if that's in credit, or is closed with
+"No change" if nothing is due.
 
 - **She can untick any row that isn't left,** chooses refund or credit for all the payments, and may
   write one note for all the replies. Confirming needs a ticked row. Unticked rows are counted apart
