@@ -100,6 +100,18 @@ pub spec fn credit_in(event: Event) -> Usd {
   if event is :decided(decision) and decision.outcome is :credit(amount) { amount } else { 0 }
 }
 
+// The refunds and credits so far, before their bonuses.
+pub spec fn paid_for_time(case: Case) -> Usd { case.given() - case.history.sum(bonus_in) }
+
+spec fn bonus_in(event: Event) -> Usd {
+  if event is :decided(Decision { bonus: some(bonus), .. }) { bonus } else { 0 }
+}
+
+// The passenger has had this much for their lost time, or else has had the whole price back.
+pub spec fn is_paid_up(case: Case, suggested: Usd) -> Bool {
+  paid_for_time(case) >= suggested or case.given() == case.purchase.price
+}
+
 // What people have done: the letters, the decisions, and each time that an agent queued the case.
 pub spec fn acts(case: Case) -> [Event] { case.history.filter(is_act) }
 
@@ -142,6 +154,11 @@ fn given_by(event: Event) -> Usd {
   }
 }
 
+fn bonus_by(event: Event) -> Usd {
+  :decided(decision) = event else return 0
+  decision.bonus else 0
+}
+
 fn is_chargeback(event: Event) -> Bool {
   event is :decided(decision) and decision.outcome == :decline(:charged_back)
 }
@@ -155,7 +172,7 @@ pub fn Case.status(self) -> Status {
   if latest is :decided(_) { :decided } else { :open }
 }
 
-// The refunds and credits so far.
+// The refunds and credits so far, with their bonuses.
 pub fn Case.given(self) -> Usd {
   claim result == @history.sum(event => refund_in(event) + credit_in(event))
 
@@ -174,10 +191,19 @@ pub fn Case.remaining(self) -> Usd {
   if @is_charged_back() { 0 } else { @purchase.price - @given() }
 }
 
+// The part of a suggestion that hasn't been given, and still fits in the price. A bonus isn't
+// payment for lost time, though it does use up some of the price.
+pub fn Case.short_of(self, suggested: Price) -> Usd {
+  claim result == max(min(suggested - paid_for_time(self), @purchase.price - @given()), 0)
+
+  given = @given()
+  (suggested - (given - @history.sum(bonus_by))).clamp(0, @purchase.price - given)
+}
+
 // The part of the suggestion for `lost` minutes that's still owed.
 pub fn Case.due(self, lost: Size) -> Usd {
   if @is_charged_back() { return 0 }
-  max(policy.suggest(@purchase.plan, @purchase.price, lost) - @given(), 0)
+  @short_of(policy.suggest(@purchase.plan, @purchase.price, lost))
 }
 
 pub fn Case.has_complained(self) -> Bool {
@@ -231,7 +257,7 @@ pub fn Case.reason_told(self, outcome: Outcome) -> Reason? {
 // Whether there's an earlier decision for "No change" to keep, and the records still allow it.
 pub fn Case.can_keep(self, assessment: Assessment) -> Bool {
   not @decisions().is_empty()
-    and (@reason_told(:unchanged) is not some(kept) or kept.fits(assessment, @given()))
+    and (@reason_told(:unchanged) is not some(kept) or kept.fits(assessment, self))
 }
 
 // Whether the agent is prompted to give the whole price, as the suggestion falls short of it though
@@ -308,7 +334,7 @@ pub fn Case.decide(edit self, decision: Decision) {
   // "No change" needs an earlier decision, and a note too while anything is due.
   claim if decision.outcome == :unchanged {
     suggested = policy.suggest(@purchase.plan, @purchase.price, decision.lost)
-    is_settled = has_chargeback(old self) or old @given() >= suggested
+    is_settled = has_chargeback(old self) or is_paid_up(old self, suggested)
     succeeds
       == (is_open(old self)
         and (any event in old @history { event is :decided(_) })

@@ -50,3 +50,23 @@ test "a saved case that was edited to exceed its price isn't read" {
   expect json.try_decode<Case>(saved) == case
   expect json.try_decode<Case>(saved.replace("10.00", "24.01")) is none
 }
+
+// A credit of $8.00 for 85 lost minutes, with its $2.00 bonus.
+fn thanked_case() -> Case {
+  var case = open_case()
+  case.decide(Decision { at: 3000, outcome: :credit(10.00), lost: 85, bonus: 2.00 })
+  case
+}
+
+test "a bonus isn't payment for lost time, but what's due still fits in the price" {
+  case = thanked_case()
+  expect (case.given(), case.remaining()) == (10.00, 14.00)
+  expect [80, 85, 219, 220, 240].map(lost => case.due(lost)) == [0, 0.50, 13.90, 14.00, 14.00]
+}
+
+test "a bonus is saved, and isn't read unless it's part of a credit" {
+  saved = json.encode(thanked_case())
+  expect json.try_decode<Case>(saved) == thanked_case()
+  expect json.try_decode<Case>(saved.replace("credit", "refund")) is none
+  expect json.try_decode<Case>(saved.replace("2.00", "10.00")) is none
+}

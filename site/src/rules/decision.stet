@@ -1,6 +1,6 @@
 // What an agent can decide about a case.
 import unicode
-import ./case { Case }
+import ./case { Case, is_paid_up }
 import ./flight { Assessment, Flight }
 import ./policy { Price, Usd }
 import ./service { is_advertised }
@@ -21,14 +21,16 @@ pub type Amount = Price where it > 0
 pub type Outcome = refund(Amount) | credit(Amount) | decline(Reason) | unchanged
 
 // `lost` is how many minutes were known to be lost when the decision was made. `settlement` is the
-// number of the one that made it, and is none if it was made by hand.
+// number of the one that made it, and is none if it was made by hand. A credit's outcome has the
+// whole credit, and `bonus` is the part of it that's a thank-you.
 pub data Decision {
   at: Minute,
   outcome: Outcome,
   note: Text = "",
   lost: Size = 0,
   settlement: Int? = none,
-}
+  bonus: Amount? = none,
+} where bonus is not some(part) or (outcome is :credit(whole) and part < whole)
 
 pub fn Outcome.title(self) -> Text {
   match self {
@@ -82,10 +84,10 @@ pub fn Decision.has_blank_note(self) -> Bool {
 
 // Nobody who lost time is told that they didn't, and nobody who's owed is told that they've been
 // repaid.
-pub spec fn is_borne_out(reason: Reason, assessment: Assessment, given: Usd) -> Bool {
+pub spec fn is_borne_out(reason: Reason, assessment: Assessment, case: Case) -> Bool {
   if assessment.minutes.lost > 0 and reason is :advertised_gap | :no_outage | :slow { return false }
   match reason {
-    :already_repaid => assessment.suggested > 0 and given >= assessment.suggested
+    :already_repaid => assessment.suggested > 0 and is_paid_up(case, assessment.suggested)
     :advertised_gap => assessment.minutes.advertised > 0
     :no_outage | :slow => assessment.minutes.usable > 0
     :charged_back | :other => true
@@ -93,13 +95,12 @@ pub spec fn is_borne_out(reason: Reason, assessment: Assessment, given: Usd) -> 
 }
 
 // Whether the records allow this reason, so that a passenger isn't told something untrue.
-// `given` is the refunds and credits so far.
-pub fn Reason.fits(self, assessment: Assessment, given: Usd) -> Bool {
-  claim result == is_borne_out(self, assessment, given)
+pub fn Reason.fits(self, assessment: Assessment, case: Case) -> Bool {
+  claim result == is_borne_out(self, assessment, case)
 
   minutes = assessment.minutes
   match self {
-    :already_repaid => 0 < assessment.suggested <= given
+    :already_repaid => assessment.suggested > 0 and case.short_of(assessment.suggested) == 0
     :advertised_gap => minutes.lost == 0 and minutes.advertised > 0
     :no_outage | :slow => minutes.lost == 0 and minutes.usable > 0
     :charged_back | :other => true
@@ -119,7 +120,8 @@ spec fn reported_outside_gaps(flight: Flight, case: Case) -> Bool {
 // the others, so she has to pick them.
 pub fn Reason.from_records(flight: Flight, case: Case) -> Reason? {
   spec minutes = flight.assess(case).minutes
-  spec is_repaid = 0 < flight.assess(case).suggested <= case.given()
+  spec suggested = flight.assess(case).suggested
+  spec is_repaid = suggested > 0 and is_paid_up(case, suggested)
   spec is_gap = minutes.lost == 0 and minutes.advertised > 0
   claim match result {
     some(:already_repaid) => is_repaid
@@ -132,9 +134,9 @@ pub fn Reason.from_records(flight: Flight, case: Case) -> Reason? {
   // Nobody who wrote about another time is told by default that it was a gap.
   claim if reported_outside_gaps(flight, case) { result != :advertised_gap }
 
-  (assessment, given) = (flight.assess(case), case.given())
+  assessment = flight.assess(case)
   shown = [Reason.already_repaid, :advertised_gap, :no_outage]
-  reason = try shown.first_where(it => it.fits(assessment, given))
+  reason = try shown.first_where(it => it.fits(assessment, case))
   if reason == :advertised_gap and not case.reports().all(it => flight.service.is_all_gap(it)) {
     return none
   }

@@ -22,3 +22,19 @@ test "one reported minute outside the gaps is enough, in whichever claim" {
   expect starting_reason([(110, 120), (from, to)]) is none
   expect starting_reason([(from, to), (110, 120)]) is none
 }
+
+test "a bonus doesn't make a passenger \"Already repaid\", unless they've had the whole price" {
+  (whole, bonus, lost, is_repaid) = each(
+    (Usd.units(1000), Usd.units(200), 80, true),
+    (Usd.units(1000), Usd.units(200), 81, false),
+    (Usd.units(2399), Usd.units(480), 240, false),
+    (Usd.units(2400), Usd.units(480), 240, true),
+  )
+
+  var flight = empty_flight(), case = Case(purchase("R-1", span(0, 300)))
+  flight.log_outage(span(0, lost), "Modem reset", 0)
+  case.open(:wrote(complaint("C-1")))
+  case.decide(Decision { at: 3000, outcome: :credit(whole), bonus })
+  expect Reason.already_repaid.fits(flight.assess(case), case) == is_repaid
+  expect (Reason.from_records(flight, case) == :already_repaid) == is_repaid
+}

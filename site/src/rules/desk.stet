@@ -240,9 +240,7 @@ pub fn Desk.decide(edit self, receipt: Str, outcome: Outcome, note: Str, now: Mi
 
       if case.purchase.receipt == receipt {
         is_true = every reason: Reason {
-          if is_told(case, outcome, reason) {
-            is_borne_out(reason, flight.assess(case), case.given())
-          }
+          if is_told(case, outcome, reason) { is_borne_out(reason, flight.assess(case), case) }
         }
 
         succeeds == (is_true and case.refusal(made) is none)
@@ -264,7 +262,7 @@ pub fn Desk.decide(edit self, receipt: Str, outcome: Outcome, note: Str, now: Mi
   edit flight = @flights[i]
   assessment = flight.assess(flight.cases[j])
   edit case = flight.cases[j]
-  if case.reason_told(outcome) is some(reason) and not reason.fits(assessment, case.given()) {
+  if case.reason_told(outcome) is some(reason) and not reason.fits(assessment, case) {
     fail UntrueReason {}
   }
 

@@ -2,7 +2,7 @@
 import json { Json }
 import ./case {
   Case, Event, Purchase, gains_only, has_chargeback, has_same_record, is_open, is_quiet,
-  keeps_record, loses_only_withdrawn, must_stay, wrote_in,
+  keeps_record, loses_only_withdrawn, must_stay, paid_for_time, wrote_in,
 }
 import ./policy { Price, Usd }
 import ./service { Outage, Service, Tally, is_advertised, is_lost, is_usable, minutes_of }
@@ -31,9 +31,11 @@ pub fn Flight.assess(self, case: Case) -> Assessment {
   claim result.suggested
     == policy.suggest(case.purchase.plan, case.purchase.price, result.minutes.lost)
 
-  // Paying what's due brings the passenger up to the suggestion, and always fits in the price.
+  // Paying what's due brings the passenger up to the suggestion, not counting any bonus, or else up
+  // to the whole price. It always fits in the price.
   claim if not has_chargeback(case) {
-    case.given() + result.due == max(case.given(), result.suggested)
+    unpaid = max(result.suggested - paid_for_time(case), 0)
+    result.due == min(unpaid, case.purchase.price - case.given())
   }
 
   claim 0 <= result.due <= case.remaining()

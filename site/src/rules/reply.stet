@@ -41,7 +41,10 @@ fn verdict(decision: Decision) -> Text {
 
   match decision.outcome {
     :refund(amount) => "{apology}, and have refunded ${amount} to your card."
-    :credit(amount) => "{apology}, and are offering you ${amount} in credit for another flight."
+    :credit(amount) => {
+      included = decision.bonus.map(bonus => ", which includes a ${bonus} bonus") else ""
+      "{apology}, and are offering you ${amount} in credit for another flight{included}."
+    }
     :decline(reason) => "We can't offer a refund. {explain(reason)}".trim()
     :unchanged => "We've looked again, and our earlier decision stands."
   }

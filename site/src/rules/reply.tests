@@ -38,3 +38,11 @@ test "every decline tells the passenger why" {
 
   expect write(empty_flight(), Case(purchase("R-1", span(0, 600))), decision).contains(words)
 }
+
+test "a reply names a credit's bonus, if it has one" {
+  (flight, case) = (empty_flight(), Case(purchase("R-1", span(0, 600))))
+  plain = decided(:credit(10.63))
+  expect write(flight, case, plain).contains("$10.63 in credit for another flight.")
+  expect write(flight, case, Decision { ..plain, bonus: 2.13 })
+    .contains("$10.63 in credit for another flight, which includes a $2.13 bonus.")
+}

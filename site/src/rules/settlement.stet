@@ -182,7 +182,7 @@ pub spec fn is_fair(flight: Flight, before: Case, after: Case) -> Bool {
     and has_chargeback(after) == has_chargeback(before)
     and (after.given() > before.given()
       or (not awaits_answer(before) and every reason: Reason {
-        if is_told(before, :unchanged, reason) { is_borne_out(reason, assessment, before.given()) }
+        if is_told(before, :unchanged, reason) { is_borne_out(reason, assessment, before) }
       }))
 }
 

@@ -1,7 +1,7 @@
 // Sorts a flight's cases into those that a settlement can decide and those that need the agent.
 // It's all that a settlement's preview shows.
 import fields
-import ./case { Case, Event, has_chargeback, is_open, is_pending, is_quiet, is_told }
+import ./case { Case, Event, has_chargeback, is_open, is_paid_up, is_pending, is_quiet, is_told }
 import ./decision { Amount, Reason, is_borne_out }
 import ./flight { Assessment, Flight }
 import ./policy { Usd }
@@ -186,7 +186,7 @@ spec fn was_left_short(case: Case) -> Bool {
   not has_chargeback(case) and any i, event in case.history {
     is_pending(case, i + 1)
       and event is :decided(latest)
-      and case.given() < policy.suggest(case.purchase.plan, case.purchase.price, latest.lost)
+      and not is_paid_up(case, policy.suggest(case.purchase.plan, case.purchase.price, latest.lost))
   }
 }
 
@@ -205,6 +205,6 @@ pub spec fn awaits_answer(case: Case) -> Bool {
 
 spec fn takes_no_change(case: Case, assessment: Assessment) -> Bool {
   not is_pending(case, 0) and every reason: Reason {
-    if is_told(case, :unchanged, reason) { is_borne_out(reason, assessment, case.given()) }
+    if is_told(case, :unchanged, reason) { is_borne_out(reason, assessment, case) }
   }
 }

@@ -14,7 +14,7 @@ table Choice | label: Str {
 }
 
 pub view DecisionForm(case: Case, assessment: Assessment, starting_reason: Reason?) {
-  live reasons = Reason.all.filter(it => it.fits(assessment, case.given()))
+  live reasons = Reason.all.filter(it => it.fits(assessment, case))
   live can_keep = case.can_keep(assessment)
 
   var choice: Choice = if assessment.due > 0 {
