@@ -1,5 +1,5 @@
 // A made-up week at a made-up airline. It's loaded just as an agent's own files are.
-import ../rules/decision { Outcome }
+import ../rules/decision { Decision, Outcome }
 import ../rules/desk { Desk }
 import ../rules/times { Stamp }
 import ./loading { Sheet }
@@ -36,11 +36,19 @@ pub fn week() -> Desk {
   sheets.push(Sheet { ..sheet(:claims), text: early_claims })
   _ = loading.load(edit desk, sheets, 0)
 
+  // These were made before a credit earned a bonus, so they come in as a saved desk's would.
+  var saved = desk.stand_in()
   for (receipt, outcome, when) in early_decisions {
     stamp = Stamp.read(when) else panic("the sample's times are valid")
-    desk.decide(receipt, outcome, "", stamp.minute) catch _ { panic("the early claims are open") }
+    (i, j) = desk.locate(receipt) else panic("the early claims have purchases")
+    edit flight = saved.flights[i]
+    lost = flight.assess(flight.cases[j]).minutes.lost
+    flight.cases[j].decide(Decision { at: stamp.minute, outcome, lost }) catch _ {
+      panic("the early claims are open")
+    }
   }
 
+  desk = Desk.from_stand_in(saved) else panic("no receipt or flight was added")
   _ = loading.load(edit desk, [sheet(:claims)], 0)
   desk
 }

@@ -1,7 +1,7 @@
 // A case is one purchase, with everything that's been said and paid about it. The money is kept
 // with the purchase and not with a claim, so that writing in twice can't get anyone paid twice.
 import json { Json }
-import ./decision { Decision, Outcome, Reason, is_blank }
+import ./decision { Amount, Decision, Outcome, Reason, is_blank }
 import ./flight { Assessment }
 import ./policy { Plan, Price, Usd }
 import ./service { Outage }
@@ -204,6 +204,20 @@ pub fn Case.short_of(self, suggested: Price) -> Usd {
 pub fn Case.due(self, lost: Size) -> Usd {
   if @is_charged_back() { return 0 }
   @short_of(policy.suggest(@purchase.plan, @purchase.price, lost))
+}
+
+// The bonus that a credit of this amount would earn. It's cut so that the two fit in the price.
+pub fn Case.bonus_on(self, amount: Price) -> Price {
+  policy.full_bonus(amount).clamp(0, max(@remaining() - amount, 0))
+}
+
+// Returns the decision that's recorded for one that was entered, in which a credit has its bonus.
+pub fn Case.with_bonus(self, entered: Decision) -> Decision {
+  proved require entered.bonus is none
+
+  :credit(amount) = entered.outcome else return entered
+  bonus = Amount.of(@bonus_on(amount)) else return entered
+  Decision { ..entered, outcome: :credit(amount + bonus), bonus }
 }
 
 pub fn Case.has_complained(self) -> Bool {

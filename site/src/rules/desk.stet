@@ -223,12 +223,14 @@ pub fn Desk.add_complaint(edit self, receipt: Str, complaint: Complaint) -> Bool
   true
 }
 
+// A credit's amount is given as the agent entered it, and its bonus is added here.
 pub fn Desk.decide(edit self, receipt: Str, outcome: Outcome, note: Str, now: Minute) {
   // A decision touches only its own receipt, and one that's refused touches nothing.
   claim changes_only_cases(old self, self, [receipt])
   claim if fails { identical(self, old self) } else { has_receipt(old @flights, receipt) }
 
-  // That case takes it as it was given, with the minutes that it has lost on its own flight.
+  // That case takes it as it was given, with any bonus, and with the minutes that it has lost on
+  // its own flight.
   claim every i, flight in old @flights {
     every j, case in flight.cases {
       made = Decision {
@@ -244,7 +246,7 @@ pub fn Desk.decide(edit self, receipt: Str, outcome: Outcome, note: Str, now: Mi
         }
 
         succeeds == (is_true and case.refusal(made) is none)
-          and (fails or gains_only(case, @flights[i].cases[j], :decided(made)))
+          and (fails or gains_only(case, @flights[i].cases[j], :decided(case.with_bonus(made))))
       }
     }
   }
@@ -266,7 +268,7 @@ pub fn Desk.decide(edit self, receipt: Str, outcome: Outcome, note: Str, now: Mi
     fail UntrueReason {}
   }
 
-  case.decide(Decision { at: now, outcome, note, lost: assessment.minutes.lost })
+  case.decide(case.with_bonus(Decision { at: now, outcome, note, lost: assessment.minutes.lost }))
 }
 
 // Decides the ticked cases in the preview of the flight that was `shown`, and returns the

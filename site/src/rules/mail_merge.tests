@@ -21,9 +21,9 @@ test "the rows are sorted by receipt, whatever order the purchases were loaded i
 
   expect rows.map(row => row[..7].join(",")) == [
     "settlement,receipt,passenger,seat,outcome,minutes_lost,amount",
-    "S-1,R-1,R-1,1A,Credited,30,3.00",
-    "S-1,R-2,R-2,1A,Credited,30,3.00",
-    "S-1,R-3,R-3,1A,Credited,30,3.00",
+    "S-1,R-1,R-1,1A,Credited,30,3.75",
+    "S-1,R-2,R-2,1A,Credited,30,3.75",
+    "S-1,R-3,R-3,1A,Credited,30,3.75",
   ]
 }
 

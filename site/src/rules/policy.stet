@@ -1,4 +1,4 @@
-// The plans that are sold, and the refund that's suggested for time lost on each.
+// The plans that are sold, the refund that's suggested for time lost on each, and credit's bonus.
 import json { Json }
 import ./span { Minute, Span }
 
@@ -57,4 +57,11 @@ pub fn suggest(plan: Plan, price: Price, lost: Size) -> Price {
 
 pub proof fn losing_more_never_gets_less(plan: Plan, price: Price, less: Size, more: Size) {
   claim if less <= more { suggest(plan, price, less) <= suggest(plan, price, more) }
+}
+
+// Returns a quarter of a credit's amount, rounded up to a cent. The price may leave room for less.
+pub fn full_bonus(amount: Price) -> Price {
+  claim (result.units - 1) * 4 < amount.units <= result.units * 4
+
+  Usd.units(amount.units.ceil_div(4))
 }

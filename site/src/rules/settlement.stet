@@ -1,5 +1,5 @@
 // A settlement decides a flight's plain cases together, and leaves a record of what it told them.
-import ./case { Case, Event, has_chargeback, is_quiet, is_told, keeps_record }
+import ./case { Case, Event, has_chargeback, is_quiet, is_told, keeps_record, paid_for_time }
 import ./decision { Decision, Outcome, Reason, is_borne_out }
 import ./flight { Flight, is_up_to_date }
 import ./reply
@@ -57,7 +57,7 @@ pub fn carry_out(flight: Flight, terms: Terms, number: Int, now: Minute) -> (Fli
     invariant every j in 0..at { is_fair(flight, flight.cases[j], cases[j]) }
     invariant every j in 0..at { keeps_record(flight.cases[j], cases[j]) }
     invariant cases.sum(it => it.given()) - flight.cases[..at].sum(it => it.given())
-      == flight.cases[..at].sum(it => triage.payment(flight, it, terms.unticked))
+      == flight.cases[..at].sum(it => triage.payment(flight, it, terms.unticked, terms.method))
     invariant letters.map(it => it.receipt)
       == flight.cases[..at]
         .filter(it => is_ticked(flight, it, terms.unticked))
@@ -74,7 +74,7 @@ pub fn carry_out(flight: Flight, terms: Terms, number: Int, now: Minute) -> (Fli
   }
 
   if letters.is_empty() { fail NothingTicked {} }
-  totals = triage.totals_of(flight, terms.unticked)
+  totals = triage.totals_of(flight, terms.unticked, terms.method)
   (Flight { ..flight, cases }, Settlement { flight_id: flight.id, at: now, totals, letters })
 }
 
@@ -93,7 +93,7 @@ fn settle_case(
   }
 
   claim if succeeds {
-    result.0.given() == case.given() + triage.payment(flight, case, terms.unticked)
+    result.0.given() == case.given() + triage.payment(flight, case, terms.unticked, terms.method)
   }
 
   claim if succeeds {
@@ -111,7 +111,8 @@ fn settle_case(
   // A silent buyer is queued first, just as they would be by hand.
   var after = case
   if after.status() == :quiet { after.open(:queued_by_agent(now)) }
-  decision = Decision { at: now, outcome, note: terms.note, lost: row.lost, settlement: number }
+  entered = Decision { at: now, outcome, note: terms.note, lost: row.lost, settlement: number }
+  decision = case.with_bonus(entered)
   after.decide(decision)
   letter = letter_for(flight, after, decision)
   (after, letter)
@@ -128,7 +129,8 @@ fn letter_for(flight: Flight, case: Case, decision: Decision) -> Letter {
   }
 }
 
-// Each ticked case gains one decision, which gives just what's due, and nothing else changes.
+// Each ticked case gains one decision, which gives just what's due and a credit's bonus on that.
+// Nothing else changes.
 pub spec fn is_settling(
   before: Flight,
   after: Flight,
@@ -163,22 +165,28 @@ spec fn is_settled(
       note: terms.note,
       lost: assessment.minutes.lost,
       settlement: number,
+      bonus: made.bonus,
     }
     and match made.outcome {
       :refund(amount) => terms.method == :refund and amount == assessment.due
-      :credit(amount) => terms.method == :credit and amount == assessment.due
+      :credit(amount) => {
+        bonus = before.bonus_on(assessment.due)
+        terms.method == :credit
+          and amount == assessment.due + bonus
+          and (made.bonus else 0) == bonus
+      }
       :unchanged => assessment.due == 0
       :decline(_) => false
     }
 }
 
-// The harm: nobody is left short or paid past their suggestion, no letter is answered with "No
-// change", and nobody is told again a reason that has become untrue.
+// The harm: nobody is left short, or paid past their suggestion but for a bonus. No letter is
+// answered with "No change", and nobody is told again a reason that has become untrue.
 pub spec fn is_fair(flight: Flight, before: Case, after: Case) -> Bool {
   if after == before { return true }
   assessment = flight.assess(before)
   flight.assess(after).due == 0
-    and after.given() <= max(before.given(), assessment.suggested)
+    and paid_for_time(after) <= max(paid_for_time(before), assessment.suggested)
     and has_chargeback(after) == has_chargeback(before)
     and (after.given() > before.given()
       or (not awaits_answer(before) and every reason: Reason {
@@ -196,8 +204,8 @@ pub spec fn is_record(
 ) -> Bool {
   ticked = before.cases.filter(case => is_ticked(before, case, terms.unticked))
   (record.flight_id, record.at) == (before.id, now)
-    and record.totals == triage.totals(triage.rows(before), terms.unticked)
-    and triage.is_summary(record.totals, before, terms.unticked)
+    and record.totals == triage.totals(triage.rows(before), terms.unticked, terms.method)
+    and triage.is_summary(record.totals, before, terms.unticked, terms.method)
     and record.totals.amount
       == after.cases.sum(it => it.given()) - before.cases.sum(it => it.given())
     and record.letters.map(it => it.receipt) == ticked.map(it => it.purchase.receipt)

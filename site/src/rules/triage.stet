@@ -5,6 +5,7 @@ import ./case { Case, Event, has_chargeback, is_open, is_paid_up, is_pending, is
 import ./decision { Amount, Reason, is_borne_out }
 import ./flight { Assessment, Flight }
 import ./policy { Usd }
+import ./settlement { Method }
 import ./service { Service, is_usable, minutes_of }
 
 // A passenger's times are seldom exact, so a report may run this far past the records.
@@ -15,10 +16,12 @@ pub type Hold = reopened | left_short | disputed | whole_price | needs_answer
 
 pub type Verdict = pay(Amount) | close | leave(Hold)
 
-pub data Row { receipt: Text, passenger: Text, lost: Size, due: Usd, verdict: Verdict }
+// `bonus` is what paying it in credit would add.
+pub data Row { receipt: Text, passenger: Text, lost: Size, due: Usd, bonus: Usd, verdict: Verdict }
 pub Row is fields.Fields
 
-// `unticked` counts the rows that could have been paid or closed, and `amount` is all the payments.
+// `unticked` counts the rows that could have been paid or closed, and `amount` is all the payments,
+// with any bonuses.
 pub data Totals { paid: Int, closed: Int, left: Int, unticked: Int, amount: Usd }
 
 pub fn rows(flight: Flight) -> List<Row> {
@@ -35,6 +38,7 @@ pub fn row_for(flight: Flight, case: Case) -> Row? {
     (row.receipt, row.passenger) == (case.purchase.receipt, case.purchase.passenger)
       and row.lost == flight.assess(case).minutes.lost
       and row.due == flight.assess(case).due
+      and row.bonus == case.bonus_on(row.due)
       and match row.verdict {
         :leave(hold) => first_hold(flight, case) == hold
         :pay(amount) => first_hold(flight, case) is none and amount == row.due
@@ -57,6 +61,7 @@ pub fn row_for(flight: Flight, case: Case) -> Row? {
     passenger: case.purchase.passenger,
     lost: assessment.minutes.lost,
     due: assessment.due,
+    bonus: case.bonus_on(assessment.due),
     verdict,
   }
 }
@@ -98,36 +103,42 @@ pub fn Row.is_ticked(self, unticked: Set<Text>) -> Bool {
   @verdict is not :leave(_) and not unticked.has(@receipt)
 }
 
-pub fn totals(listed: [Row], unticked: Set<Text>) -> Totals {
+fn Row.amount(self, method: Method) -> Usd {
+  if method == :credit { @due + @bonus } else { @due }
+}
+
+pub fn totals(listed: [Row], unticked: Set<Text>, method: Method) -> Totals {
   Totals {
     paid: listed.count(row => row.is_ticked(unticked) and row.verdict is :pay(_)),
     closed: listed.count(row => row.is_ticked(unticked) and row.verdict == :close),
     left: listed.count(row => row.verdict is :leave(_)),
     unticked: listed.count(row => row.verdict is not :leave(_) and unticked.has(row.receipt)),
-    amount: listed.sum(row => if row.is_ticked(unticked) { row.due } else { 0 }),
+    amount: listed.sum(row => if row.is_ticked(unticked) { row.amount(method) } else { 0 }),
   }
 }
 
 // The preview makes these same two calls, and keeps the rows between ticks.
-pub fn totals_of(flight: Flight, unticked: Set<Text>) -> Totals {
-  claim is_summary(result, flight, unticked)
+pub fn totals_of(flight: Flight, unticked: Set<Text>, method: Method) -> Totals {
+  claim is_summary(result, flight, unticked, method)
 
-  proof rows_add_up(flight, flight.cases, unticked)
-  totals(rows(flight), unticked)
+  proof rows_add_up(flight, flight.cases, unticked, method)
+  totals(rows(flight), unticked, method)
 }
 
 // Adding up a flight's rows comes to the same as adding up its cases.
-proof fn rows_add_up(flight: Flight, cases: [Case], unticked: Set<Text>) {
+proof fn rows_add_up(flight: Flight, cases: [Case], unticked: Set<Text>, method: Method) {
   spec listed = cases.filter_map(case => row_for(flight, case))
   claim listed.count(row => row.is_ticked(unticked) and row.verdict is :pay(_))
     == cases.count(it => is_ticked(flight, it, unticked) and flight.assess(it).due > 0)
   claim listed.count(row => row.is_ticked(unticked) and row.verdict == :close)
     == cases.count(it => is_ticked(flight, it, unticked) and flight.assess(it).due == 0)
   claim listed.count(row => row.verdict is :leave(_)) == cases.count(it => is_left(flight, it))
-  claim listed.sum(row => if row.is_ticked(unticked) { row.due } else { 0 })
-    == cases.sum(it => payment(flight, it, unticked))
+  claim listed.sum(row => if row.is_ticked(unticked) { row.amount(method) } else { 0 })
+    == cases.sum(it => payment(flight, it, unticked, method))
 
-  if cases.size > 0 { rows_add_up(flight, cases[..cases.size - 1], unticked) }
+  if cases.size > 0 {
+    rows_add_up(flight, cases[..cases.size - 1], unticked, method)
+  }
 }
 
 // The rest are the terms that the claims use.
@@ -145,17 +156,19 @@ spec fn is_left(flight: Flight, case: Case) -> Bool {
   is_listed(flight, case) and first_hold(flight, case) is not none
 }
 
-pub spec fn is_summary(sums: Totals, flight: Flight, unticked: Set<Text>) -> Bool {
+pub spec fn is_summary(sums: Totals, flight: Flight, unticked: Set<Text>, method: Method) -> Bool {
   cases = flight.cases
   sums.paid == cases.count(it => is_ticked(flight, it, unticked) and flight.assess(it).due > 0)
     and sums.closed
       == cases.count(it => is_ticked(flight, it, unticked) and flight.assess(it).due == 0)
     and sums.left == cases.count(it => is_left(flight, it))
-    and sums.amount == cases.sum(it => payment(flight, it, unticked))
+    and sums.amount == cases.sum(it => payment(flight, it, unticked, method))
 }
 
-pub spec fn payment(flight: Flight, case: Case, unticked: Set<Text>) -> Usd {
-  if is_ticked(flight, case, unticked) { flight.assess(case).due } else { 0 }
+pub spec fn payment(flight: Flight, case: Case, unticked: Set<Text>, method: Method) -> Usd {
+  if not is_ticked(flight, case, unticked) { return 0 }
+  due = flight.assess(case).due
+  if method == :credit { due + case.bonus_on(due) } else { due }
 }
 
 spec fn first_hold(flight: Flight, case: Case) -> Hold? {

@@ -34,8 +34,9 @@ fn verdict(desk: Desk) -> Verdict? { rows(desk.flights[0]).first()?.verdict }
 test "a silent buyer is listed only if they're due money, and a decided case never is" {
   expect verdict(desk_with([])) is none
   var desk = desk_with([span(100, 130)])
-  expect rows(desk.flights[0])
-    == [Row { receipt: "R-1", passenger: "R-1", lost: 30, due: 3.00, verdict: :pay(3.00) }]
+  expect rows(desk.flights[0]) == [
+    Row { receipt: "R-1", passenger: "R-1", lost: 30, due: 3.00, bonus: 0.75, verdict: :pay(3.00) },
+  ]
   decide(edit desk, :refund(1.00))
   expect verdict(desk) is none
 
@@ -142,13 +143,23 @@ test "the first reason that applies is the one that's given" {
 
 test "the totals follow the ticks, and a row that's left is never ticked or unticked" {
   listed = [
-    Row { receipt: "A", passenger: "", lost: 10, due: 1.00, verdict: :pay(1.00) },
-    Row { receipt: "B", passenger: "", lost: 20, due: 2.00, verdict: :pay(2.00) },
-    Row { receipt: "C", passenger: "", lost: 0, due: 0, verdict: :close },
-    Row { receipt: "D", passenger: "", lost: 40, due: 4.00, verdict: :leave(:disputed) },
+    Row { receipt: "A", passenger: "", lost: 10, due: 1.00, bonus: 0.25, verdict: :pay(1.00) },
+    Row { receipt: "B", passenger: "", lost: 20, due: 2.00, bonus: 0.50, verdict: :pay(2.00) },
+    Row { receipt: "C", passenger: "", lost: 0, due: 0, bonus: 0, verdict: :close },
+    Row {
+      receipt: "D",
+      passenger: "",
+      lost: 40,
+      due: 4.00,
+      bonus: 1.00,
+      verdict: :leave(:disputed),
+    },
   ]
 
-  expect totals(listed, Set()) == Totals { paid: 2, closed: 1, left: 1, unticked: 0, amount: 3.00 }
-  expect totals(listed, Set.of(["A", "C", "D", "E"]))
+  expect totals(listed, Set(), :refund)
+    == Totals { paid: 2, closed: 1, left: 1, unticked: 0, amount: 3.00 }
+  expect totals(listed, Set.of(["A", "C", "D", "E"]), :refund)
     == Totals { paid: 1, closed: 0, left: 1, unticked: 2, amount: 2.00 }
+  expect totals(listed, Set(), :credit).amount == 3.75
+  expect totals(listed, Set.of(["A"]), :credit).amount == 2.50
 }

@@ -35,6 +35,6 @@ test "the history has every letter and decision, with the latest first" {
 test "the reply to a credit doesn't call it a refund" {
   tab = open_tab("/")
   tab.click("Credit")
-  tab.click("Offer $8.50 credit")
-  expect tab.has_text(css(".letter"), "85 minutes, and are offering you $8.50 in credit")
+  tab.click("Offer $10.63 credit")
+  expect tab.has_text(css(".letter"), "85 minutes, and are offering you $10.63 in credit")
 }

@@ -5,6 +5,7 @@ import ../rules/decision { Amount, Decision, Outcome, Reason }
 import ../rules/flight { Assessment }
 import ../rules/policy { Usd }
 import ../state
+import ./words
 
 table Choice | label: Str {
   refund     | "Refund"
@@ -74,10 +75,13 @@ pub view DecisionForm(case: Case, assessment: Assessment, starting_reason: Reaso
       :decline => <ReasonField reason={edit @reason} reasons={@reasons}/>
       :keep => <p class="muted">"The earlier decision stands, and nothing more is given."</p>
     }
+    if @problem is none and @outcome is some(:credit(entered)) {
+      <p class="bonus muted">{words.credit(entered, case.bonus_on(entered))}</p>
+    }
     <label>"Note to the passenger" <input value={edit @note}/></label>
     if @problem is some(message) { <p class="danger" role="alert">{message}</p> }
     <button class="primary" disabled={@problem is not none}>
-      {button_text(@choice, @outcome)}
+      {button_text(case, @choice, @outcome)}
     </button>
   </form>
 }
@@ -126,10 +130,10 @@ fn explain(case: Case, refusal: Refusal) -> Text {
   }
 }
 
-fn button_text(choice: Choice, outcome: Outcome?) -> Text {
+fn button_text(case: Case, choice: Choice, outcome: Outcome?) -> Text {
   match outcome {
     some(:refund(amount)) => "Pay ${amount}"
-    some(:credit(amount)) => "Offer ${amount} credit"
+    some(:credit(amount)) => "Offer ${amount + case.bonus_on(amount)} credit"
     some(:unchanged) => "Keep the decision"
     _ if choice == :decline => "Decline and close"
     else => "Enter an amount"

@@ -38,8 +38,8 @@ test "credit can be offered for another amount" {
   tab = open_tab("/")
   tab.click("Credit")
   tab.type("Amount in dollars", " $10 ")
-  tab.click("Offer $10.00 credit")
-  expect tab.texts(css(".shares li")) == ["Credited $10.00", "Rest of the price $14.00"]
+  tab.click("Offer $12.50 credit")
+  expect tab.texts(css(".shares li")) == ["Credited $12.50", "Rest of the price $11.50"]
 }
 
 test "a decline offers only reasons that fit the records, and another needs a note" {

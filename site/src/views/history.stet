@@ -37,6 +37,9 @@ fn detail(step: Event) -> Text {
     :wrote(complaint) => complaint.message
     :outage_found(_, outage) => outage.cause
     :queued_by_agent(_) => ""
-    :decided(decision) => "{decision.lost} min lost on record. {decision.grounds()}".trim()
+    :decided(decision) => {
+      bonus = decision.bonus.map(it => " The credit includes a ${it} bonus.") else ""
+      "{decision.lost} min lost on record.{bonus} {decision.grounds()}".trim()
+    }
   }
 }

@@ -47,7 +47,7 @@ view Preview(flight: Flight) {
   var terms = @drafts.get(flight.id) else Terms {}
 
   live rows = triage.rows(@shown)
-  live totals = triage.totals(@rows, @terms.unticked)
+  live totals = triage.totals(@rows, @terms.unticked, @terms.method)
 
   task keep_draft {
     restart on @terms
@@ -98,7 +98,7 @@ view Preview(flight: Flight) {
     </p>
   } else {
     <TermsForm terms={edit @terms} totals={@totals} on.confirm={confirm()}/>
-    <Cases rows={@rows} unticked={edit @terms.unticked}/>
+    <Cases rows={@rows} method={@terms.method} unticked={edit @terms.unticked}/>
   }
 }
 
@@ -137,7 +137,7 @@ view TermsForm(edit terms: Terms, totals: Totals, on.confirm) {
   </form>
 }
 
-view Cases(rows: List<Row>, edit unticked: Set<Text>) {
+view Cases(rows: List<Row>, method: Method, edit unticked: Set<Text>) {
   live columns = [
     column("passenger", "Passenger", cell_class: "wrap"),
     column("receipt", "Receipt"),
@@ -166,14 +166,14 @@ view Cases(rows: List<Row>, edit unticked: Set<Text>) {
           <a href="/claims/{row.receipt}">{row.passenger}</a>
         </div>
         "due" => "${row.due}"
-        "verdict" => <Fate row={row} is_ticked={row.is_ticked(@unticked)}/>
+        "verdict" => <Fate row={row} method={method} is_ticked={row.is_ticked(@unticked)}/>
         else => "{@table.cell_text(row, field)}"
       }
     }
   </DataTable>
 }
 
-view Fate(row: Row, is_ticked: Bool) {
+view Fate(row: Row, method: Method, is_ticked: Bool) {
   <div class="fate">
     match row.verdict {
       :leave(hold) => {
@@ -181,7 +181,10 @@ view Fate(row: Row, is_ticked: Bool) {
         <small>" {explain(hold)}"</small>
       }
       _ if not is_ticked => <span class="badge">"Stays as it is"</span>
-      :pay(_) => <span class="badge success">"To pay"</span>
+      :pay(amount) => {
+        <span class="badge success">"To pay"</span>
+        if method == :credit { <small>" {words.credit(amount, row.bonus)}"</small> }
+      }
       :close => <span class="badge primary">"To close with “No change”"</span>
     }
   </div>

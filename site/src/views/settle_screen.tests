@@ -84,18 +84,23 @@ test "she chooses credit and unticks a buyer, who stays as they were" {
   tab.click("Settle R-8803, Marcus Bell")
   tab.type("Note for all the replies", " Sorry about your flight. ")
   expect listed(tab)[2] == "Marcus Bell R-8803 255 $29.00 Stays as it is"
-  expect counts(tab) == "$45.34 in all 4 paid, 0 closed, 1 left, 1 unticked"
+  expect counts(tab) == "$48.43 in all 4 paid, 0 closed, 1 left, 1 unticked"
   expect tab.stored(:local, "desk") is none
 
   tab.click("Settle 4 cases")
   expect tab.texts(css(".buyer .badge")) == [
-    "Credited $29.00", "Wrote again", "No claim", "Credited $4.00", "Credited $4.00", "No claim",
-    "Credited $8.34",
+    "Credited $29.00", "Wrote again", "No claim", "Credited $5.00", "Credited $4.00", "No claim",
+    "Credited $10.43",
   ]
-  expect ledger_totals(tab) == ["8", "$8.50", "$48.34"]
-  for receipt in ["R-8801", "R-8804", "R-8805", "R-8807"] {
+  expect ledger_totals(tab) == ["8", "$8.50", "$51.43"]
+  for (receipt, bonus) in [
+    ("R-8801", ""),
+    ("R-8804", ", which includes a $1.00 bonus"),
+    ("R-8805", ""),
+    ("R-8807", ", which includes a $2.09 bonus"),
+  ] {
     tab.visit("/claims/{receipt}")
-    expect tab.texts(css(".letter"))[0].ends_with("another flight. Sorry about your flight.")
+    expect tab.texts(css(".letter"))[0].ends_with("another flight{bonus}. Sorry about your flight.")
   }
 }
 

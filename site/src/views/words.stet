@@ -1,6 +1,7 @@
 // The phrases that several screens share.
 import ../rules/decision { Outcome }
 import ../rules/flight { Flight }
+import ../rules/policy { Price }
 import ../rules/times
 import ../rules/triage { Totals }
 
@@ -14,6 +15,16 @@ pub fn outcome(decided: Outcome) -> Text {
   } else {
     decided.title()
   }
+}
+
+// What a credit of `amount` will come to, and why its bonus is short if it is.
+pub fn credit(amount: Price, bonus: Price) -> Text {
+  if bonus == 0 {
+    return "${amount} in credit. The price leaves no room for a bonus."
+  }
+
+  cut = if bonus < policy.full_bonus(amount) { " The price leaves no room for more." } else { "" }
+  "${amount + bonus} in credit, which includes a ${bonus} bonus.{cut}"
 }
 
 pub fn counts(totals: Totals) -> Text {

@@ -1,0 +1,131 @@
+// The bonus for taking credit, by hand and in a settlement.
+import csv
+import test_tabs { BrowserTab, css, open_tab }
+import ./helpers { confirm_missing_outage }
+
+with test_tabs
+
+fn crediting(receipt: Str) -> BrowserTab {
+  tab = open_tab("/claims/{receipt}")
+  tab.click("Credit")
+  tab
+}
+
+fn credited(tab: BrowserTab) -> Text {
+  tab.click("Ledger")
+  tab.texts(css(".stats dd"))[2]
+}
+
+fn download(tab: BrowserTab, button: Str) -> Text {
+  tab.click(button)
+  tab.downloads().last()?.text() else panic("it was just downloaded")
+}
+
+// Each receipt in a settlement's download, with its amount.
+fn amounts(file: Str) -> List<Text> { csv.rows(file, ',')[1..].map(row => "{row[1]} {row[6]}") }
+
+fn fates(tab: BrowserTab) -> List<Text> { tab.texts(css(".fate:has(.success)")) }
+
+fn total(tab: BrowserTab) -> Text { tab.texts(css(".counts b"))[0] }
+
+test "a credit is offered with its bonus, and one Undo takes both back" {
+  tab = crediting("R-1001")
+  expect tab.value("Amount in dollars") == "8.50"
+  expect tab.texts(css(".bonus")) == ["$10.63 in credit, which includes a $2.13 bonus."]
+  tab.click("Offer $10.63 credit")
+  expect tab.texts(css(".letter"))[0].ends_with(
+    "We're sorry that you lost 85 minutes, and are offering you $10.63 in credit for another "
+      + "flight, which includes a $2.13 bonus."
+  )
+  expect tab.texts(css("article header .badge")) == ["Credited $10.63"]
+  expect tab.texts(css(".history b"))[0] == "Credited $10.63"
+  expect tab.texts(css(".history p"))[0]
+    == "85 min lost on record. The credit includes a $2.13 bonus."
+
+  expect credited(tab) == "$13.63" and tab.has_text(css("tbody tr:nth-child(1)"), "$10.63")
+  expect csv.rows(download(tab, "Download all as CSV"), ',')[1][3..].join("|")
+    == "R-1001|ZQ104-0104|Credited|85|24.00|0.00|10.63||"
+  tab.click("Undo")
+  expect credited(tab) == "$3.00"
+}
+
+test "more lost time is due from the amount before the bonus, and a refund earns none" {
+  tab = crediting("R-1001")
+  tab.click("Offer $10.63 credit")
+  tab.reload()
+  confirm_missing_outage(tab)
+  expect tab.texts(css(".totals dd"))[2] == "$19.13"
+  tab.visit("/claims/R-1001")
+  expect tab.texts(css(".suggested")) == ["$14.00"] and tab.count(css(".bonus")) == 0
+  tab.click("Pay $5.50")
+  expect tab.texts(css(".letter"))[0].ends_with(
+    "refunded $5.50 to your card. In all, you've had $16.13 back of the $24.00 that you paid."
+  )
+  expect tab.texts(css("article header .badge")) == ["$16.13 in all"]
+}
+
+test "a top-up earns a bonus, and the credit from before doesn't" {
+  tab = crediting("R-8802")
+  expect tab.texts(css(".bonus")) == ["$3.55 in credit, which includes a $0.71 bonus."]
+  tab.click("Offer $3.55 credit")
+  expect credited(tab) == "$6.55"
+  expect tab.texts(css("tbody tr:has(a[href$='R-8802']) > :nth-child(8)")) == ["$3.55", "$3.00"]
+}
+
+test "a bonus doesn't cover what's due, and a cent earns a cent" {
+  tab = crediting("R-1001")
+  tab.type("Amount in dollars", "8.00")
+  tab.click("Offer $10.00 credit")
+  tab.click("Reopen")
+  tab.click("No change")
+  expect tab.is_visible("$0.50 is still due, so say in the note why it isn't given.")
+  expect tab.is_disabled("Keep the decision")
+  tab.click("Decline")
+  expect tab.texts(css("option")) == ["Choose…", "Already charged back", "Another reason"]
+
+  tab.click("Credit")
+  tab.type("Amount in dollars", "0.01")
+  tab.click("Offer $0.02 credit")
+  expect tab.texts(css(".shares li"))
+    == ["Credited $10.02", "Suggested, not given $0.49", "Rest of the price $13.49"]
+}
+
+test "a preview has the bonuses for as long as credit is chosen" {
+  tab = open_tab("/flights/ZQ260-0106/settle")
+  expect total(tab) == "$4.67 in all"
+  tab.click("Credit")
+  expect total(tab) == "$5.84 in all"
+  expect fates(tab) == [
+    "To pay $2.50 in credit, which includes a $0.50 bonus.",
+    "To pay $3.34 in credit, which includes a $0.67 bonus.",
+  ]
+  tab.click("Refund")
+  expect total(tab) == "$4.67 in all" and fates(tab) == ["To pay", "To pay"]
+
+  tab.click("Credit")
+  tab.click("Settle 2 cases")
+  file = download(tab, "Download replies of S-1")
+  expect amounts(file) == ["R-2603 2.50", "R-2604 3.34"]
+  expect csv.rows(file, ',')[1][7].ends_with("which includes a $0.50 bonus.")
+  expect csv.rows(file, ',')[2][7].ends_with("which includes a $0.67 bonus.")
+  expect credited(tab) == "$8.84"
+}
+
+test "a second settlement pays what's due before the first one's bonuses" {
+  tab = open_tab("/claims/R-1005")
+  tab.click("Pay $7.34")
+  tab.visit("/flights/ZQ104-0104/settle")
+  tab.click("Credit")
+  tab.click("Settle 2 cases")
+  first = download(tab, "Download replies of S-1")
+  expect amounts(first) == ["R-1006 10.63", "R-1007 1.78"]
+
+  confirm_missing_outage(tab)
+  tab.click("Settle this flight")
+  expect tab.texts(css(".counts")) == ["$45.69 in all 8 paid, 1 closed, 0 left"]
+  tab.click("Settle 9 cases")
+  expect amounts(download(tab, "Download replies of S-2"))[4..7]
+    == ["R-1005 0.00", "R-1006 5.50", "R-1007 0.92"]
+  expect tab.texts(css(".settlements b")) == ["S-2, $45.69 in all", "S-1, $12.41 in all"]
+  expect download(tab, "Download replies of S-1") == first
+}
