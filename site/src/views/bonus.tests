@@ -5,6 +5,8 @@ import ./helpers { confirm_missing_outage }
 
 with test_tabs
 
+const no_room = "The price leaves no room for"
+
 fn crediting(receipt: Str) -> BrowserTab {
   tab = open_tab("/claims/{receipt}")
   tab.click("Credit")
@@ -128,4 +130,70 @@ test "a second settlement pays what's due before the first one's bonuses" {
     == ["R-1005 0.00", "R-1006 5.50", "R-1007 0.92"]
   expect tab.texts(css(".settlements b")) == ["S-2, $45.69 in all", "S-1, $12.41 in all"]
   expect download(tab, "Download replies of S-1") == first
+}
+
+test "a bonus is cut to fit the price, and the form says so" {
+  (typed, whole, shown, reply_ends) = each(
+    ("19.19", "23.99", ", which includes a $4.80 bonus.", "a $4.80 bonus."),
+    ("19.20", "24.00", ", which includes a $4.80 bonus.", "a $4.80 bonus."),
+    ("19.21", "24.00", ", which includes a $4.79 bonus. {no_room} more.", "a $4.79 bonus."),
+    ("24.00", "24.00", ". {no_room} a bonus.", "$24.00 in credit for another flight."),
+  )
+
+  tab = crediting("R-1001")
+  tab.type("Amount in dollars", typed)
+  expect tab.texts(css(".bonus")) == ["${whole} in credit{shown}"]
+  tab.click("Offer ${whole} credit")
+  expect tab.texts(css(".shares li"))[0] == "Credited ${whole}"
+  expect tab.texts(css(".letter"))[0].ends_with(reply_ends)
+}
+
+test "an earlier credit leaves less room for a bonus, and an amount that's refused shows none" {
+  tab = crediting("R-8802")
+  tab.type("Amount in dollars", "12.01")
+  expect tab.is_disabled("Offer $12.01 credit") and tab.count(css(".bonus")) == 0
+  tab.type("Amount in dollars", "10.00")
+  tab.click("Offer $12.00 credit")
+  expect tab.texts(css(".letter"))[0]
+    .ends_with("a $2.00 bonus. In all, you've had $15.00 back of the $15.00 that you paid.")
+}
+
+test "a preview shows which bonuses don't fit, and gives just what it showed" {
+  tab = open_tab("/flights/ZQ881-0103/settle")
+  tab.click("Credit")
+  expect total(tab) == "$77.43 in all"
+  expect fates(tab) == [
+    "To pay $29.00 in credit. {no_room} a bonus.",
+    "To pay $29.00 in credit. {no_room} a bonus.",
+    "To pay $5.00 in credit, which includes a $1.00 bonus.",
+    "To pay $4.00 in credit. {no_room} a bonus.",
+    "To pay $10.43 in credit, which includes a $2.09 bonus.",
+  ]
+  tab.click("Settle 5 cases")
+  expect amounts(download(tab, "Download replies of S-1"))
+    == ["R-8801 29.00", "R-8803 29.00", "R-8804 5.00", "R-8805 4.00", "R-8807 10.43"]
+}
+
+test "after a bonus, a later settlement tops up only as far as the price" {
+  tab = crediting("R-1001")
+  tab.click("Offer $10.63 credit")
+  tab.visit("/flights/ZQ104-0104?from=02:20&to=05:20")
+  tab.click("Confirm outage")
+  tab.click("Settle this flight")
+  expect tab.texts(css("tbody tr"))[0] == "Amara Okafor R-1001 265 $13.37 To pay"
+  tab.press_in("Note for all the replies", "enter")
+  tab.visit("/claims/R-1001")
+  expect tab.texts(css(".suggested")) == ["$24.00"]
+  expect tab.texts(css(".shares li")) == ["Refunded $13.37", "Credited $10.63"]
+}
+
+test "a credit isn't offered once another tab has changed the room for its bonus" {
+  (tab, other) = (crediting("R-1001"), open_tab("/claims/R-1001", browser: "other"))
+  other.type("Amount in dollars", "15.00")
+  other.click("Pay $15.00")
+  other.click("Reopen")
+  tab.store(:local, "desk", other.stored(:local, "desk"), is_heard: false)
+  tab.click("Offer $10.63 credit")
+  expect tab.is_visible("This case was just changed in another tab, so nothing was done.")
+  expect tab.stored(:local, "desk") == other.stored(:local, "desk")
 }
