@@ -195,7 +195,9 @@ pub fn Case.remaining(self) -> Usd {
 // payment for lost time, though it does use up some of the price.
 pub fn Case.short_of(self, suggested: Price) -> Usd {
   claim result == max(min(suggested - paid_for_time(self), @purchase.price - @given()), 0)
+  claim never panics
 
+  proof bonuses_are_given(@history)
   given = @given()
   (suggested - (given - @history.sum(bonus_by))).clamp(0, @purchase.price - given)
 }
@@ -208,12 +210,26 @@ pub fn Case.due(self, lost: Size) -> Usd {
 
 // The bonus that a credit of this amount would earn. It's cut so that the two fit in the price.
 pub fn Case.bonus_on(self, amount: Price) -> Price {
+  spec quarter = (amount.units + 3) / 4
+  spec room = if has_chargeback(self) { 0 } else { (@purchase.price - @given() - amount).units }
+  claim result.units == max(min(quarter, room), 0)
+
   policy.full_bonus(amount).clamp(0, max(@remaining() - amount, 0))
 }
 
 // Returns the decision that's recorded for one that was entered, in which a credit has its bonus.
 pub fn Case.with_bonus(self, entered: Decision) -> Decision {
   proved require entered.bonus is none
+  claim if entered.outcome is :credit(amount) {
+    result == Decision { ..entered, outcome: result.outcome, bonus: result.bonus }
+      and credit_in(:decided(result)) == amount + @bonus_on(amount)
+      and bonus_in(:decided(result)) == @bonus_on(amount)
+  } else {
+    result == entered
+  }
+
+  // A bonus never gets a decision refused, or lets through one that would have been.
+  claim @refusal(result) == @refusal(entered)
 
   :credit(amount) = entered.outcome else return entered
   bonus = Amount.of(@bonus_on(amount)) else return entered
@@ -434,6 +450,20 @@ fn is_from_log(event: Event) -> Bool {
   event is :outage_found(_, outage) and outage.source == :logged
 }
 
+// The harm: choosing credit never costs a passenger anything, however much lost time turns up
+// later. They're due just what a refund would have left due, unless paying it would pass the price.
+pub proof fn credit_costs_nothing(case: Case, amount: Amount, refunded: Case, credited: Case) {
+  spec refund = Decision { at: 0, outcome: :refund(amount) }
+  spec credit = case.with_bonus(Decision { at: 0, outcome: :credit(amount) })
+  claim if gains_only(case, refunded, :decided(refund))
+      and gains_only(case, credited, :decided(credit)) {
+    every lost: Size {
+      credited.given() + credited.due(lost) >= refunded.given() + refunded.due(lost)
+        and credited.due(lost) == min(refunded.due(lost), credited.remaining())
+    }
+  }
+}
+
 // The price also limits the two amounts that the ledger reports, which are worked out separately.
 pub proof fn ledger_stays_within_price(case: Case) {
   claim case.decisions().sum(it => it.outcome.refunded() + it.outcome.credited())
@@ -447,6 +477,12 @@ proof fn decisions_add_up(history: [Event]) {
     == history.sum(given_by)
 
   if history.size > 0 { decisions_add_up(history[..history.size - 1]) }
+}
+
+proof fn bonuses_are_given(history: [Event]) {
+  claim 0 <= history.sum(bonus_by) <= history.sum(given_by)
+
+  if history.size > 0 { bonuses_are_given(history[..history.size - 1]) }
 }
 
 proof fn only_acts_give(history: [Event]) {
