@@ -116,15 +116,20 @@ These are claims in site/src/rules/, but for the last two, and hold for every ca
 - **Each lost minute counts once, and only within the time purchased.** Usable, lost and advertised
   minutes add up to the session. The stretches that are given to the timeline cover just the
   session, and have each minute in its true state.
-- **Refunds and credits together never exceed the price paid.** That's part of a case's type, so no
-  code can make a case that breaks it. An open case takes any payment that fits, unless it was
-  charged back, and a decided one takes none.
+- **Refunds and credits together never exceed the price paid,** bonuses included. That's part of a
+  case's type, so no code can make a case that breaks it. An open case takes any payment that fits,
+  unless it was charged back, and a decided one takes none.
+- **Only a credit earns a bonus, and it's the same by hand as in a settlement.** It's a quarter of
+  the amount, rounded up, or what the amount leaves of the price if that's less. It never gets a
+  credit refused.
+- **Choosing credit costs a passenger nothing.** However much lost time turns up, they're due what a
+  refund of the same amount would have left due, or the rest of the price if that's less.
 - **A receipt has one case, and an id has one flight.** That's part of the desk's type. Adding a
   purchase whose receipt is already on the desk changes nothing.
 - **A record is skipped only if the desk already has it,** on the flight or receipt that it names.
 - **A decision that's made by hand touches only its own receipt.** It's recorded as it was given,
-  with the minutes that the case has lost, and one that's refused changes nothing. No other change
-  records a chargeback, and none but a settlement gives money.
+  with a credit's bonus and the minutes that the case has lost, and one that's refused changes
+  nothing. No other change records a chargeback, and none but a settlement gives money.
 - **A decline needs a reason.** "Another reason" needs a note that isn't blank, and "No change"
   needs an earlier decision. A reason that the records contradict can't be given or kept, such as
   "No outage" for someone who lost time.
@@ -140,8 +145,8 @@ These are claims in site/src/rules/, but for the last two, and hold for every ca
   that a saved desk already has after a chargeback are kept.
 - **The same plan, price and lost time get the same suggestion,** on any two flights. It follows
   the formula above, losing more never gets less, and whoever paid and lost time is suggested
-  something. What's due is the suggestion less what's been given, or nothing if that's been passed
-  or the case was charged back.
+  something. What's due is the suggestion less what's been given before bonuses, and at most the
+  rest of the price. It's nothing if the suggestion has been passed or the case was charged back.
 - **Confirming an outage opens every claim from that flight, and queues every buyer who paid for
   one of its minutes outside a gap.** Each gains one line of history, and all other cases stay as
   they were. It's refused just when it runs outside the flight or adds no lost minute.
@@ -161,10 +166,11 @@ These are claims in site/src/rules/, but for the last two, and hold for every ca
   is left just if one of the five reasons applies, and for the first that does.
 - **A settlement does all that its preview showed, or nothing.** It's refused just if the flight has
   changed or no row is ticked. Otherwise each ticked case gains one decision, for exactly what was
-  due, with her choice of refund or credit, her note and the next number. No other case changes.
+  due, with her choice of refund or credit, her note and the next number. A credit also has the
+  bonus that's in its row. No other case changes.
 - **A settlement never decides a case that's left for the agent, and never declines anyone.** It
-  leaves nothing due on a case that it decides, and pays nobody past their suggestion. Its "No
-  change" never answers a claim, or keeps a reason that the records contradict.
+  leaves nothing due on a case that it decides, and only a bonus takes anyone past their suggestion.
+  Its "No change" never answers a claim, or keeps a reason that the records contradict.
 - **A settlement's record has the preview's counts, a total that's just what was given, and one
   reply for each of its decisions.** No later change alters or drops it. The replies' wording, and
   the file that's made from the record, are only tested.
@@ -186,7 +192,8 @@ These are claims in site/src/rules/, but for the last two, and hold for every ca
   and its purchases may have been dated any time before takeoff. Its settlements are taken as they
   are too.
 - A version of the page from before settlements drops their records and numbers when it saves, though
-  it keeps the decisions. So reload any tab that's still open on one.
+  it keeps the decisions. One from before the bonus keeps each whole credit but forgets its bonus,
+  which then counts as payment for lost time. So reload any tab that's still open on either.
 
 ## What's only tested
 
@@ -195,6 +202,8 @@ These are claims in site/src/rules/, but for the last two, and hold for every ca
   starting reason and follows it.
 - That a settlement's preview draws its rows and counts, and passes on her ticks and the flight as
   it was shown. That its decisions and replies match those that would be made by hand.
+- That the form and the preview show the credit that's then given, and that the reply and the
+  history name its bonus. That credits in the sample and in an earlier desk have none.
 - Reading CSV and times, telling a file's kind, and which flights and gaps are refused.
 - The order of the queue, a history and the ledger, each ledger line's details, a flight's totals,
   an outage's preview and the replies.
@@ -237,6 +246,8 @@ These are claims in site/src/rules/, but for the last two, and hold for every ca
 - A case that an old version left in the queue for a withdrawn outage waits for "No change", or for
   the next withdrawal on its flight.
 - Credit counts at face value from the moment that it's offered.
+- Each credit's bonus is rounded up by itself, so several small credits can earn more than one large
+  one.
 - The browser holds about 25,000 purchases. Past that the page says that it couldn't save, and a
   reload goes back to the last desk that fitted. A settlement keeps its replies, so each case that
   it decides takes about as much room as two more purchases.
