@@ -111,89 +111,111 @@ Every other case is paid exactly what's due, with its bonus if that's in credit,
 
 ## The rules that are proved
 
-These are claims in site/src/rules/, but for the last two, and hold for every call that returns.
+Each of these is proved of the code that works out the answer or changes the desk, which is nearly
+all in site/src/rules/. Reading files, drawing the page and saving are
+[only tested](#whats-only-tested), and there are [a few other limits](#where-the-proofs-stop).
+
+### Minutes and money
 
 - **Each lost minute counts once, and only within the time purchased.** Usable, lost and advertised
-  minutes add up to the session. The stretches that are given to the timeline cover just the
-  session, and have each minute in its true state.
-- **Refunds and credits together never exceed the price paid,** bonuses included. That's part of a
-  case's type, so no code can make a case that breaks it. An open case takes any payment that fits,
-  unless it was charged back, and a decided one takes none.
-- **Only a credit earns a bonus, and it's the same by hand as in a settlement.** It's a quarter of
-  the amount, rounded up, or what the amount leaves of the price if that's less. It never gets a
-  credit refused.
-- **Choosing credit costs a passenger nothing.** However much lost time turns up, they're due what a
-  refund of the same amount would have left due, or the rest of the price if that's less.
-- **A receipt has one case, and an id has one flight.** That's part of the desk's type. Adding a
-  purchase whose receipt is already on the desk changes nothing.
-- **A record is skipped only if the desk already has it,** on the flight or receipt that it names.
-- **A decision that's made by hand touches only its own receipt.** It's recorded as it was given,
-  with a credit's bonus and the minutes that the case has lost, and one that's refused changes
-  nothing. No other change records a chargeback, and none but a settlement gives money.
-- **A decline needs a reason.** "Another reason" needs a note that isn't blank, and "No change"
-  needs an earlier decision. A reason that the records contradict can't be given or kept, such as
-  "No outage" for someone who lost time.
-- **A decline starts only on a reason that the records show,** and never on the advertised gap for a
-  passenger who reported a time outside the gaps. For anyone else whose session has a gap and no
-  lost time, it does start there.
-- **While money is due on a case, every decision on it gives something or has a reason.** "No
-  change" needs a note that isn't blank just when something is due.
-- **A change never loses a purchase, a letter, a decision or an agent's request,** or anything in a
-  history up to its latest decision.
-- **Once a case is charged back, nothing more is due, refunded or credited on it.** That decline
-  records a chargeback, and no other decision does. No later change to the case removes it. Payments
-  that a saved desk already has after a chargeback are kept.
+  minutes add up to the session, and the timeline is given each minute's true state.
 - **The same plan, price and lost time get the same suggestion,** on any two flights. It follows
   the formula above, losing more never gets less, and whoever paid and lost time is suggested
-  something. What's due is the suggestion less what's been given before bonuses, and at most the
-  rest of the price. It's nothing if the suggestion has been passed or the case was charged back.
+  something.
+- **What's due is the suggestion less what's been given, leaving out bonuses.** It's never more than
+  what's left of the price, and is nothing after a chargeback.
+- **Refunds and credits on a receipt never exceed its price,** bonuses included. An open case takes
+  any payment that fits, unless it was charged back, and a decided one takes none.
+- **Only a credit earns a bonus, and it's the same by hand as in a settlement.** It's a quarter of
+  the amount, rounded up, or what the amount leaves of the price if that's less. A credit is never
+  refused because of its bonus.
+- **Choosing credit never lowers a passenger's total,** which is what they've had plus what they're
+  due. But if more lost time turns up, the bonus can leave less to pay them later, since it has used
+  up some of the price.
+- **Once a case is charged back, nothing more is due, refunded or credited on it.** Only a decline
+  as "Already charged back" records a chargeback, and no later change removes it.
+- **The ledger has as many lines as there are decisions,** and they add up to all the refunds and
+  all the credits.
+
+### Decisions
+
+- **A decision that's made by hand changes only its own case.** It's recorded as it was given, with
+  a credit's bonus and the minutes lost. One that's refused changes nothing.
+- **Money is given only by a decision,** whether by hand or in a settlement.
+- **A decline needs a reason,** and "Another reason" needs a note.
+- **"No change" needs an earlier decision,** and a note too while anything is due.
+- **While money is due, a decision either gives some or has a reason.** Any payment counts, even a
+  cent.
+- **A decline's reason has to fit the minutes and the money,** and so does one that "No change"
+  keeps. Nobody who lost time is told "No outage", "Slow" or "Advertised coverage gap", and nobody
+  who's still due money is told "Already repaid". An outage inside a gap isn't lost time, so it
+  doesn't rule out "No outage".
+- **A decline starts only on a reason that the records show.** It starts on the advertised gap just
+  if the session has a gap and no lost time, and the passenger reported no time outside the gaps.
+- **No change loses a purchase, a claim, a decision or an agent's request,** or anything in a
+  history up to its latest decision.
+
+### Outages and the queue
+
 - **Confirming an outage opens every claim from that flight, and queues every buyer who paid for
   one of its minutes outside a gap.** Each gains one line of history, and all other cases stay as
   they were. It's refused just when it runs outside the flight or adds no lost minute.
-- **Once an outage is withdrawn, cases that were waiting only for it leave the queue.** One of that
-  flight's cases stays just if it has an unanswered letter or an agent's request, is waiting for an
-  outage that's still on record, or has lost more than it was last decided on. The log alone doesn't
-  hold a silent buyer who has had no decision. Nobody joins the queue, and no line of the log goes.
-- **A late log reopens just the decided cases that it costs time.** It adds a line to the open ones
-  that it costs time, and leaves the rest alone. A late gap changes no case's history.
+- **Withdrawing an outage takes the cases that were waiting only for it out of the queue.** Nobody
+  joins the queue, and the log isn't changed. An open case on that flight stays just if:
+  - it has an unanswered claim, or the agent queued it;
+  - it's waiting for another outage that's still on record, though a logged one doesn't hold a
+    silent buyer who has had no decision; or
+  - it has lost more minutes than were known at its last decision.
+- **A log that's loaded late reopens just the decided cases that it costs time.** It adds a line to
+  the open ones that it costs time, and leaves the rest alone. A late gap changes no case's history.
 - **A late purchase is queued just if a confirmed outage covers a minute that it paid for, outside a
   gap.** A new claim opens its own case. Neither changes any other.
-- **A change never leaves a case closed on less lost time than the records show.**
-- **The queue's list has exactly the open cases.** A case's fellow buyers are exactly those who lost
-  one of the same minutes, and the ones offered for queueing are those who paid, lost time and have
-  no history.
+- **A decided case is reopened whenever it turns out to have lost more minutes** than were known at
+  its decision.
+- **The queue has exactly the open cases.** The other buyers that a case lists are exactly those who
+  lost one of the same minutes. Those offered for queueing paid, lost time and have no history.
+
+### Settlements
+
 - **A preview lists just the open cases, and the buyers with no history who are due money.** A case
   is left just if one of the five reasons applies, and for the first that does.
-- **A settlement does all that its preview showed, or nothing.** It's refused just if the flight has
-  changed or no row is ticked. Otherwise each ticked case gains one decision, for exactly what was
-  due, with her choice of refund or credit, her note and the next number. A credit also has the
-  bonus that's in its row. No other case changes.
+- **A settlement decides every ticked case, or none.** It's refused just if the flight has changed
+  since the preview, or no row is ticked. Otherwise each ticked case gains one decision, for exactly
+  what was due plus any bonus, with her choice of refund or credit, her note and the settlement's
+  number. No other case changes.
 - **A settlement never decides a case that's left for the agent, and never declines anyone.** It
   leaves nothing due on a case that it decides, and only a bonus takes anyone past their suggestion.
-  Its "No change" never answers a claim, or keeps a reason that the records contradict.
-- **A settlement's record has the preview's counts, a total that's just what was given, and one
-  reply for each of its decisions.** No later change alters or drops it. The replies' wording, and
-  the file that's made from the record, are only tested.
-- **The ledger has as many lines as there are decisions,** and they add up to all the refunds and
-  all the credits.
-- **No file adds a purchase that's dated more than six hours before takeoff.** A new receipt that's
-  dated from then until landing is added. That's in site/src/files/rows.stet, and is about the row
-  once it's been read. Reading its date is only tested.
-- **The page wipes the desk or withdraws an outage only after a yes in a dialog,** though Undo
-  doesn't ask. That's in site/src/app.stet, and rests on Stet's experimental model of a page.
+  Its "No change" never answers a claim, or keeps a reason that no longer fits.
+- **A settlement's record has the preview's counts, the total that was given, and one reply for each
+  of its decisions.** No later change alters or drops it. The replies' wording and their download
+  are only tested.
+
+### Loading and starting over
+
+- **A receipt has one case, and a flight's id has one flight.** Loading either again adds nothing.
+- **The desk calls a record "already loaded" only if it has it,** on the flight or receipt that the
+  record names.
+- **No purchase is added if it's dated more than six hours before takeoff.** A new receipt that's
+  dated from then until landing is added.
+- **"Empty the desk", "Restore the sample" and "Withdraw" act only after a yes in a dialog.** This
+  proof rests on Stet's experimental model of a page.
 
 ### Where the proofs stop
 
-- Undo, "Empty the desk" and "Restore the sample" replace the whole desk, so the rules about changes
-  don't cover them.
+- The rules go by what was loaded, and compare ids letter for letter. So `r-1002` and `R-1002` are
+  two purchases, and each can be paid. A claim's times count only if their columns are named
+  `down_from` and `down_to`.
+- Undo, "Empty the desk" and "Restore the sample" replace the whole desk, so they can remove a
+  decision, a chargeback or a settlement. Undo doesn't ask first.
+- A change that the browser couldn't save is gone after a reload, even a payment or a settlement.
 - A saved desk is checked as it's read. If a case is over its price, or a receipt or a flight is
-  repeated, the page says that it couldn't read the desk and shows the sample. Its histories are
-  otherwise taken as they are, so an earlier version's "No change" may have money due and no note,
-  and its purchases may have been dated any time before takeoff. Its settlements are taken as they
-  are too.
-- A version of the page from before settlements drops their records and numbers when it saves, though
-  it keeps the decisions. One from before the bonus keeps each whole credit but forgets its bonus,
-  which then counts as payment for lost time. So reload any tab that's still open on either.
+  repeated, the page says that it couldn't read the desk and shows the sample. The rest is taken as
+  it is. So a desk from an earlier version may have a payment after a chargeback, a "No change" with
+  money due and no note, or a purchase from any time before takeoff.
+- Going back to an earlier version of the page loses data at its first save. One from before the
+  bonus keeps each whole credit but forgets its bonus, which then counts as payment for lost time.
+  One from before settlements also drops their records and numbers, though it keeps the decisions.
+  A tab that was left open on an earlier version says that it couldn't save, so reload it.
 
 ## What's only tested
 
