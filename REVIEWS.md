@@ -78,3 +78,67 @@ I saw each of these, starting from the sample week. They may be deliberate, but 
     took a script to press both buttons at once.
 12. **A flight with many short outages is slow to work on.** With 300 buyers and 100 outages, opening
     a case or deciding it takes about 4 seconds, and each change to an outage's times about 3.
+
+## 2027-01-08, second review, at f764d37
+
+I ran the built page in Chromium where the review above hadn't looked, and found one more small bug.
+I saw no wrong sum, panic or unreadable save. The code hasn't changed, so the bug above is still open.
+
+I tried killing and quitting the browser, blocked and cleared storage, the host going down, Back and
+Forward between previews, and Undo under each open form. I tried the tables' filters, sorts and
+searches, a held Enter, the slider by keyboard, another locale and time zone, dark and high-contrast
+modes, control characters and markup in names, extra columns, and passes at $0 and $10,000. Two tabs
+took 1,400 random steps, in which I watched only for errors. With 300 claims on one flight, and with
+3,000 on 60, no step took 2 seconds. I tried no other browser.
+
+### Bug: two extra columns with one name get a whole file refused
+
+On the sample week, load this as claims.csv. A help desk's export can repeat a heading like this.
+
+    claim,receipt,received,message,tag,tag
+    C-301,R-5103,2027-01-07 10:00,It never worked.,wifi,refund
+
+- **The right answer** is "1 added", with R-5103 in the queue. README.md says that a file's kind is
+  told from its columns and that "Others are ignored". Each column that a claim needs is there once.
+- **The page says** "0 added, 0 already loaded. The rest wasn't read, because two columns have the
+  same name, on line 1." The claim isn't queued. That's at least true, though it doesn't say which
+  columns. The file loads once the last heading is `tag2`.
+
+### For the owner to decide
+
+I saw each of these, starting from the sample week. They're numbered on from the list above.
+
+13. **A crash can lose a settlement whose replies are already downloaded.** Pay R-1005, settle ZQ 260
+    7 seconds later, and kill the browser. The settlement was gone after kills at 1, 8, 20 and 40
+    seconds, and kept at 70. The page comes back with no warning and those cases unpaid, so they
+    could be paid twice. README.md names this gap. An ordinary quit lost nothing.
+14. **A settlement answers a letter that the agent may never have seen.** Load a claim for R-2603
+    with no times, which says "My bank has already reversed this charge." ZQ 260's preview has her
+    to be paid $2.00, in a row just like that of R-2604, who never wrote. The five reasons allow
+    that, but nothing in the preview says who has an unanswered letter.
+15. **Undo frees a settlement's number, even after its replies are downloaded.** Settle ZQ 260,
+    download, Undo, and settle ZQ 104. There are then two different files for S-1, and the desk has
+    no trace of the first. Undo doesn't ask, and there's no Redo.
+16. **Two stray quotes swallow the claims between them, and the load shows as a success.** This is
+    valid CSV for one claim, so it gives "1 added". The last two rows become part of R-5103's letter,
+    and their passengers aren't queued.
+
+        claim,receipt,received,message
+        C-310,R-5103,2027-01-07 10:00,"It never worked
+        C-311,R-5104,2027-01-07 10:05,Down all flight
+        C-312,R-8803,2027-01-07 10:10,No signal on my iPad 11"
+
+17. **The Files screen still says "1 added", in green, after that load is undone.** The claim is
+    gone, and only the count of loaded claims, further down, goes on showing it.
+18. **In high-contrast mode the timelines have no bars.** With forced colors, a case shows captions
+    such as "70 min" on a blank ground, so lost time can't be told from usable. The totals remain.
+19. **A reply names no receipt or date.** Load two $8.00 hour passes for one passenger on ZQ 104,
+    bought at 23:10 and 00:20, and settle. Both replies are the same to the letter, so two refunds of
+    $4.00 read as one that was sent twice.
+20. **A free pass is queued by a confirmed outage, and has to be declined by hand.** Load a $0.00
+    messaging pass on ZQ 104 from 22:45, and confirm 02:45–03:40. A settlement leaves it, and its
+    only reasons are "Already charged back" and "Another reason". Many free passes would mean as
+    many declines, to people who never asked.
+21. **Decisions in the same minute aren't listed in the order that they were made.** Pay R-2601,
+    R-1001, R-1005 and R-8801 within a minute. The ledger, which otherwise has the latest first, has
+    R-2601 at the top and R-8801 fourth. So its top line isn't the one that Undo would take back.
