@@ -9,13 +9,6 @@ It's written in Stet, whose pages are experimental, and it has only been tried i
     stet run --watch    # serves the page, and needs Node 22.15 or later
     stet prove && stet test
 
-## A question for the owner
-
-**May a bonus take a passenger past the price that they paid?** SPEC.md says that refunds and
-credits together never exceed it, and the ticket for the bonus doesn't lift that. So for now the
-price wins, as [the bonus's rules](#a-bonus-for-taking-credit) say. A passenger who's due the whole
-price then has no reason to prefer credit. In the sample, that's three of the five to pay on ZQ 881.
-
 ## Using it
 
 The page opens on a made-up week. For a tour, press **Review outage** on the first claim, drag the
