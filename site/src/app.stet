@@ -2,6 +2,7 @@
 // state.stet keeps the desk, and views/ draws it.
 import calls { CallError }
 import widgets/dialog
+import widgets/toasts
 import ./files/rows
 import ./rules/desk { Desk }
 import ./state
@@ -16,6 +17,9 @@ import ./views/shell { NotFound, Shell }
 // Nothing is wiped or withdrawn until the agent has said yes.
 claim before state.start_over(_) { dialog.confirm returned true }
 claim before state.withdraw_outage(_, _) { dialog.confirm returned true }
+
+// No notice of success comes before its change has gone through.
+claim before toasts.show(_, kind, _) { if kind == :success { state.change returned _ } }
 
 // A purchase gets onto the desk only by way of the function that checks its row's date.
 claim never uses Desk.add_purchase except [rows.add_purchase]

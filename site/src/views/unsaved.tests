@@ -1,6 +1,8 @@
 // A change that can't be saved isn't made.
-import test_tabs { BrowserTab, css, open_tab, wait }
-import ./helpers { drop }
+import json
+import test_tabs { BrowserTab, css, open_blank_tab, open_tab, wait }
+import ../files/sample
+import ./helpers { confirm_missing_outage, drop }
 
 with test_tabs
 
@@ -83,4 +85,140 @@ test "an Undo, a payment, an outage and a load are each refused, and the ledger 
   tab.click("Undo")
   expect tab.is_visible("Undid the decision on R-1001.") and tab.is_visible("Pay $8.50")
   expect tab.is_disabled("Undo") and ledger_totals(tab) == ["4", "$8.50"]
+}
+
+// Every control that changes the desk.
+type Change =
+  | refund
+  | credit
+  | decline
+  | no_change
+  | reopen
+  | queue_one
+  | queue_many
+  | settle
+  | confirm
+  | withdraw
+  | load
+  | empty
+  | restore
+  | undo
+
+// Goes as far as the last press, having typed and ticked what can be. On the sample, the changes
+// that need an earlier one make it here.
+fn prepare(tab: BrowserTab, change: Change) {
+  match change {
+    :refund | :credit | :decline | :no_change => {
+      tab.visit("/claims/R-8802")
+      if change == :credit { tab.click("Credit") }
+      if change == :no_change { tab.click("No change") }
+      if change is :refund | :credit { tab.type("Amount in dollars", "1.25") }
+      if change == :decline {
+        tab.click("Decline")
+        tab.type("Reason", "Another reason")
+      }
+
+      tab.type("Note to the passenger", "Sorry.")
+    }
+    :reopen => tab.visit("/claims/R-1002")
+    :queue_one => tab.visit("/claims/R-2603")
+    :queue_many => tab.visit("/flights/ZQ260-0106")
+    :settle => {
+      tab.visit("/flights/ZQ37-0105/settle")
+      tab.click("Settle R-3702, Henry Abbott")
+      tab.click("Credit")
+      tab.type("Note for all the replies", "Sorry.")
+    }
+    :confirm => {
+      tab.visit("/flights/ZQ104-0104?from=02:45&to=03:40")
+      tab.type("Evidence", "Crew report")
+    }
+    :load | :empty => tab.visit("/files")
+    :withdraw | :undo => confirm_missing_outage(tab)
+    :restore => {
+      confirm_missing_outage(tab)
+      tab.click("Files")
+    }
+  }
+
+  wait(10s)
+}
+
+fn make(tab: BrowserTab, change: Change) {
+  match change {
+    :refund | :credit | :decline | :no_change => tab.press_in("Note to the passenger", "enter")
+    :reopen => tab.click("Reopen")
+    :queue_one => tab.click("Put in the queue")
+    :queue_many => tab.click("Queue 2 buyers who never complained")
+    :settle => tab.click("Settle 1 case")
+    :confirm => tab.click("Confirm outage")
+    :withdraw => for label in ["Withdraw 02:45–03:40", "Withdraw"] { tab.click(label) }
+    :load => drop(tab, "claims.csv", new_claim)
+    :empty => for label in ["Empty the desk", "Empty it"] { tab.click(label) }
+    :restore => for label in ["Restore the sample", "Restore"] { tab.click(label) }
+    :undo => tab.click("Undo")
+  }
+}
+
+// What the browser holds before the page opens.
+type Start = nothing | a_desk | unreadable
+
+fn open_on(start: Start, browser: Str) -> BrowserTab {
+  tab = open_blank_tab(browser: browser)
+  match start {
+    :nothing => {}
+    :a_desk => tab.store(:local, "desk", json.encode(sample.week()))
+    :unreadable => tab.store(:local, "desk", "cut short")
+  }
+
+  tab
+}
+
+fn all_stored(tab: BrowserTab) -> List<(Text, Text?)> {
+  tab.stored_keys(:local).map(key => (key, tab.stored(:local, key)))
+}
+
+fn all_shown(tab: BrowserTab) -> (Text, List<Text>, Text?) {
+  (tab.address(), tab.texts(css(".shell")), tab.attribute("Undo", "data-tip"))
+}
+
+test "any change that's refused alters nothing, and its second try does what its first would have" {
+  set_time_limit(120s)
+  (change, start) = (Change.all[each(0..Change.all.size)], Start.all[each(0..Start.all.size)])
+  (tab, with_room) = (open_on(start, "full"), open_on(start, "roomy"))
+  prepare(tab, change)
+  prepare(with_room, change)
+  (stored, shown) = (all_stored(tab), all_shown(tab))
+
+  tab.set_storage_full(true)
+  for _ in 0..2 {
+    make(tab, change)
+    expect all_shown(tab) == shown and all_stored(tab) == stored
+    expect_refusal(tab)
+  }
+
+  tab.set_storage_full(false)
+  make(tab, change)
+  make(with_room, change)
+  expect not tab.is_visible(not_saved) and all_stored(tab) != stored
+  expect all_shown(tab) == all_shown(with_room) and all_stored(tab) == all_stored(with_room)
+}
+
+test "after a refusal, a tab still follows another one, and adds to its work" {
+  set_time_limit(120s)
+  (tab, other) = (open_on(Start.all[each(0..Start.all.size)], "full"), open_on(:a_desk, "other"))
+  tab.visit("/claims/R-1001")
+  tab.set_storage_full(true)
+  tab.click("Pay $8.50")
+  expect_refusal(tab)
+  tab.set_storage_full(false)
+
+  other.visit("/claims/R-1005")
+  other.click("Pay $7.34")
+  is_heard = each(true, false)
+  tab.store(:local, "desk", other.stored(:local, "desk"), is_heard: is_heard)
+  expect tab.is_visible("Decided (4)") == is_heard
+  tab.click("Pay $8.50")
+  tab.reload()
+  expect ledger_totals(tab) == ["6", "$24.34"]
 }
