@@ -23,6 +23,19 @@ slider, confirm, and press **Settle this flight**.
 - **Files** loads your own flights, gaps, outage logs, purchases and claims from CSV. It has a
   sample of each to download.
 
+### When a change can't be saved
+
+**A change that can't be saved isn't made,** whether it's a decision, a settlement, a load, an Undo
+or any other. The page says so each time, and keeps what you typed and ticked. You can still read
+the desk and download from it.
+
+- **If the browser blocks storage,** allow this site to keep data, and reload.
+- **If the page has been updated** since the tab was opened, reload.
+- **If the desk is full,** download the ledger and each settlement's replies, and press **Empty the
+  desk**. Then load only purchases that have had no refund, credit or chargeback. An emptied desk has
+  forgotten those, and would offer to pay them again. To keep the old desk for reading, load new
+  flights in another browser profile instead. Undoing a large load also makes room.
+
 ## The refund policy
 
 - **The suggestion** is the price times the lost minutes over the plan's rated minutes, rounded up
@@ -191,7 +204,9 @@ all in site/src/rules/. Reading files, drawing the page and saving are
 - **No purchase is added if it's dated more than six hours before takeoff.** A new receipt that's
   dated from then until landing is added.
 - **"Empty the desk", "Restore the sample" and "Withdraw" act only after a yes in a dialog.** This
-  proof rests on Stet's experimental model of a page.
+  proof rests on Stet's experimental model of a page, and so does the next.
+- **A pop-up notice of success never comes before its change, or after one that's refused.** That a
+  change is refused when it can't be saved is only tested.
 
 ### Where the proofs stop
 
@@ -200,7 +215,6 @@ all in site/src/rules/. Reading files, drawing the page and saving are
   `down_from` and `down_to`.
 - Undo, "Empty the desk" and "Restore the sample" replace the whole desk, so they can remove a
   decision, a chargeback or a settlement. Undo doesn't ask first.
-- A change that the browser couldn't save is gone after a reload, even a payment or a settlement.
 - A saved desk is checked as it's read. If a case is over its price, or a receipt or a flight is
   repeated, the page says that it couldn't read the desk and shows the sample. The rest is taken as
   it is. So a desk from an earlier version may have a payment after a chargeback, a "No change" with
@@ -224,6 +238,8 @@ all in site/src/rules/. Reading files, drawing the page and saving are
   an outage's preview and the replies.
 - Finding possible missing outages.
 - That a withdrawn outage leaves the history of a case that stays in the queue for another reason.
+- That each control's change is refused while storage is full, alters nothing, and works once
+  there's room.
 - Saving, Undo, and two tabs on one desk. A decision is refused if another tab has changed its case
   or its minutes since they were shown. Browsers have no lock on this storage, so if two tabs save
   within a few milliseconds, one change may be lost.
@@ -263,9 +279,9 @@ all in site/src/rules/. Reading files, drawing the page and saving are
 - Credit counts at face value from the moment that it's offered.
 - Each credit's bonus is rounded up by itself, so several small credits can earn more than one large
   one.
-- The browser holds about 25,000 purchases. Past that the page says that it couldn't save, and a
-  reload goes back to the last desk that fitted. A settlement keeps its replies, so each case that
-  it decides takes about as much room as two more purchases.
+- The browser holds about 25,000 purchases. Past that [the desk is full](#when-a-change-cant-be-saved).
+  A settlement keeps its replies, so each case that it decides takes about as much room as two more
+  purchases.
 - With 300 buyers and five outages, a tick takes about 30 ms and settling under a second. With 5,000
   buyers, settling and drawing the flight again takes about 8 seconds.
 - A flight with 300 buyers and 100 outages takes seconds to draw.

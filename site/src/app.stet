@@ -19,7 +19,9 @@ claim before state.start_over(_) { dialog.confirm returned true }
 claim before state.withdraw_outage(_, _) { dialog.confirm returned true }
 
 // No notice of success comes before its change has gone through.
-claim before toasts.show(_, kind, _) { if kind == :success { state.change returned _ } }
+claim before toasts.show(_, kind, _) {
+  if kind == :success { state.change returned _ }
+}
 
 // A purchase gets onto the desk only by way of the function that checks its row's date.
 claim never uses Desk.add_purchase except [rows.add_purchase]

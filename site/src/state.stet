@@ -1,4 +1,5 @@
 // The desk that this browser has saved, and every change that the page makes to it.
+import json
 import storage
 import extra/undo
 import widgets/toasts
@@ -19,7 +20,12 @@ data Version { desk: Desk, made_by: Text? }
 
 pub type OutOfDate {}
 
-live saved = storage.slot("desk", sample.week(), on.outside_change: forget_versions())
+// Any change here can fail with this. The agent has been told, so the caller has only to stop.
+pub type NotSaved {}
+
+live saved =
+  storage.slot("desk", sample.week(), shows_notice: false, on.outside_change: forget_versions())
+
 var versions = undo.History<Version>.new(max_steps: 20)
 
 pub var last_change: Text? = none
@@ -74,8 +80,12 @@ pub fn undo_last_change() {
   @saved.read_again()
   var version = Version { desk: @desk, made_by: @last_change }
   if not @versions.undo(edit version) { return }
+  save(@desk, version.desk) catch problem {
+    @versions.redo(edit version)
+    fail problem
+  }
+
   toasts.show("Undid {@last_change else "the last change"}.")
-  @saved.set(version.desk)
   @last_change = version.made_by
   @undo_count += 1
 }
@@ -84,18 +94,52 @@ pub fn undo_last_change() {
 fn forget_versions() { @versions.clear() }
 
 // The change is made to the newest saved desk, so the rules hold across tabs too.
-fn change<R: Owned, E>(name: Str, make_change: pure fn(edit Desk) -> R fails E) -> R fails E {
-  (before, answer) = @saved.change(it => {
-    was = copy it
-    (was, make_change(edit it))
-  })
-
-  if before != @desk {
+fn change<R: Owned, E>(name: Str, make_change: pure fn(edit Desk) -> R fails E) -> R
+    fails E | NotSaved {
+  @saved.read_again()
+  before = copy @desk
+  var after = copy before
+  answer = make_change(edit after)
+  if after != before {
+    save(before, after)
     @versions.record(Version { desk: before, made_by: @last_change })
     @last_change = name
   }
 
   answer
+}
+
+fn save(before: Desk, after: Desk) {
+  if try_to_save(before, after) { return }
+  toasts.show(
+    "Nothing was changed, because it couldn't be saved. "
+      + "This browser's storage is full or blocked, or the page needs a reload.",
+    kind: :error,
+  )
+
+  fail NotSaved {}
+}
+
+// A slot holds on to a value that it couldn't save, and ignores other tabs until it matches storage
+// again. So a failed save is taken back. With no saved desk to match, the room is tried first.
+fn try_to_save(before: Desk, after: Desk) -> Bool {
+  if @saved.found is none and not has_room_for(after) { return false }
+  @saved.change(it => {
+    if it != before { fail OutOfDate {} }
+    it = copy after
+  }) catch _ {
+    return false
+  }
+
+  if not @saved.has_failed { return true }
+  @saved.change(it => it = copy before)
+  false
+}
+
+fn has_room_for(desk: Desk) -> Bool {
+  fits = Storage.set(:local, "trial", json.encode(desk))
+  _ = Storage.set(:local, "trial", none)
+  fits
 }
 
 fn now() -> Minute {

@@ -42,7 +42,8 @@ pub view DecisionForm(case: Case, assessment: Assessment, starting_reason: Reaso
   fn submit() {
     chosen = copy (@outcome else return)
     if @problem is not none { return }
-    state.decide(case, assessment, chosen, @note.trim()) catch _ {
+    state.decide(case, assessment, chosen, @note.trim()) catch problem {
+      if problem is state.NotSaved(_) { return }
       toasts.show("This case was just changed in another tab, so nothing was done.", kind: :error)
     }
 

@@ -31,8 +31,8 @@ pub view QueueButton(receipts: [Text], ...button) {
   live buyers = receipts.size.with_noun("buyer", "buyers")
 
   fn queue_them() {
+    state.enqueue(receipts) catch state.NotSaved(_) { return }
     toasts.show("Queued {@buyers}.", kind: :success)
-    state.enqueue(receipts)
   }
 
   if not receipts.is_empty() {

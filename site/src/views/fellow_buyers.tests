@@ -8,6 +8,7 @@ test "a case lists those who lost the same minutes, and not those who lost other
   expect tab.texts(css(".buyer a"))
     == ["Amara Okafor", "Tomas Lindqvist", "Gabriel Costa", "Noor Haddad"]
   tab.click("Queue 2 buyers who never complained")
+  expect tab.is_visible("Queued 2 buyers.")
   expect tab.texts(css(".entry:has(.found) strong")) == ["Gabriel Costa", "Noor Haddad"]
   expect tab.texts(css(".entry:has(.found) .due")) == ["$8.50", "$1.42"]
 }

@@ -41,7 +41,8 @@ view FilesScreen() at "/files" in Shell {
       }
     }
 
-    @reports = state.load(sheets) + unread
+    loaded = state.load(sheets) catch state.NotSaved(_) { List<Report>() }
+    @reports = loaded + unread
   }
 
   action start_over(question: Text, accept: Text, desk: Desk) {
@@ -49,7 +50,7 @@ view FilesScreen() at "/files" in Shell {
 
     detail = "Everything that's loaded goes, along with every decision."
     if await dialog.confirm(question, detail: detail, accept: accept, is_destructive: true) {
-      state.start_over(desk)
+      state.start_over(desk) catch state.NotSaved(_) { return }
       @reports = []
     }
   }

@@ -39,7 +39,8 @@ view Details(flight: Flight, first_sketch: Sketch?) {
 
   fn confirm() {
     span = @pending?.span else return
-    state.confirm_outage(flight.id, span, @sketch?.evidence else "") catch _ {
+    state.confirm_outage(flight.id, span, @sketch?.evidence else "") catch problem {
+      if problem is state.NotSaved(_) { return }
       return toasts.show("This flight was just changed in another tab.", kind: :error)
     }
 

@@ -67,7 +67,8 @@ view Preview(flight: Flight) {
   }
 
   fn confirm() {
-    number = state.settle(@shown, Terms { ..@terms, note: @terms.note.trim() }) catch _ {
+    number = state.settle(@shown, Terms { ..@terms, note: @terms.note.trim() }) catch problem {
+      if problem is state.NotSaved(_) { return }
       return toasts.show(
         "This flight was changed in another tab, so nothing was done.",
         kind: :error,

@@ -11,10 +11,10 @@ const not_saved = "Nothing was changed, because it couldn't be saved. "
 
 const new_claim = "claim,receipt,received,message\nC-301,R-5103,2027-01-07 10:00,Down"
 
-// Expects the refusal and no other notice, and then waits for it to go.
+// Expects the refusal and no other notice, and then dismisses it.
 fn expect_refusal(tab: BrowserTab) {
   expect tab.count(css(".toast")) == 1 and tab.is_visible(not_saved)
-  wait(10s)
+  tab.click(css(".toast button"))
   expect tab.count(css(".toast")) == 0
 }
 
@@ -179,7 +179,8 @@ fn all_stored(tab: BrowserTab) -> List<(Text, Text?)> {
 }
 
 fn all_shown(tab: BrowserTab) -> (Text, List<Text>, Text?) {
-  (tab.address(), tab.texts(css(".shell")), tab.attribute("Undo", "data-tip"))
+  parts = css("h1, h2, .shell button, dd, .alert, .badge, .counts, .entry, .history b, .loaded")
+  (tab.address(), tab.texts(parts), tab.attribute("Undo", "data-tip"))
 }
 
 test "any change that's refused alters nothing, and its second try does what its first would have" {
