@@ -22,6 +22,9 @@ pub type Desk {
   // A second case for one receipt would let its price be given back twice.
   claim has_one_case_per_receipt(@flights)
   claim has_one_flight_per_id(@flights)
+  // So would a receipt in other capitals. A saved desk may have such a pair, but no change adds
+  // one.
+  claim every method { adds_no_second_purchase(old self, self) }
   // No change drops a flight or a case, or anything that's been said or decided about one.
   claim every method { keeps_every_record(old self, self) }
   // Only a decision gives money or records a chargeback, whether it's made by hand or in a
@@ -382,6 +385,22 @@ spec fn has_one_flight_per_id(flights: [Flight]) -> Bool {
   every i, flight in flights {
     every k, other in flights {
       if flight.id == other.id { i == k }
+    }
+  }
+}
+
+spec fn adds_no_second_purchase(before: Desk, after: Desk) -> Bool {
+  every i, flight in after.flights {
+    every j, case in flight.cases {
+      if i >= before.flights.size or j >= before.flights[i].cases.size {
+        every k, other_flight in after.flights {
+          every l, other in other_flight.cases {
+            if other.purchase.receipt.equals_no_case_ascii(case.purchase.receipt) {
+              i == k and j == l
+            }
+          }
+        }
+      }
     }
   }
 }
