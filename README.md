@@ -199,6 +199,7 @@ all in site/src/rules/. Reading files, drawing the page and saving are
 ### Loading and starting over
 
 - **A receipt has one case, and a flight's id has one flight.** Loading either again adds nothing.
+- **No load adds a purchase whose receipt differs only in capitals from another,** on any flight.
 - **The desk calls a record "already loaded" only if it has it,** on the flight or receipt that the
   record names.
 - **No purchase is added if it's dated more than six hours before takeoff.** A new receipt that's
@@ -210,15 +211,15 @@ all in site/src/rules/. Reading files, drawing the page and saving are
 
 ### Where the proofs stop
 
-- The rules go by what was loaded, and compare ids letter for letter. So `r-1002` and `R-1002` are
-  two purchases, and each can be paid. A claim's times count only if their columns are named
-  `down_from` and `down_to`.
+- The rules go by what was loaded. Apart from that test of a new receipt, they compare ids letter for
+  letter. A claim's times count only if their columns are named `down_from` and `down_to`.
 - Undo, "Empty the desk" and "Restore the sample" replace the whole desk, so they can remove a
   decision, a chargeback or a settlement. Undo doesn't ask first.
 - A saved desk is checked as it's read. If a case is over its price, or a receipt or a flight is
   repeated, the page says that it couldn't read the desk and shows the sample. The rest is taken as
   it is. So a desk from an earlier version may have a payment after a chargeback, a "No change" with
-  money due and no note, or a purchase from any time before takeoff.
+  money due and no note, or a purchase from any time before takeoff. It may also have both `r-1002`
+  and `R-1002`, and each can then be paid.
 - Going back to an earlier version of the page loses data at its first save. One from before the
   bonus keeps each whole credit but forgets its bonus, which then counts as payment for lost time.
   One from before settlements also drops their records and numbers, though it keeps the decisions.
@@ -255,6 +256,8 @@ all in site/src/rules/. Reading files, drawing the page and saving are
 - Reports with the same name and seat count as one passenger's. Elsewhere, each purchase counts as a
   buyer.
 - A second claim about a purchase reopens its case. A claim with no purchase isn't loaded.
+- A new receipt that differs only in capitals from a loaded one is refused, even if that's from the
+  same file, and the report names both. A claim has to give its receipt exactly.
 - One claim id may cover two receipts, and is loaded for both. So if a row's receipt is corrected
   and it's loaded again, the first passenger keeps the claim too.
 - A file's kind is told from its columns. Others are ignored, but a file that has all the columns of

@@ -127,7 +127,7 @@ fn add_purchase(edit desk: Desk, row: PurchaseRow, now: Minute) -> Bool {
   // A new receipt is added if it's dated from six hours before takeoff until landing.
   claim every flight in old desk.flights {
     is_in_time = flight.airborne.from - 6 * 60 <= row.bought.minute < flight.airborne.to
-    if flight.id == row.flight and is_in_time and old desk.locate(row.receipt) is none {
+    if flight.id == row.flight and is_in_time and old desk.locate_alike(row.receipt) is none {
       succeeds and result
     }
   }

@@ -58,6 +58,7 @@ pub type Mismatch =
   | unknown_flight(Text)
   | unknown_receipt(Text)
   | id_taken(Text)
+  | other_capitals(receipt: Text, loaded: Text)
   | not_in_flight(Text)
 
 pub Mismatch is Shown {
@@ -66,6 +67,8 @@ pub Mismatch is Shown {
       :unknown_flight(id) => "there's no flight {id}"
       :unknown_receipt(receipt) => "there's no purchase {receipt}"
       :id_taken(id) => "{id} is already loaded, with different details"
+      :other_capitals(receipt, loaded) =>
+        "{receipt} differs only in capitals from {loaded}, which is already loaded"
       :not_in_flight(id) => "that time isn't during flight {id}"
     }
   }
@@ -92,6 +95,23 @@ pub fn Desk.locate(self, receipt: Str) -> (Int, Int)? {
 
   for i, flight in @flights {
     if flight.cases.find_where(it => it.purchase.receipt == receipt) is some(j) { return (i, j) }
+  }
+
+  none
+}
+
+// Like `locate`, but finds a receipt in any capitals.
+pub fn Desk.locate_alike(self, receipt: Str) -> (Int, Int)? {
+  claim match result {
+    some((i, j)) => @flights.get(i)?.cases.get(j) is some(case)
+      and case.purchase.receipt.equals_no_case_ascii(receipt)
+    none => not has_receipt_in_any_capitals(@flights, receipt)
+  }
+
+  for i, flight in @flights {
+    for j, case in flight.cases {
+      if are_alike(case.purchase.receipt, receipt) { return (i, j) }
+    }
   }
 
   none
@@ -169,7 +189,7 @@ pub fn Desk.add_purchase(edit self, flight_id: Str, purchase: Purchase, now: Min
     }
   }
 
-  claim if has_receipt(old @flights, purchase.receipt) {
+  claim if has_receipt_in_any_capitals(old @flights, purchase.receipt) {
     identical(self, old self) and (fails or not result)
   } else {
     every i, flight in old @flights {
@@ -179,7 +199,11 @@ pub fn Desk.add_purchase(edit self, flight_id: Str, purchase: Purchase, now: Min
     }
   }
 
-  if @locate(purchase.receipt) is some((i, j)) {
+  if @locate_alike(purchase.receipt) is some((k, l)) {
+    // A saved desk may have the receipt both in these capitals and in others.
+    loaded = @flights[k].cases[l].purchase.receipt
+    exact = if loaded == purchase.receipt { some((k, l)) } else { @locate(purchase.receipt) }
+    (i, j) = exact else fail Mismatch.other_capitals(purchase.receipt, loaded)
     if @flights[i].id == flight_id and @flights[i].cases[j].purchase == purchase { return false }
     fail Mismatch.id_taken(purchase.receipt)
   }
@@ -335,6 +359,15 @@ pub fn Desk.withdraw_outage(edit self, flight_id: Str, outage: Outage) {
   if @find_flight(flight_id) is some(i) { @flights[i].withdraw_outage(outage) }
 }
 
+// A load compares each row with every purchase, and most receipts differ in their last character.
+fn are_alike(a: Str, b: Str) -> Bool {
+  claim result == a.equals_no_case_ascii(b)
+
+  if a.size != b.size { return false }
+  if a.size > 0 and a[a.size - 1].lower_ascii() != b[b.size - 1].lower_ascii() { return false }
+  a.equals_no_case_ascii(b)
+}
+
 // This runs each time that a saved desk is read, so it can't afford to compare every pair.
 fn has_no_repeats(flights: [Flight]) -> Bool {
   claim result == (has_one_case_per_receipt(flights) and has_one_flight_per_id(flights))
@@ -453,5 +486,11 @@ spec fn overlaps(a: Span, b: Span) -> Bool { a.from < b.to and b.from < a.to }
 spec fn has_receipt(flights: [Flight], receipt: Str) -> Bool {
   any flight in flights {
     any case in flight.cases { case.purchase.receipt == receipt }
+  }
+}
+
+spec fn has_receipt_in_any_capitals(flights: [Flight], receipt: Str) -> Bool {
+  any flight in flights {
+    any case in flight.cases { case.purchase.receipt.equals_no_case_ascii(receipt) }
   }
 }
