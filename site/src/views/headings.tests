@@ -1,0 +1,36 @@
+// How a file's columns are found, and what the agent is told of those that aren't used.
+import test_tabs { BrowserTab, css, open_tab }
+import ./helpers { drop }
+
+with test_tabs
+
+const one_added = "claims.csv: 1 added, 0 already loaded"
+
+fn loading(text: Str) -> BrowserTab {
+  tab = open_tab("/files")
+  drop(tab, "claims.csv", text)
+  tab
+}
+
+fn report(tab: BrowserTab) -> List<Text> { tab.texts(css(".reports b, .reports p")) }
+
+const with_times = """
+  Claim,Receipt,Received,Down from,Down-to,Message
+  C-301,R-2603,2027-01-07 10:00,2027-01-06 03:05,2027-01-06 03:50,It was down.
+  """
+
+test "a space or a dash in a heading counts as an underscore" {
+  tab = loading(with_times)
+  expect report(tab) == [one_added] and tab.count(css(".reports .success")) == 1
+  tab.visit("/flights/ZQ260-0106/settle")
+  expect tab.texts(css("tbody tr:has(input:checked) a")) == ["Andre Baptiste"]
+  expect tab.texts(css(".counts")) == ["$2.67 in all 1 paid, 0 closed, 3 left"]
+}
+
+test "other headings aren't guessed at, and the report names them" {
+  tab = loading(with_times.replace("Down from,Down-to", "start,end"))
+  expect report(tab) == [one_added, "Ignored 2 headings: “start”, “end”."]
+  expect tab.count(css(".reports .success")) == 0
+  tab.visit("/flights/ZQ260-0106/settle")
+  expect tab.texts(css(".counts")) == ["$4.67 in all 2 paid, 0 closed, 2 left"]
+}
