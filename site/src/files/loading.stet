@@ -7,12 +7,13 @@ import ./rows { Kind }
 pub data Sheet { name: Text, text: Text }
 
 // `stopped_by` is why the rest of a file wasn't read. It's kept apart from the `problems`, so that
-// a long list of those can't hide it.
+// a long list of those can't hide it. So are the `ignored` headings.
 pub data Report {
   name: Text,
   kind: Kind?,
   added: Int = 0,
   already_loaded: Int = 0,
+  ignored: List<Text> = [],
   problems: List<Text> = [],
   stopped_by: Text? = none,
 }

@@ -1,0 +1,98 @@
+// What's loaded from a valid file depends only on the columns that its kind uses, and the agent is
+// told of the others.
+import ../rules/desk { Desk }
+import ./loading { Report, Sheet }
+import ./rows { Kind }
+
+data Column { heading: Text, cell: Text }
+
+// A file of one row, with every column that its kind uses.
+fn columns_of(kind: Kind) -> List<Column> {
+  (headings, cells) = match kind {
+    :flights => (
+      "flight,number,origin,destination,takeoff,landing",
+      "F-1,ZQ 1,JFK,LHR,2027-01-04 22:00,2027-01-05 04:00",
+    )
+    :gaps => ("flight,from,to,area", "F-1,2027-01-05 00:20,2027-01-05 00:50,Ocean")
+    :outages => ("flight,from,to,cause", "F-1,2027-01-04 23:30,2027-01-05 00:30,Reset")
+    :purchases => (
+      "receipt,flight,passenger,seat,plan,price,bought",
+      "R-1,F-1,Ann,1A,flight,24.50,2027-01-04 21:40",
+    )
+    :claims => (
+      "claim,receipt,received,down_from,down_to,message",
+      "C-1,R-1,2027-01-06 09:00,2027-01-05 01:00,2027-01-05 02:00,Down",
+    )
+  }
+
+  (names, values) = (headings.split(',').list(), cells.split(',').list())
+  List.filled_by(names.size, i => Column { heading: names[i], cell: values[i] })
+}
+
+fn written(columns: [Column]) -> Text {
+  "{columns.map(it => it.heading).join(",")}\n{columns.map(it => it.cell).join(",")}"
+}
+
+// Loads a file onto a desk that has the kinds which come before its own.
+fn load_as(kind: Kind, text: Str) -> (Desk, Report) {
+  var desk = Desk()
+  earlier = Kind.all[..Int(kind)].map(it => Sheet { name: "", text: written(columns_of(it)) })
+  _ = loading.load(edit desk, earlier, 0)
+  report = loading.load(edit desk, [Sheet { name: "", text }], 0)[0]
+  (desk, report)
+}
+
+fn plain_desk(kind: Kind) -> Desk { load_as(kind, written(columns_of(kind))).0 }
+
+fn is_whole(report: Report) -> Bool {
+  report.added == 1 and report.problems.is_empty() and report.stopped_by is none
+}
+
+type Spelling = plain | capitals | padded | spaced | dashed
+
+fn spelled(heading: Str, spelling: Spelling) -> Text {
+  match spelling {
+    :plain => heading
+    :capitals => heading.upper_ascii()
+    :padded => "  {heading} "
+    :spaced => heading.replace("_", " ")
+    :dashed => heading.replace("_", "-")
+  }
+}
+
+test "a column is found however its heading is spelled" (kind: Kind, spellings: [Spelling]) {
+  var columns = columns_of(kind)
+  for i, spelling in spellings {
+    edit column = columns[i % columns.size]
+    column.heading = spelled(column.heading, spelling)
+  }
+
+  (desk, report) = load_as(kind, written(columns))
+  expect desk == plain_desk(kind) and is_whole(report) and report.ignored == []
+}
+
+// Some are near a claim's headings, and some are used by just one kind.
+const other_headings: List<Text> = [
+  "tag", "id", "start", "Down From?", "downfrom", "down__to", "-", "seat", "Down to", "", "  ",
+]
+
+data Extra { heading: u8, spelling: Spelling, position: u8 }
+
+test "other columns change nothing, and each that has a name is reported" (
+  kind: Kind,
+  extras: [Extra],
+) {
+  var columns = columns_of(kind), unused = Set<Text>()
+  for extra in extras {
+    name = other_headings[Int(extra.heading) % other_headings.size]
+    if (name, kind) is ("seat", :purchases) | ("Down to", :claims) { continue }
+    if not unused.add(name) { continue }
+    column = Column { heading: spelled(name, extra.spelling), cell: "unused {name}" }
+    columns.insert(Int(extra.position) % (columns.size + 1), column)
+  }
+
+  named = columns.filter(it => it.cell.starts_with("unused") and not it.heading.is_blank())
+  (desk, report) = load_as(kind, written(columns))
+  expect desk == plain_desk(kind) and is_whole(report)
+  expect report.ignored == named.map(it => "{it.heading.trim()}")
+}
