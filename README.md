@@ -212,7 +212,7 @@ all in site/src/rules/. Reading files, drawing the page and saving are
 ### Where the proofs stop
 
 - The rules go by what was loaded. Apart from that test of a new receipt, they compare ids letter for
-  letter. A claim's times count only if their columns are named `down_from` and `down_to`.
+  letter.
 - Undo, "Empty the desk" and "Restore the sample" replace the whole desk, so they can remove a
   decision, a chargeback or a settlement. Undo doesn't ask first.
 - A saved desk is checked as it's read. If a case is over its price, or a receipt or a flight is
@@ -260,8 +260,12 @@ all in site/src/rules/. Reading files, drawing the page and saving are
   same file, and the report names both. A claim has to give its receipt exactly.
 - One claim id may cover two receipts, and is loaded for both. So if a row's receipt is corrected
   and it's loaded again, the first passenger keeps the claim too.
-- A file's kind is told from its columns. Others are ignored, but a file that has all the columns of
-  two kinds is refused.
+- A file's kind is told from its columns, and one that has all the columns of two kinds is refused.
+- A heading may be in any capitals, and a space or a dash (`-`) in it counts as an underscore. So
+  `Down from` is `down_from`. The page guesses no further, and a claims file with `start` and `end`
+  loads without its times.
+- Other columns are ignored. The report on a file that loads names each of their headings once,
+  leaving out blank ones, and shows as a warning. If one was needed, undo the load and rename it.
 - A row that's already loaded is skipped, and a bad one is named by its line, up to 20 a file.
   Broken CSV, such as a comma outside quotes, stops the file there, and the page says so.
 - Loaded rows can't be edited, so undo the load. After a reload, neither a row nor a chargeback can

@@ -31,15 +31,21 @@ pub fn load(edit desk: Desk, sheets: [Sheet], now: Minute) -> List<Report> {
   reports
 }
 
-fn open(sheet: Sheet) -> csv.Reader {
+// Returns the reader, and the headings as they were written.
+fn open(sheet: Sheet) -> (csv.Reader, List<Text>) {
   var reader = csv.named_reader(sheet.text, csv.guess_separator(sheet.text))
-  reader.rename_columns(name => name.trim().lower_ascii())
-  reader
+  headings = copy reader.names
+  reader.rename_columns(column_name)
+  (reader, headings)
+}
+
+fn column_name(heading: Str) -> Text {
+  heading.trim().lower_ascii().replace(" ", "_").replace("-", "_")
 }
 
 // A file that fits two kinds has neither, since an outage that's taken for a gap is never refunded.
 fn kind_of(sheet: Sheet) -> Kind? {
-  reader = open(sheet) catch _ { return none }
+  (reader, _) = open(sheet) catch _ { return none }
   if kinds_that_fit(reader.names) is [kind] { kind } else { none }
 }
 
@@ -52,8 +58,11 @@ fn missing_columns(kind: Kind, names: [Text]) -> List<Text> {
 }
 
 fn load_rows(edit desk: Desk, sheet: Sheet, now: Minute, edit report: Report) {
-  var reader = open(sheet)
+  var (reader, headings) = open(sheet)
   kind = report.kind else return report.problems.push(describe_header(reader.names))
+  report.ignored = headings
+    .filter(it => not it.is_blank() and not kind.uses_column(column_name(it)))
+    .map(it => "{it.trim()}")
   while reader.next() {
     is_new = rows.add(edit desk, kind, reader, now) catch problem {
       why = match problem {

@@ -17,6 +17,13 @@ pub table Kind | title: Str      | columns: Str {
   claims       | "Claims"        | "claim receipt received message"
 }
 
+// A claim may leave these out.
+const reported_times: [Str] = ["down_from", "down_to"]
+
+pub fn Kind.uses_column(self, name: Str) -> Bool {
+  @columns.split(' ').list().has(name) or (self == :claims and reported_times.has(name))
+}
+
 // A pass with the wrong date would start at takeoff, and be judged on the wrong minutes.
 const max_hours_before_takeoff = 6
 
@@ -81,7 +88,7 @@ OutageRow is csv.Csv
 PurchaseRow is csv.Csv
 ClaimRow is csv.Csv { id as "claim" }
 
-const options = csv.RecordOptions { allow_missing: ["down_from", "down_to"], trim_cells: true }
+const options = csv.RecordOptions { allow_missing: reported_times, trim_cells: true }
 
 // Adds the reader's current row. Returns false if the desk already had it.
 pub fn add(edit desk: Desk, kind: Kind, reader: csv.Reader, now: Minute) -> Bool {

@@ -87,11 +87,16 @@ view FilesScreen() at "/files" in Shell {
 
 view FileReport(report: Report) {
   live hidden = report.problems.size - max_problems_shown
-  live is_whole = report.problems.is_empty() and report.stopped_by is none
+  live is_whole =
+    report.problems.is_empty() and report.ignored.is_empty() and report.stopped_by is none
+  live ignored = report.ignored.map(heading => "“{heading}”")
 
   <div class={if @is_whole { "alert success" } else { "alert warning" }}>
     <div>
       <b>"{report.name}: {report.added} added, {report.already_loaded} already loaded"</b>
+      if not @ignored.is_empty() {
+        <p>"Ignored {@ignored.size.with_noun("heading", "headings")}: {@ignored.join(", ")}."</p>
+      }
       for i, problem in report.problems if i < max_problems_shown key i { <p>{problem}</p> }
       if @hidden > 0 { <p>"And {@hidden} more."</p> }
       if report.stopped_by is some(why) { <p>"The rest wasn't read, because {why}."</p> }
