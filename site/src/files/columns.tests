@@ -29,8 +29,8 @@ fn columns_of(kind: Kind) -> List<Column> {
   List.filled_by(names.size, i => Column { heading: names[i], cell: values[i] })
 }
 
-fn written(columns: [Column]) -> Text {
-  "{columns.map(it => it.heading).join(",")}\n{columns.map(it => it.cell).join(",")}"
+fn written(columns: [Column], separator: Str = ",") -> Text {
+  "{columns.map(it => it.heading).join(separator)}\n{columns.map(it => it.cell).join(separator)}"
 }
 
 // Loads a file onto a desk that has the kinds which come before its own.
@@ -95,4 +95,52 @@ test "other columns change nothing, and each that has a name is reported" (
   (desk, report) = load_as(kind, written(columns))
   expect desk == plain_desk(kind) and is_whole(report)
   expect report.ignored == named.map(it => "{it.heading.trim()}")
+}
+
+const separators: List<Text> = [",", ";", "\t", "|"]
+
+table Piece | text: Str {
+  word      | "down"
+  comma     | "a,\n"
+  semicolon | "a;\n"
+  tab       | "1\t0\n"
+  bar       | "a|b\n"
+  number    | "1,5"
+  quote     | "\""
+  new_line  | "\r\n"
+  header    | "\nflight;from;to;area\n"
+}
+
+fn prose(pieces: [Piece]) -> Text { "<{pieces.map(it => it.text).join("")}>" }
+
+fn quoted(text: Str) -> Text { "\"{text.replace("\"", "\"\"")}\"" }
+
+test "a quoted cell may hold anything, whatever separates the cells" (
+  letter: [Piece],
+  heading: [Piece],
+  remark: [Piece],
+  position: u8,
+) {
+  var columns = columns_of(:claims)
+  columns[columns.size - 1].cell = quoted(prose(letter))
+  extra = Column { heading: quoted(prose(heading)), cell: quoted(prose(remark)) }
+  columns.insert(Int(position) % (columns.size + 1), extra)
+
+  // The last row is there to be refused, which shows that lines are still counted.
+  separator = separators[each(0..separators.size)]
+  text = written(columns, separator: separator)
+  (desk, report) = load_as(:claims, "{text}\n{separator.repeat(columns.size - 1)}x")
+  expect desk.flights[0].cases[0].complaints().map(it => it.message) == [prose(letter)]
+  expect report.added == 1 and report.stopped_by is none and report.ignored == [prose(heading)]
+  last_line = text.split('\n').list().size + 1
+  expect report.problems == ["Line {last_line}: claim must be letters, digits and dashes."]
+}
+
+test "every kind loads with any separator, and the others may be in its unquoted cells" {
+  (kind, separator) = (Kind.all[each(0..Kind.all.size)], separators[each(0..separators.size)])
+  others = separators.filter(it => it != separator).map(it => "a{it}".repeat(10)).join("")
+  text =
+    written(columns_of(kind) + [Column { heading: others, cell: others }], separator: separator)
+  (desk, report) = load_as(kind, "{each("", "\u{feff}", "\r\n\n")}{text}")
+  expect desk == plain_desk(kind) and is_whole(report)
 }
