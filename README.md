@@ -260,6 +260,8 @@ all in site/src/rules/. Reading files, drawing the page and saving are
   same file, and the report names both. A claim has to give its receipt exactly.
 - One claim id may cover two receipts, and is loaded for both. So if a row's receipt is corrected
   and it's loaded again, the first passenger keeps the claim too.
+- Commas, semicolons, tabs or bars may separate a file's cells. Its headings alone decide which, so
+  a quoted cell may hold anything.
 - A file's kind is told from its columns, and one that has all the columns of two kinds is refused.
 - A heading may be in any capitals, and a space or a dash (`-`) in it counts as an underscore. So
   `Down from` is `down_from`. The page guesses no further, and a claims file with `start` and `end`

@@ -4,6 +4,8 @@ import ../rules/desk { Desk }
 import ../rules/span { Minute }
 import ./rows { Kind }
 
+const separators: List<csv.Separator> = [',', ';', '\t', '|']
+
 pub data Sheet { name: Text, text: Text }
 
 // `stopped_by` is why the rest of a file wasn't read. It's kept apart from the `problems`, so that
@@ -33,10 +35,20 @@ pub fn load(edit desk: Desk, sheets: [Sheet], now: Minute) -> List<Report> {
 
 // Returns the reader, and the headings as they were written.
 fn open(sheet: Sheet) -> (csv.Reader, List<Text>) {
-  var reader = csv.named_reader(sheet.text, csv.guess_separator(sheet.text))
+  var reader = csv.named_reader(sheet.text, separator_of(sheet.text))
   headings = copy reader.names
   reader.rename_columns(column_name)
   (reader, headings)
+}
+
+// It's the one by which the header comes nearest to a kind, so no cell below that has a say.
+fn separator_of(text: Str) -> csv.Separator {
+  separators.min_by(separator => {
+    var reader = csv.reader(text, separator)
+    _ = reader.next() catch _ { return Int.max_value() }
+    names = reader.row.map(column_name)
+    missing_columns(nearest_kind(names), names).size
+  }) else panic("there are separators")
 }
 
 fn column_name(heading: Str) -> Text {
@@ -51,6 +63,10 @@ fn kind_of(sheet: Sheet) -> Kind? {
 
 fn kinds_that_fit(names: [Text]) -> List<Kind> {
   Kind.all.filter(kind => missing_columns(kind, names).is_empty())
+}
+
+fn nearest_kind(names: [Text]) -> Kind {
+  Kind.all.min_by(kind => missing_columns(kind, names).size) else panic("there are kinds")
 }
 
 fn missing_columns(kind: Kind, names: [Text]) -> List<Text> {
@@ -91,7 +107,7 @@ fn describe_header(names: [Text]) -> Text {
     return "It could be {fitting.join(" or ")}, so remove the columns that it doesn't need."
   }
 
-  nearest = Kind.all.min_by(kind => missing_columns(kind, names).size) else panic("there are kinds")
+  nearest = nearest_kind(names)
   missing = missing_columns(nearest, names)
   if missing.size > 2 {
     return "Its first line doesn't name the columns of any of the five files."

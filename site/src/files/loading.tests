@@ -101,6 +101,11 @@ test "a file that isn't one of the five says what it lacks" {
     == ["Its first line doesn't name the columns of any of the five files."]
 }
 
+test "it says so whatever separates the cells" {
+  expect problems_of(purchases.replace("price", "cost").replace(",", each(";", "\t", "|")))
+    == ["To load as purchases, it needs a column for price."]
+}
+
 test "an outage log that also names an area isn't taken for advertised gaps" {
   expect problems_of("flight,from,to,cause,area\nF-1,2027-01-04 23:30,2027-01-05 00:30,Reset,Ocean")
     == ["It could be gaps or outages, so remove the columns that it doesn't need."]
