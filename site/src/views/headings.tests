@@ -50,3 +50,24 @@ test "a letter that's full of other separators is loaded whole" {
   expect tab.is_visible("Open (10)")
   expect tab.texts(css("blockquote p")) == ["“{letter.replace("\n", " ").replace("\t", " ")}”"]
 }
+
+const tagged = """
+  claim,receipt,received,message,tag,tag
+  C-301,R-5103,2027-01-07 10:00,It never worked.,wifi,refund
+  """
+
+test "an unused column may be repeated, and is named once" {
+  tab = loading(tagged)
+  expect report(tab) == [one_added, "Ignored 1 heading: “tag”."]
+  tab.visit("/claims/R-5103")
+  expect tab.is_visible("Open (10)") and tab.texts(css("blockquote p")) == ["“It never worked.”"]
+}
+
+test "a column that's used may not be, and the report names it" {
+  tab = loading(tagged.replace("tag,tag", "tag,Receipt"))
+  expect report(tab) == [
+    "claims.csv: 0 added, 0 already loaded",
+    "The receipt column is repeated, so keep just one.",
+  ]
+  expect tab.stored(:local, "desk") is none
+}
