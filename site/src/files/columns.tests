@@ -78,23 +78,42 @@ const other_headings: List<Text> = [
 
 data Extra { heading: u8, spelling: Spelling, position: u8 }
 
-test "other columns change nothing, and each that has a name is reported" (
+test "other columns change nothing, even if they repeat, and each name is reported once" (
   kind: Kind,
   extras: [Extra],
 ) {
-  var columns = columns_of(kind), unused = Set<Text>()
+  var columns = columns_of(kind)
   for extra in extras {
     name = other_headings[Int(extra.heading) % other_headings.size]
     if (name, kind) is ("seat", :purchases) | ("Down to", :claims) { continue }
-    if not unused.add(name) { continue }
     column = Column { heading: spelled(name, extra.spelling), cell: "unused {name}" }
     columns.insert(Int(extra.position) % (columns.size + 1), column)
   }
 
-  named = columns.filter(it => it.cell.starts_with("unused") and not it.heading.is_blank())
+  // Columns with the same cell have the same name, and the first one's spelling is reported.
+  unused = columns.filter(it => it.cell.starts_with("unused") and not it.heading.is_blank())
+  var named = Map<Text, Text>()
+  for column in unused { _ = named.get_or_insert(column.cell, column.heading.trim()) }
+
   (desk, report) = load_as(kind, written(columns))
   expect desk == plain_desk(kind) and is_whole(report)
-  expect report.ignored == named.map(it => "{it.heading.trim()}")
+  expect report.ignored == named.values()
+}
+
+test "if any column that's used is repeated, nothing loads and it's named" (
+  kind: Kind,
+  extra: Extra,
+) {
+  var columns = columns_of(kind)
+  again = copy columns[Int(extra.heading) % columns.size]
+  columns.insert(Int(extra.position) % (columns.size + 1), Column {
+    ..again,
+    heading: spelled(again.heading, extra.spelling),
+  })
+
+  (desk, report) = load_as(kind, written(columns))
+  expect desk == load_as(kind, "").0 and report.ignored == [] and report.stopped_by is none
+  expect report.problems == ["The {again.heading} column is repeated, so keep just one."]
 }
 
 const separators: List<Text> = [",", ";", "\t", "|"]

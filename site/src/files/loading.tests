@@ -111,6 +111,12 @@ test "an outage log that also names an area isn't taken for advertised gaps" {
     == ["It could be gaps or outages, so remove the columns that it doesn't need."]
 }
 
+test "a file that fits two kinds is refused, even if it repeats a column" {
+  header = "flight,from,to,cause,area,{each("area", "tag,tag")}"
+  expect problems_of(header)
+    == ["It could be gaps or outages, so remove the columns that it doesn't need."]
+}
+
 // Returns a file of one row, with a column for each of these names that it lacks.
 fn widened(text: Str, names: Str) -> Text {
   [header, row] = text.replace(";", ",").lines() else panic("it has one row")
