@@ -266,8 +266,10 @@ all in site/src/rules/. Reading files, drawing the page and saving are
 - A heading may be in any capitals, and a space or a dash (`-`) in it counts as an underscore. So
   `Down from` is `down_from`. The page guesses no further, and a claims file with `start` and `end`
   loads without its times.
-- Other columns are ignored. The report on a file that loads names each of their headings once,
-  leaving out blank ones, and shows as a warning. If one was needed, undo the load and rename it.
+- Other columns are ignored, even if they repeat. The report on a file that loads names each of their
+  headings once, leaving out blank ones, and shows as a warning. If one was needed, undo the load and
+  rename it.
+- If a column that's used is repeated, nothing in that file loads, and the report names the column.
 - A row that's already loaded is skipped, and a bad one is named by its line, up to 20 a file.
   Broken CSV, such as a comma outside quotes, stops the file there, and the page says so.
 - Loaded rows can't be edited, so undo the load. After a reload, neither a row nor a chargeback can

@@ -2,9 +2,8 @@
 import csv
 import ../rules/desk { Desk }
 import ../rules/span { Minute }
+import ./header
 import ./rows { Kind }
-
-const separators: List<csv.Separator> = [',', ';', '\t', '|']
 
 pub data Sheet { name: Text, text: Text }
 
@@ -33,52 +32,20 @@ pub fn load(edit desk: Desk, sheets: [Sheet], now: Minute) -> List<Report> {
   reports
 }
 
-// Returns the reader, and the headings as they were written.
-fn open(sheet: Sheet) -> (csv.Reader, List<Text>) {
-  var reader = csv.named_reader(sheet.text, separator_of(sheet.text))
-  headings = copy reader.names
-  reader.rename_columns(column_name)
-  (reader, headings)
-}
-
-// It's the one by which the header comes nearest to a kind, so no cell below that has a say.
-fn separator_of(text: Str) -> csv.Separator {
-  separators.min_by(separator => {
-    var reader = csv.reader(text, separator)
-    _ = reader.next() catch _ { return Int.max_value() }
-    names = reader.row.map(column_name)
-    missing_columns(nearest_kind(names), names).size
-  }) else panic("there are separators")
-}
-
-fn column_name(heading: Str) -> Text {
-  heading.trim().lower_ascii().replace(" ", "_").replace("-", "_")
-}
-
-// A file that fits two kinds has neither, since an outage that's taken for a gap is never refunded.
 fn kind_of(sheet: Sheet) -> Kind? {
-  (reader, _) = open(sheet) catch _ { return none }
-  if kinds_that_fit(reader.names) is [kind] { kind } else { none }
-}
-
-fn kinds_that_fit(names: [Text]) -> List<Kind> {
-  Kind.all.filter(kind => missing_columns(kind, names).is_empty())
-}
-
-fn nearest_kind(names: [Text]) -> Kind {
-  Kind.all.min_by(kind => missing_columns(kind, names).size) else panic("there are kinds")
-}
-
-fn missing_columns(kind: Kind, names: [Text]) -> List<Text> {
-  kind.columns.split(' ').list().filter(column => not names.has(column)).map(column => "{column}")
+  header.of(sheet.text).kind() catch _ { none }
 }
 
 fn load_rows(edit desk: Desk, sheet: Sheet, now: Minute, edit report: Report) {
-  var (reader, headings) = open(sheet)
-  kind = report.kind else return report.problems.push(describe_header(reader.names))
-  report.ignored = headings
-    .filter(it => not it.is_blank() and not kind.uses_column(column_name(it)))
-    .map(it => "{it.trim()}")
+  columns = header.of(sheet.text)
+  kind = report.kind else return report.problems.push(columns.why_no_kind())
+  report.problems =
+    columns.repeated(kind).map(it => "The {it} column is repeated, so keep just one.")
+  if not report.problems.is_empty() { return }
+
+  report.ignored = columns.ignored(kind)
+  text = columns.rewrite(sheet.text, kind)
+  var reader = csv.named_reader(text, columns.separator)
   while reader.next() {
     is_new = rows.add(edit desk, kind, reader, now) catch problem {
       why = match problem {
@@ -97,21 +64,4 @@ fn load_rows(edit desk: Desk, sheet: Sheet, now: Minute, edit report: Report) {
 fn describe_cell(cell: csv.RecordError) -> Text {
   hint = if cell.hint.is_empty() { "" } else { " ({cell.hint})" }
   "{cell.column} {cell.message}{hint}"
-}
-
-// Says why a header gives no kind: it fits several, or what it lacks for the one that it's most
-// like.
-fn describe_header(names: [Text]) -> Text {
-  fitting = kinds_that_fit(names).map(kind => kind.name)
-  if fitting.size > 1 {
-    return "It could be {fitting.join(" or ")}, so remove the columns that it doesn't need."
-  }
-
-  nearest = nearest_kind(names)
-  missing = missing_columns(nearest, names)
-  if missing.size > 2 {
-    return "Its first line doesn't name the columns of any of the five files."
-  }
-
-  "To load as {nearest.name}, it needs a column for {missing.join(" and ")}."
 }

@@ -20,8 +20,10 @@ pub table Kind | title: Str      | columns: Str {
 // A claim may leave these out.
 const reported_times: [Str] = ["down_from", "down_to"]
 
-pub fn Kind.uses_column(self, name: Str) -> Bool {
-  @columns.split(' ').list().has(name) or (self == :claims and reported_times.has(name))
+pub fn Kind.needed_columns(self) -> List<Text> { @columns.split(' ').list().map(it => "{it}") }
+
+pub fn Kind.used_columns(self) -> List<Text> {
+  @needed_columns() + if self == :claims { reported_times.map(it => "{it}") } else { [] }
 }
 
 // A pass with the wrong date would start at takeoff, and be judged on the wrong minutes.
