@@ -163,3 +163,14 @@ test "every kind loads with any separator, and the others may be in its unquoted
   (desk, report) = load_as(kind, "{each("", "\u{feff}", "\r\n\n")}{text}")
   expect desk == plain_desk(kind) and is_whole(report)
 }
+
+test "every time in every kind of file may have seconds" {
+  kind = Kind.all[each(0..Kind.all.size)]
+  var columns = columns_of(kind)
+  for edit column in columns {
+    if column.cell.starts_with("2027-") { column.cell.add(":59") }
+  }
+
+  (desk, report) = load_as(kind, written(columns))
+  expect desk == plain_desk(kind) and is_whole(report)
+}

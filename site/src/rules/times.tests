@@ -21,3 +21,12 @@ test "a time of day is placed on the right side of midnight" {
   expect read_clock(each("02:45", " 2:45 ", "0245"), takeoff) == at("2027-01-05 02:45")
   expect read_clock(each("", "2", "2:5", "24:00", "02:60", "-1:00", ":30", "éé"), takeoff) is none
 }
+
+test "seconds are dropped, with or without a zone" (minute: Minute, second: u8) {
+  text = "{Stamp { minute }}:{(Int(second) % 60).zero_pad(2)}{each("", "Z")}"
+  expect Stamp.read(text.replace(" ", each(" ", "T"))) == Stamp { minute }
+}
+
+test "a time whose seconds make no sense is refused" {
+  expect Stamp.read("2027-01-04 23:10{each(":61", ":60", ":5", ":", ":59:00")}") is none
+}

@@ -96,6 +96,27 @@ test "a purchase that's dated over six hours before takeoff is named, and the re
   }
 }
 
+test "a time may have seconds, which are dropped" {
+  tab = open_tab("/files")
+  purchases = """
+    receipt,flight,passenger,seat,plan,price,bought
+    R-1021,ZQ104-0104,Bo Lee,2B,hour,8.00,2027-01-04 23:10:59
+    R-1021,ZQ104-0104,Bo Lee,2B,hour,8.00,2027-01-04 23:10
+    R-1021,ZQ104-0104,Bo Lee,2B,hour,8.00,2027-01-04 23:10:61
+    """
+
+  drop(tab, "seconds.csv", purchases)
+  expect tab.texts(css(".reports b, .reports p")) == [
+    "seconds.csv: 1 added, 1 already loaded",
+    "Line 4: bought must be a time such as 2027-01-04 22:30.",
+  ]
+
+  tab.visit("/claims/R-1021")
+  expect tab.has_text(css(".case-file"), "23:10–00:10")
+  expect tab.texts(css(".minutes dd")).last() == "30 min"
+  expect tab.texts(css(".suggested")) == ["$4.00"]
+}
+
 test "each bad row is named or counted, and the agent is always told if the rest wasn't read" {
   set_time_limit(120s)
   bad_rows = each(0, 19, 20, 21, 45)
