@@ -247,8 +247,8 @@ all in site/src/rules/. Reading files, drawing the page and saving are
 
 ## Other things that you'd notice
 
-- Times are whole minutes in UTC, and money is US dollars. A row whose times span a day or more is
-  refused, and so is a price over $10,000.
+- Times are whole minutes in UTC, and money is US dollars. A time in a file may have seconds, which
+  are dropped. A row whose times span a day or more is refused, and so is a price over $10,000.
 - A session starts at the purchase or at takeoff, whichever is later, and ends by landing.
 - A purchase that's dated more than six hours before takeoff is refused, and exactly six is fine.
   For a pass that really was bought earlier, give the takeoff time. Such a row is refused even if an

@@ -5,7 +5,7 @@ import ./span { Minute, Span }
 pub const minutes_a_day = 24 * 60
 const ms_a_minute = 60_000
 
-// A time in a file, such as 2027-01-04 22:30. RFC 3339 is read too, and its seconds are dropped.
+// A time in a file, such as 2027-01-04 22:30. RFC 3339 is read too, and any seconds are dropped.
 pub data Stamp { minute: Minute }
 
 pub Stamp is Shown {
@@ -16,7 +16,7 @@ pub Stamp is FromText {
   misfit = "must be a time such as 2027-01-04 22:30"
 
   fn read(text: Str) -> Stamp? {
-    moment = time.parse(text) else try time.parse("{text.replace(" ", "T")}:00Z")
+    moment = time.parse(text) else time.parse("{text}Z") else try time.parse("{text}:00Z")
     Stamp { minute: try minute_of(moment) }
   }
 }
