@@ -32,9 +32,11 @@ the desk and download from it.
 - **If the browser blocks storage,** allow this site to keep data, and reload.
 - **If the page has been updated** since the tab was opened, reload.
 - **If the desk is full,** download the ledger and each settlement's replies, and press **Empty the
-  desk**. Then load only purchases that have had no refund, credit or chargeback. An emptied desk has
-  forgotten those, and would offer to pay them again. To keep the old desk for reading, load new
+  desk**. Then load only purchases that have had no refund, credit or chargeback. An emptied desk
+  has forgotten those, and would offer to pay them again. To keep the old desk for reading, load new
   flights in another browser profile instead. Undoing a large load also makes room.
+- **If a large save can't be read,** there may be no room to set it aside, so even **Empty the
+  desk** is refused. Clearing this site's data in the browser removes it for good.
 
 ## The refund policy
 
@@ -206,13 +208,14 @@ all in site/src/rules/. Reading files, drawing the page and saving are
   dated from then until landing is added.
 - **"Empty the desk", "Restore the sample" and "Withdraw" act only after a yes in a dialog.** This
   proof rests on Stet's experimental model of a page, and so does the next.
-- **A pop-up notice of success never comes before its change, or after one that's refused.** That a
-  change is refused when it can't be saved is only tested.
+- **A green pop-up, such as "Settled as S-1", is shown only once a change has gone through.** That
+  one which can't be saved doesn't go through is only tested, as are Undo's notice and files'
+  reports.
 
 ### Where the proofs stop
 
-- The rules go by what was loaded. Apart from that test of a new receipt, they compare ids letter for
-  letter.
+- The rules go by what was loaded. Apart from that test of a new receipt, they compare ids letter
+  for letter.
 - Undo, "Empty the desk" and "Restore the sample" replace the whole desk, so they can remove a
   decision, a chargeback or a settlement. Undo doesn't ask first.
 - A saved desk is checked as it's read. If a case is over its price, or a receipt or a flight is
@@ -234,13 +237,14 @@ all in site/src/rules/. Reading files, drawing the page and saving are
   it was shown. That its decisions and replies match those that would be made by hand.
 - That the form and the preview show the credit that's then given, and that the reply and the
   history name its bonus. That credits in the sample and in an earlier desk have none.
-- Reading CSV and times, telling a file's kind, and which flights and gaps are refused.
+- Reading CSV and times, telling a file's kind and separator, and which flights and gaps are
+  refused. That other columns change nothing, and are named in the report.
 - The order of the queue, a history and the ledger, each ledger line's details, a flight's totals,
   an outage's preview and the replies.
 - Finding possible missing outages.
 - That a withdrawn outage leaves the history of a case that stays in the queue for another reason.
 - That each control's change is refused while storage is full, alters nothing, and works once
-  there's room.
+  there's room. Blocked storage has only been tried by hand.
 - Saving, Undo, and two tabs on one desk. A decision is refused if another tab has changed its case
   or its minutes since they were shown. Browsers have no lock on this storage, so if two tabs save
   within a few milliseconds, one change may be lost.
@@ -266,9 +270,9 @@ all in site/src/rules/. Reading files, drawing the page and saving are
 - A heading may be in any capitals, and a space or a dash (`-`) in it counts as an underscore. So
   `Down from` is `down_from`. The page guesses no further, and a claims file with `start` and `end`
   loads without its times.
-- Other columns are ignored, even if they repeat. The report on a file that loads names each of their
-  headings once, leaving out blank ones, and shows as a warning. If one was needed, undo the load and
-  rename it.
+- Other columns are ignored, even if they repeat. The report on a file that loads names each of
+  their headings once, leaving out blank ones, and shows as a warning. If one was needed, undo the
+  load and rename it.
 - If a column that's used is repeated, nothing in that file loads, and the report names the column.
 - A row that's already loaded is skipped, and a bad one is named by its line, up to 20 a file.
   Broken CSV, such as a comma outside quotes, stops the file there, and the page says so.
@@ -290,9 +294,9 @@ all in site/src/rules/. Reading files, drawing the page and saving are
 - Credit counts at face value from the moment that it's offered.
 - Each credit's bonus is rounded up by itself, so several small credits can earn more than one large
   one.
-- The browser holds about 25,000 purchases. Past that [the desk is full](#when-a-change-cant-be-saved).
-  A settlement keeps its replies, so each case that it decides takes about as much room as two more
-  purchases.
+- The browser holds about 25,000 purchases, and then [the desk is
+  full](#when-a-change-cant-be-saved). A settlement keeps its replies, so each case that it decides
+  takes about as much room as two more purchases.
 - With 300 buyers and five outages, a tick takes about 30 ms and settling under a second. With 5,000
   buyers, settling and drawing the flight again takes about 8 seconds.
 - A flight with 300 buyers and 100 outages takes seconds to draw.

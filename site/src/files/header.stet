@@ -6,7 +6,12 @@ const separators: List<csv.Separator> = [',', ';', '\t', '|']
 
 // The `headings` are as they were written, and the `names` as they're compared. A quoted heading
 // may have line breaks, so the header ends on `last_line`.
-pub type Header { pub readonly separator: csv.Separator, headings: List<Text>, names: List<Text>, last_line: Int }
+pub type Header {
+  pub readonly separator: csv.Separator,
+  headings: List<Text>,
+  names: List<Text>,
+  last_line: Int,
+}
 
 // The separator is the one by which the header comes nearest to a kind, so no other row has a say.
 pub fn of(text: Str) -> Header {

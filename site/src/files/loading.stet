@@ -7,8 +7,8 @@ import ./rows { Kind }
 
 pub data Sheet { name: Text, text: Text }
 
-// `stopped_by` is why the rest of a file wasn't read. It's kept apart from the `problems`, so that
-// a long list of those can't hide it. So are the `ignored` headings.
+// `stopped_by` is why the rest of a file wasn't read. That and the `ignored` headings are kept
+// apart from the `problems`, so that a long list of those can't hide them.
 pub data Report {
   name: Text,
   kind: Kind?,

@@ -21,10 +21,9 @@ pub type Desk {
 }
   // A second case for one receipt would let its price be given back twice.
   claim has_one_case_per_receipt(@flights)
-  claim has_one_flight_per_id(@flights)
-  // So would a receipt in other capitals. A saved desk may have such a pair, but no change adds
-  // one.
+  // So would one in other capitals. A saved desk may have such a pair, but no change adds one.
   claim every method { adds_no_second_purchase(old self, self) }
+  claim has_one_flight_per_id(@flights)
   // No change drops a flight or a case, or anything that's been said or decided about one.
   claim every method { keeps_every_record(old self, self) }
   // Only a decision gives money or records a chargeback, whether it's made by hand or in a
