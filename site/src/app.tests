@@ -1,4 +1,5 @@
 import test_tabs { css, open_tab }
+import ./views/helpers { ledger_totals }
 
 with test_tabs
 
@@ -65,8 +66,7 @@ test "a double click pays once" {
     tab.pointer_up()
   }
 
-  tab.click("Ledger")
-  expect tab.texts(css(".stats dd"))[..2] == ["5", "$17.00"]
+  expect ledger_totals(tab) == ["5", "$17.00", "$3.00"]
 }
 
 test "random use doesn't break the page" {

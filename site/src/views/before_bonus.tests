@@ -3,16 +3,10 @@ import json
 import test_tabs { BrowserTab, css, open_blank_tab }
 import ../files/sample
 import ../rules/desk { Desk }
+import ./helpers { download, ledger_totals, open_saved }
 
 // The sample week with ZQ 260 settled on credit, as the last version without a bonus saved it.
 const saved: Str = embed "credit_before_bonus.json"
-
-fn open_saved(address: Str) -> BrowserTab {
-  tab = open_blank_tab()
-  tab.store(:local, "desk", saved)
-  tab.visit(address)
-  tab
-}
 
 fn old_reply(passenger: Str, amount: Str) -> Text {
   "Dear {passenger},\n"
@@ -28,17 +22,15 @@ test "that desk is written back to the byte, and the sample's decisions are as t
 }
 
 test "its settlement keeps its total and its download" with test_tabs {
-  tab = open_saved("/flights/ZQ260-0106")
+  tab = open_saved(saved, "/flights/ZQ260-0106")
   expect tab.texts(css(".settlements b")) == ["S-1, $4.67 in all"]
-  tab.click("Download replies of S-1")
-  expect tab.downloads()[0].text()
+  expect download(tab, "Download replies of S-1")
     == "\u{feff}settlement,receipt,passenger,seat,outcome,minutes_lost,amount,reply\r\n"
       + `"S-1","R-2603","Lucia Ferreira","13C","Credited","20","2.00",`
       + "\"{old_reply("Lucia Ferreira", "2.00")}\"\r\n"
       + `"S-1","R-2604","Andre Baptiste","26D","Credited","20","2.67",`
       + "\"{old_reply("Andre Baptiste", "2.67")}\"\r\n"
-  tab.click("Ledger")
-  expect tab.texts(css(".stats dd"))[2] == "$7.67"
+  expect ledger_totals(tab) == ["6", "$8.50", "$7.67"]
 }
 
 test "nothing is due on its credits, and no reply or history names a bonus" with test_tabs {
@@ -47,7 +39,7 @@ test "nothing is due on its credits, and no reply or history names a bonus" with
     ("R-2604", "Andre Baptiste", "2.67", "5.33"),
   )
 
-  tab = open_saved("/claims/{receipt}")
+  tab = open_saved(saved, "/claims/{receipt}")
   expect tab.texts(css(".shares li")) == ["Credited ${amount}", "Rest of the price ${rest}"]
   expect not tab.screen().contains("bonus")
   tab.click("Copy reply")

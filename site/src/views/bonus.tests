@@ -1,7 +1,7 @@
 // The bonus for taking credit, by hand and in a settlement.
 import csv
 import test_tabs { BrowserTab, css, open_tab }
-import ./helpers { confirm_missing_outage }
+import ./helpers { confirm_missing_outage, download, ledger_totals }
 
 with test_tabs
 
@@ -11,16 +11,6 @@ fn crediting(receipt: Str) -> BrowserTab {
   tab = open_tab("/claims/{receipt}")
   tab.click("Credit")
   tab
-}
-
-fn credited(tab: BrowserTab) -> Text {
-  tab.click("Ledger")
-  tab.texts(css(".stats dd"))[2]
-}
-
-fn download(tab: BrowserTab, button: Str) -> Text {
-  tab.click(button)
-  tab.downloads().last()?.text() else panic("it was just downloaded")
 }
 
 // Each receipt in a settlement's download, with its amount.
@@ -44,11 +34,12 @@ test "a credit is offered with its bonus, and one Undo takes both back" {
   expect tab.texts(css(".history p"))[0]
     == "85 min lost on record. The credit includes a $2.13 bonus."
 
-  expect credited(tab) == "$13.63" and tab.has_text(css("tbody tr:nth-child(1)"), "$10.63")
+  expect ledger_totals(tab) == ["5", "$8.50", "$13.63"]
+  expect tab.has_text(css("tbody tr:nth-child(1)"), "$10.63")
   expect csv.rows(download(tab, "Download all as CSV"), ',')[1][3..].join("|")
     == "R-1001|ZQ104-0104|Credited|85|24.00|0.00|10.63||"
   tab.click("Undo")
-  expect credited(tab) == "$3.00"
+  expect ledger_totals(tab) == ["4", "$8.50", "$3.00"]
 }
 
 test "more lost time is due from the amount before the bonus, and a refund earns none" {
@@ -70,7 +61,7 @@ test "a top-up earns a bonus, and the credit from before doesn't" {
   tab = crediting("R-8802")
   expect tab.texts(css(".bonus")) == ["$3.55 in credit, which includes a $0.71 bonus."]
   tab.click("Offer $3.55 credit")
-  expect credited(tab) == "$6.55"
+  expect ledger_totals(tab) == ["5", "$8.50", "$6.55"]
   expect tab.texts(css("tbody tr:has(a[href$='R-8802']) > :nth-child(8)")) == ["$3.55", "$3.00"]
 }
 
@@ -110,7 +101,7 @@ test "a preview has the bonuses for as long as credit is chosen" {
   expect amounts(file) == ["R-2603 2.50", "R-2604 3.34"]
   expect csv.rows(file, ',')[1][7].ends_with("which includes a $0.50 bonus.")
   expect csv.rows(file, ',')[2][7].ends_with("which includes a $0.67 bonus.")
-  expect credited(tab) == "$8.84"
+  expect ledger_totals(tab) == ["6", "$8.50", "$8.84"]
 }
 
 test "a second settlement pays what's due before the first one's bonuses" {

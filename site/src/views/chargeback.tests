@@ -1,23 +1,21 @@
 // What every screen does once a purchase is charged back.
 import test_tabs { BrowserTab, css, open_blank_tab, open_tab }
+import ./helpers { charge_back, confirm_missing_outage, drop, ledger_totals, open_saved }
 
 with test_tabs
 
 // The sample week as an earlier version saved it, with $14.00 refunded after R-1001's chargeback.
 const paid_after_chargeback: Str = embed "paid_after_chargeback.json"
 
-fn charge_back(receipt: Str) -> BrowserTab {
-  tab = open_tab("/claims/{receipt}")
-  tab.click("Decline")
-  tab.type("Reason", "Already charged back")
-  tab.click("Decline and close")
+fn charged_back(receipt: Str) -> BrowserTab {
+  tab = open_blank_tab()
+  charge_back(tab, receipt)
   tab
 }
 
 fn reopened_by_outage() -> BrowserTab {
-  tab = charge_back("R-1001")
-  tab.visit("/flights/ZQ104-0104?from=02:45&to=03:40")
-  tab.click("Confirm outage")
+  tab = charged_back("R-1001")
+  confirm_missing_outage(tab)
   tab.visit("/claims/R-1001")
   tab.reload()
   tab
@@ -44,7 +42,7 @@ test "a charged-back case that an outage reopens keeps its suggestion, and is du
 }
 
 test "an outage's preview counts a charged-back buyer in what it adds to the suggestions" {
-  tab = charge_back("R-1001")
+  tab = charged_back("R-1001")
   tab.visit("/flights/ZQ104-0104?from=02:45&to=03:40")
   expect tab.texts(css(".impact"))[0].ends_with("adds $35.94 to the suggested refunds.")
 }
@@ -63,7 +61,7 @@ test "an earlier credit isn't topped up, or called all that the passenger has ha
   greeting = "Dear Claire Dubois,\n"
     + "Thank you for writing about the internet on flight ZQ 881 from SFO to NRT."
 
-  tab = charge_back("R-8802")
+  tab = charged_back("R-8802")
   tab.click("Copy reply")
   expect tab.copied()
     == "{greeting} We can't offer a refund. Your card's issuer has already reversed the charge."
@@ -74,12 +72,11 @@ test "an earlier credit isn't topped up, or called all that the passenger has ha
   tab.click("Keep the decision")
   tab.click("Copy reply")
   expect tab.copied() == "{greeting} We've looked again, and our earlier decision stands."
-  tab.click("Ledger")
-  expect tab.texts(css(".stats dd"))[1..3] == ["$8.50", "$3.00"]
+  expect ledger_totals(tab) == ["6", "$8.50", "$3.00"]
 }
 
 test "a charged-back case's badge gives its latest decision, and no total" {
-  tab = charge_back("R-8802")
+  tab = charged_back("R-8802")
   expect tab.texts(css("article header .badge")) == ["Declined"]
   tab.click("Reopen")
   tab.click("Keep the decision")
@@ -87,15 +84,14 @@ test "a charged-back case's badge gives its latest decision, and no total" {
 }
 
 test "a new claim about a charged-back purchase doesn't prompt the agent to give more" {
-  tab = charge_back("R-3701")
+  tab = charged_back("R-3701")
   tab.click("Files")
   claims = """
     claim,receipt,received,down_from,down_to,message
     C-214,R-3701,2027-01-07 12:00,,,Please look again.
     """
 
-  tab.add_file("claims.csv", "text/csv", claims)
-  tab.drop_files(css(".drop-zone"), ["claims.csv"])
+  drop(tab, "claims.csv", claims)
   tab.visit("/claims/R-3701")
   expect tab.texts(css("article header .badge")) == ["Wrote again"]
   expect not tab.is_visible("Not one minute was usable. Consider giving back the whole price.")
@@ -109,7 +105,7 @@ test "a case that's due nothing only because of a chargeback can't be declined a
 }
 
 test "Undo takes a chargeback back" {
-  tab = charge_back("R-1001")
+  tab = charged_back("R-1001")
   tab.click("Undo")
   tab.click("Pay $8.50")
   expect tab.texts(css(".shares li")) == ["Refunded $8.50", "Rest of the price $15.50"]
@@ -124,10 +120,8 @@ test "a tab that hasn't heard of a chargeback can't pay on top of it" {
 }
 
 test "a saved desk with a refund after a chargeback opens whole, and takes nothing more" {
-  tab = open_blank_tab()
-  tab.store(:local, "desk", paid_after_chargeback)
-  tab.visit("/ledger")
-  expect tab.texts(css(".stats dd"))[..3] == ["6", "$22.50", "$3.00"]
+  tab = open_saved(paid_after_chargeback, "/ledger")
+  expect ledger_totals(tab) == ["6", "$22.50", "$3.00"]
   expect tab.count(css("tbody a", text: "Amara Okafor")) == 2
   expect tab.has_text(css("tbody"), "Already charged back.")
   tab.visit("/claims/R-1001")

@@ -5,6 +5,7 @@ import ../rules/desk { Desk }
 import ../rules/case { Purchase }
 import ../rules/fixtures { complaint, empty_flight, purchase, span }
 import ../rules/service { Gap }
+import ./helpers { confirm_missing_outage, open_saved }
 
 with test_tabs
 
@@ -103,9 +104,7 @@ test "with no reason picked, a case is declined only for one that its records su
     desk.enqueue(["R-1"], 4000)
   }
 
-  tab = open_blank_tab()
-  tab.store(:local, "desk", json.encode(desk))
-  tab.visit("/claims/R-1")
+  tab = open_saved(json.encode(desk), "/claims/R-1")
   tab.click("Decline")
   tab.type("Note to the passenger", "We're sorry.")
   tab.press_in("Note to the passenger", "enter")
@@ -187,8 +186,7 @@ test "a tab that hasn't heard of a payment can't make it again" {
 test "a tab that hasn't heard of a payment can't make it again once the case is reopened" {
   (first, second) = (open_tab("/", browser: "other"), open_tab("/"))
   first.click("Pay $8.50")
-  first.visit("/flights/ZQ104-0104?from=02:45&to=03:40")
-  first.click("Confirm outage")
+  confirm_missing_outage(first)
   second.store(:local, "desk", first.stored(:local, "desk"), is_heard: false)
   second.click("Pay $8.50")
   expect second.texts(css(".shares li"))[0] == "Refunded $8.50"
@@ -258,7 +256,7 @@ test "Undo can't erase another tab's work" {
 }
 
 test "the form follows an outage that's confirmed in another tab" {
-  (first, second) = (open_tab("/"), open_tab("/flights/ZQ104-0104?from=02:45&to=03:40"))
-  second.click("Confirm outage")
+  (first, second) = (open_tab("/"), open_tab("/"))
+  confirm_missing_outage(second)
   expect first.value("Amount in dollars") == "14.00"
 }

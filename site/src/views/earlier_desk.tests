@@ -3,6 +3,7 @@ import json
 import test_tabs { css, open_blank_tab }
 import ../files/loading { Sheet }
 import ../rules/desk { Desk }
+import ./helpers { open_saved }
 
 // The sample week, with R-1002 closed by "No change" with $5.50 due and no note, and with R-1101,
 // which was dated 22 and a half hours before takeoff.
@@ -13,9 +14,7 @@ test "a desk with an early purchase and an unexplained \"No change\" is read who
 }
 
 test "that desk opens with the purchase, and with the case still decided" with test_tabs {
-  tab = open_blank_tab()
-  tab.store(:local, "desk", saved)
-  tab.visit("/claims/R-1101")
+  tab = open_saved(saved, "/claims/R-1101")
   expect tab.texts(css("h1")) == ["Ada Boyle"] and tab.texts(css(".suggested")) == ["$0.00"]
   tab.visit("/claims/R-1002")
   expect tab.texts(css(".history b"))[0] == "Decision kept" and tab.is_visible("Reopen")
@@ -35,9 +34,7 @@ test "the early row is refused if it's loaded again, and its purchase stays" {
 }
 
 test "none of that desk's decisions is in a settlement, and its first is S-1" with test_tabs {
-  tab = open_blank_tab()
-  tab.store(:local, "desk", saved)
-  tab.visit("/ledger")
+  tab = open_saved(saved, "/ledger")
   expect tab.texts(css("tbody tr > :last-child")) == List<Text>.filled(5, "–")
   tab.visit("/flights/ZQ37-0105/settle")
   tab.click("Settle 2 cases")

@@ -1,5 +1,5 @@
 import test_tabs { BrowserTab, css, open_tab }
-import ./helpers { drop }
+import ./helpers { confirm_missing_outage, drop }
 
 with test_tabs
 
@@ -57,8 +57,8 @@ test "a late log reopens the claim that it changes, and its bad row is named" {
 }
 
 test "a late purchase is queued if a confirmed outage hit it, and not if only the log did" {
-  tab = open_tab("/flights/ZQ104-0104?from=02:45&to=03:40")
-  tab.click("Confirm outage")
+  tab = open_tab("/")
+  confirm_missing_outage(tab)
   tab.click("Files")
   purchases = """
     receipt,flight,passenger,seat,plan,price,bought

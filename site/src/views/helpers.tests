@@ -1,5 +1,18 @@
 // Steps and questions that the page's tests share.
-import test_tabs { BrowserTab, css }
+import test_tabs { BrowserTab, css, open_blank_tab }
+
+// A tab that has no page yet, in a browser that holds this text as its desk.
+pub fn blank_tab_with(saved: Text?, browser: Str = "tab") -> BrowserTab {
+  tab = open_blank_tab(browser: browser)
+  tab.store(:local, "desk", saved)
+  tab
+}
+
+pub fn open_saved(saved: Text, address: Str) -> BrowserTab {
+  tab = blank_tab_with(saved)
+  tab.visit(address)
+  tab
+}
 
 // Returns what each bar of the session inside `scope` tells a screen reader, from left to right.
 pub fn session_bars(tab: BrowserTab, scope: Str = ".one-session") -> List<Text> {
@@ -22,4 +35,25 @@ pub fn drop(tab: BrowserTab, name: Str, contents: [u8]) {
 pub fn confirm_missing_outage(tab: BrowserTab) {
   tab.visit("/flights/ZQ104-0104?from=02:45&to=03:40")
   tab.click("Confirm outage")
+}
+
+// Declines a case as already charged back, and stays on its screen.
+pub fn charge_back(tab: BrowserTab, receipt: Str) {
+  tab.visit("/claims/{receipt}")
+  tab.click("Decline")
+  tab.type("Reason", "Already charged back")
+  tab.click("Decline and close")
+}
+
+// The number of decisions, "Refunded" and "Credited". It gets there by a link, so Undo still works.
+pub fn ledger_totals(tab: BrowserTab) -> List<Text> {
+  tab.click("Ledger")
+  tab.texts(css(".stats dd"))[..3]
+}
+
+// Presses a button, and returns the file that it gives.
+pub fn download(tab: BrowserTab, button: Str) -> Text {
+  earlier = tab.downloads().size
+  tab.click(button)
+  tab.downloads()[earlier].text()
 }

@@ -1,6 +1,6 @@
 import csv
 import test_tabs { css, open_tab }
-import ./helpers { confirm_missing_outage }
+import ./helpers { confirm_missing_outage, download }
 
 with test_tabs
 
@@ -31,8 +31,7 @@ test "the totals follow a payment" {
 
 test "the download has a row for each decision" {
   tab = open_tab("/ledger")
-  tab.click("Download all as CSV")
-  rows = csv.rows(tab.downloads()[0].text(), ',')
+  rows = csv.rows(download(tab, "Download all as CSV"), ',')
   expect rows.size == 5
   expect tab.downloads()[0].body.starts_with("\u{feff}")
   expect rows[3].join("|")
@@ -43,8 +42,7 @@ test "a receipt's decisions are numbered in order, whatever else is in its histo
   tab = open_tab("/claims/R-8802")
   tab.click("Pay $2.84")
   tab.click("Ledger")
-  tab.click("Download all as CSV")
-  expect csv.rows(tab.downloads()[0].text(), ',')[1..].map(row => row[0])
+  expect csv.rows(download(tab, "Download all as CSV"), ',')[1..].map(row => row[0])
     == ["R-8802/2", "R-1003/1", "R-1002/1", "R-8802/1", "R-5102/1"]
 }
 
@@ -57,8 +55,7 @@ test "a settlement's decisions have its number in the ledger, its download and t
   expect tab.texts(css("tbody tr > :last-child"))
     == List<Text>.filled(9, "S-1") + List<Text>.filled(4, "–")
 
-  tab.click("Download all as CSV")
-  rows = csv.rows(tab.downloads()[0].text(), ',')
+  rows = csv.rows(download(tab, "Download all as CSV"), ',')
   expect rows.map(row => row[row.size - 1])
     == ["settlement"] + List<Text>.filled(9, "S-1") + List<Text>.filled(4, "")
   expect rows[8][2..].join("|")

@@ -1,7 +1,7 @@
 // When "No change" needs a note, and where the note goes.
 import csv
-import test_tabs { BrowserTab, css, open_tab, role }
-import ./helpers { confirm_missing_outage }
+import test_tabs { BrowserTab, css, open_blank_tab, open_tab, role }
+import ./helpers { charge_back, confirm_missing_outage, download, ledger_totals }
 
 with test_tabs
 
@@ -35,11 +35,9 @@ test "the note goes into the reply, the history and the ledger" {
   )
   expect tab.texts(css(".history p"))[0] == "140 min lost on record. {note}"
 
-  tab.click("Ledger")
+  expect ledger_totals(tab) == ["5", "$8.50", "$3.00"]
   expect tab.texts(css("tbody tr:nth-child(1) > *"))[3] == "Decision kept {note}"
-  expect tab.texts(css(".stats dd"))[..2] == ["5", "$8.50"]
-  tab.click("Download all as CSV")
-  expect csv.rows(tab.downloads()[0].text(), ',')[1][10..] == [note, ""]
+  expect csv.rows(download(tab, "Download all as CSV"), ',')[1][10..] == [note, ""]
 }
 
 test "\"No change\" needs a note until the last cent that's due is paid" {
@@ -60,10 +58,8 @@ test "\"No change\" needs a note until the last cent that's due is paid" {
 }
 
 test "\"No change\" needs no note after a chargeback, and can't keep an untrue decline" {
-  tab = open_tab("/claims/R-1001")
-  tab.click("Decline")
-  tab.type("Reason", "Already charged back")
-  tab.click("Decline and close")
+  tab = open_blank_tab()
+  charge_back(tab, "R-1001")
   confirm_missing_outage(tab)
   tab.visit("/claims/R-1001")
   tab.click("Keep the decision")

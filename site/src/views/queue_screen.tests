@@ -4,6 +4,7 @@ import ../rules/case { Complaint }
 import ../rules/desk { Desk }
 import ../rules/fixtures { complaint, empty_flight, purchase, span }
 import ../rules/span as spans { Minute }
+import ./helpers { open_saved }
 
 with test_tabs
 
@@ -79,9 +80,7 @@ test "unanswered letters go by when they were received, in whatever order they w
   write(edit desk, "R-1", 2)
   for received in order { write(edit desk, "R-2", received) }
 
-  tab = open_blank_tab()
-  tab.store(:local, "desk", json.encode(desk))
-  tab.visit("/claims/R-2")
+  tab = open_saved(json.encode(desk), "/claims/R-2")
   expect tab.texts(css(".entry strong")) == ["R-2", "R-1"]
   expect tab.texts(css("blockquote small")) == ["Claim C-5, received Jan 1"]
 

@@ -3,7 +3,7 @@ import json
 import test_tabs { css, open_blank_tab, open_tab }
 import ../files/loading { Sheet }
 import ../files/sample
-import ./helpers { drop }
+import ./helpers { drop, open_saved }
 
 with test_tabs
 
@@ -43,9 +43,7 @@ fn saved_with_both() -> Text {
 }
 
 test "a saved desk that has both keeps both, and each is already loaded" {
-  tab = open_blank_tab()
-  tab.store(:local, "desk", saved_with_both())
-  tab.visit("/files")
+  tab = open_saved(saved_with_both(), "/files")
   expect tab.texts(css(".loaded"))[3] == "33 loaded"
   drop(tab, "again.csv", tomas_again.replace("r-1002", each("r-1002", "R-1002")))
   expect tab.texts(css(".reports b")) == ["again.csv: 0 added, 1 already loaded"]

@@ -3,7 +3,9 @@ import test_tabs { BrowserTab, css, open_blank_tab, open_tab }
 import ../rules/case { Purchase }
 import ../rules/desk { Desk }
 import ../rules/fixtures { empty_flight, purchase, span }
-import ./helpers { confirm_missing_outage, drop }
+import ./helpers {
+  blank_tab_with, charge_back, confirm_missing_outage, drop, ledger_totals, open_saved,
+}
 
 with test_tabs
 
@@ -31,12 +33,6 @@ fn previewing_nine() -> BrowserTab {
 fn listed(tab: BrowserTab) -> List<Text> { tab.texts(css("tbody tr")) }
 
 fn counts(tab: BrowserTab) -> Text { tab.texts(css(".counts"))[0] }
-
-// The number of decisions, "Refunded" and "Credited". It gets there by a link, so Undo still works.
-fn ledger_totals(tab: BrowserTab) -> List<Text> {
-  tab.click("Ledger")
-  tab.texts(css(".stats dd"))[..3]
-}
 
 test "nine cases are settled by one press, and reopened by one Undo" {
   tab = previewing_nine()
@@ -144,10 +140,8 @@ test "a report that runs 10 minutes past the records is paid, and one that runs 
 }
 
 test "a chargeback is closed, and a case that she reopened is left" {
-  tab = open_tab("/claims/R-1001")
-  tab.click("Decline")
-  tab.type("Reason", "Already charged back")
-  tab.click("Decline and close")
+  tab = open_blank_tab()
+  charge_back(tab, "R-1001")
   tab.visit("/claims/R-1005")
   tab.click("Pay $7.34")
   tab.click("Reopen")
@@ -162,8 +156,8 @@ test "a chargeback is closed, and a case that she reopened is left" {
 
 test "a preview that another tab has overtaken does nothing, whether or not this one has heard" {
   set_time_limit(120s)
-  (tab, other) = (previewing_nine(), open_tab("/files", browser: "other"))
-  other.store(:local, "desk", tab.stored(:local, "desk"))
+  tab = previewing_nine()
+  other = blank_tab_with(tab.stored(:local, "desk"), browser: "other")
   other.visit("/claims/R-1006")
   other.click("Pay $14.00")
   tab.store(:local, "desk", other.stored(:local, "desk"), is_heard: each(true, false))
@@ -257,10 +251,8 @@ test "300 buyers fit a phone, and those on other pages keep their ticks and are 
     )
   }
 
-  tab = open_blank_tab()
-  tab.store(:local, "desk", json.encode(desk))
+  tab = open_saved(json.encode(desk), "/flights")
   tab.resize(360, 800)
-  tab.visit("/flights")
   tab.click(css(".flight"))
   tab.click("Settle this flight")
   expect not tab.overflows_horizontally(css("html"))

@@ -1,6 +1,6 @@
 import csv
 import test_tabs { BrowserTab, css, open_tab, wait }
-import ./helpers { confirm_missing_outage, drop }
+import ./helpers { confirm_missing_outage, download, drop }
 
 with test_tabs
 
@@ -9,18 +9,13 @@ fn settle(tab: BrowserTab, button: Str) {
   tab.click(button)
 }
 
-fn download(tab: BrowserTab, name: Str) -> Text {
-  tab.click("Download replies of {name}")
-  tab.downloads().last()?.text() else panic("it was just downloaded")
-}
-
 // Each row of the file, but for its reply.
 fn figures(file: Str) -> List<Text> { csv.rows(file, ',')[1..].map(row => row[..7].join(",")) }
 
 test "a settlement's replies stay as they were, whatever happens later" {
   tab = open_tab("/flights/ZQ104-0104")
   settle(tab, "Settle 3 cases")
-  first = download(tab, "S-1")
+  first = download(tab, "Download replies of S-1")
   expect csv.rows(first, ',')[0].join(",")
     == "settlement,receipt,passenger,seat,outcome,minutes_lost,amount,reply"
   expect tab.downloads()[0].body.starts_with("\u{feff}")
@@ -37,7 +32,7 @@ test "a settlement's replies stay as they were, whatever happens later" {
   wait(5m)
   confirm_missing_outage(tab)
   settle(tab, "Settle 9 cases")
-  second = download(tab, "S-2")
+  second = download(tab, "Download replies of S-2")
   expect figures(second).size == 9
     and figures(second)[4..6] == [
       "S-2,R-1005,Mei Tanaka,27B,Decision kept,55,0.00",
@@ -52,7 +47,8 @@ test "a settlement's replies stay as they were, whatever happens later" {
   tab.click("Keep the decision")
   tab.visit("/flights/ZQ104-0104")
   tab.reload()
-  expect download(tab, "S-1") == first and download(tab, "S-2") == second
+  expect download(tab, "Download replies of S-1") == first
+  expect download(tab, "Download replies of S-2") == second
   expect tab.texts(css(".settlements li > div")) == [
     "S-2, $45.69 in all Mar 1, 09:05 UTC · 8 paid, 1 closed, 0 left",
     "S-1, $17.26 in all Mar 1, 09:00 UTC · 3 paid, 0 closed, 2 left",
@@ -77,7 +73,7 @@ test "every reply in the file ends with her note, and an unticked buyer has none
   tab.click("Settle R-8803, Marcus Bell")
   tab.type("Note for all the replies", "Sorry about your flight.")
   tab.click("Settle 4 cases")
-  rows = csv.rows(download(tab, "S-1"), ',')[1..]
+  rows = csv.rows(download(tab, "Download replies of S-1"), ',')[1..]
   expect rows.map(row => row[1]) == ["R-8801", "R-8804", "R-8805", "R-8807"]
   expect rows.all(row => row[7].ends_with(" Sorry about your flight."))
   expect tab.texts(css(".settlements small"))[0].ends_with("4 paid, 0 closed, 1 left, 1 unticked")

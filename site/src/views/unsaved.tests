@@ -2,7 +2,7 @@
 import json
 import test_tabs { BrowserTab, css, open_blank_tab, open_tab, wait }
 import ../files/sample
-import ./helpers { confirm_missing_outage, drop }
+import ./helpers { blank_tab_with, confirm_missing_outage, drop, ledger_totals }
 
 with test_tabs
 
@@ -18,12 +18,6 @@ fn expect_refusal(tab: BrowserTab) {
   expect tab.count(css(".toast")) == 0
 }
 
-// The number of decisions, and "Refunded". It gets there by a link, so Undo still works.
-fn ledger_totals(tab: BrowserTab) -> List<Text> {
-  tab.click("Ledger")
-  tab.texts(css(".stats dd"))[..2]
-}
-
 test "a settlement that can't be saved isn't made, and can be tried again" {
   tab = open_tab("/flights/ZQ260-0106/settle")
   tab.set_storage_full(true)
@@ -36,7 +30,7 @@ test "a settlement that can't be saved isn't made, and can be tried again" {
 
   tab.click("Back to the flight")
   expect tab.texts(css(".settlements b")) == [] and tab.is_disabled("Undo")
-  expect ledger_totals(tab) == ["4", "$8.50"]
+  expect ledger_totals(tab) == ["4", "$8.50", "$3.00"]
 
   tab.set_storage_full(false)
   for _ in 0..2 { tab.back() }
@@ -45,9 +39,9 @@ test "a settlement that can't be saved isn't made, and can be tried again" {
   tab.click("Settle 2 cases")
   expect tab.is_visible("Settled as S-1.")
   expect tab.texts(css(".settlements b")) == ["S-1, $4.67 in all"]
-  expect ledger_totals(tab) == ["6", "$13.17"]
+  expect ledger_totals(tab) == ["6", "$13.17", "$3.00"]
   tab.reload()
-  expect ledger_totals(tab) == ["6", "$13.17"]
+  expect ledger_totals(tab) == ["6", "$13.17", "$3.00"]
 }
 
 test "an Undo, a payment, an outage and a load are each refused, and the ledger still downloads" {
@@ -75,7 +69,7 @@ test "an Undo, a payment, an outage and a load are each refused, and the ledger 
   expect_refusal(tab)
   expect tab.texts(css(".reports b")) == []
 
-  expect ledger_totals(tab) == ["5", "$17.00"]
+  expect ledger_totals(tab) == ["5", "$17.00", "$3.00"]
   tab.click("Download all as CSV")
   expect tab.downloads().map(it => it.body.utf8_lossy().lines().size) == [6]
   tab.click("Amara Okafor")
@@ -84,7 +78,7 @@ test "an Undo, a payment, an outage and a load are each refused, and the ledger 
   tab.set_storage_full(false)
   tab.click("Undo")
   expect tab.is_visible("Undid the decision on R-1001.") and tab.is_visible("Pay $8.50")
-  expect tab.is_disabled("Undo") and ledger_totals(tab) == ["4", "$8.50"]
+  expect tab.is_disabled("Undo") and ledger_totals(tab) == ["4", "$8.50", "$3.00"]
 }
 
 // Every control that changes the desk.
@@ -164,14 +158,13 @@ fn make(tab: BrowserTab, change: Change) {
 type Start = nothing | a_desk | unreadable
 
 fn open_on(start: Start, browser: Str) -> BrowserTab {
-  tab = open_blank_tab(browser: browser)
-  match start {
-    :nothing => {}
-    :a_desk => tab.store(:local, "desk", json.encode(sample.week()))
-    :unreadable => tab.store(:local, "desk", "cut short")
+  saved: Text? = match start {
+    :nothing => none
+    :a_desk => json.encode(sample.week())
+    :unreadable => "cut short"
   }
 
-  tab
+  blank_tab_with(saved, browser: browser)
 }
 
 fn all_stored(tab: BrowserTab) -> List<(Text, Text?)> {
@@ -221,5 +214,5 @@ test "after a refusal, a tab still follows another one, and adds to its work" {
   expect tab.is_visible("Decided (4)") == is_heard
   tab.click("Pay $8.50")
   tab.reload()
-  expect ledger_totals(tab) == ["6", "$24.34"]
+  expect ledger_totals(tab) == ["6", "$24.34", "$3.00"]
 }
