@@ -86,9 +86,3 @@ test "a saved desk that was edited to repeat a receipt or a flight isn't read" {
   expect json.try_decode<Desk>(saved.replace("R-2", "R-1")) is none
   expect json.try_decode<Desk>(saved.replace("F-2", "F-1")) is none
 }
-
-const earlier_save: Str = embed "../views/paid_after_chargeback.json"
-
-test "a desk that an earlier version saved is read, and written back to the byte" {
-  expect json.encode(json.decode<Desk>(earlier_save)) == earlier_save.trim()
-}

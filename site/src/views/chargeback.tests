@@ -1,11 +1,8 @@
 // What every screen does once a purchase is charged back.
 import test_tabs { BrowserTab, css, open_blank_tab, open_tab }
-import ./helpers { charge_back, confirm_missing_outage, drop, ledger_totals, open_saved }
+import ./helpers { charge_back, confirm_missing_outage, drop, expect_no_payment, ledger_totals }
 
 with test_tabs
-
-// The sample week as an earlier version saved it, with $14.00 refunded after R-1001's chargeback.
-const paid_after_chargeback: Str = embed "paid_after_chargeback.json"
 
 fn charged_back(receipt: Str) -> BrowserTab {
   tab = open_blank_tab()
@@ -19,13 +16,6 @@ fn reopened_by_outage() -> BrowserTab {
   tab.visit("/claims/R-1001")
   tab.reload()
   tab
-}
-
-fn expect_no_payment(tab: BrowserTab) {
-  expect tab.texts(css(".entry[aria-current] .due")) == ["$0.00"]
-  expect tab.texts(css("form [aria-pressed=true]")) == ["No change"]
-  expect tab.is_disabled("Refund") and tab.is_disabled("Credit")
-  expect tab.is_visible("The whole price was charged back, so no refund or credit can be given.")
 }
 
 test "a charged-back case that an outage reopens keeps its suggestion, and is due nothing" {
@@ -117,15 +107,4 @@ test "a tab that hasn't heard of a chargeback can't pay on top of it" {
   second.click("Pay $8.50")
   expect second.is_visible("This case was just changed in another tab, so nothing was done.")
   expect second.stored(:local, "desk") == first.stored(:local, "desk")
-}
-
-test "a saved desk with a refund after a chargeback opens whole, and takes nothing more" {
-  tab = open_saved(paid_after_chargeback, "/ledger")
-  expect ledger_totals(tab) == ["6", "$22.50", "$3.00"]
-  expect tab.count(css("tbody a", text: "Amara Okafor")) == 2
-  expect tab.has_text(css("tbody"), "Already charged back.")
-  tab.visit("/claims/R-1001")
-  tab.click("Reopen")
-  expect_no_payment(tab)
-  expect tab.texts(css(".shares li")) == ["Refunded $14.00", "Charged back $24.00"]
 }

@@ -1,5 +1,5 @@
 import json
-import test_tabs { css, open_blank_tab, open_tab, role }
+import test_tabs { css, open_tab, role }
 import ../files/sample
 import ../rules/desk { Desk }
 import ../rules/case { Purchase }

@@ -57,3 +57,11 @@ pub fn download(tab: BrowserTab, button: Str) -> Text {
   tab.click(button)
   tab.downloads()[earlier].text()
 }
+
+// The open form is a charged-back case's, and offers no refund or credit.
+pub fn expect_no_payment(tab: BrowserTab) {
+  expect tab.texts(css(".entry[aria-current] .due")) == ["$0.00"]
+  expect tab.texts(css("form [aria-pressed=true]")) == ["No change"]
+  expect tab.is_disabled("Refund") and tab.is_disabled("Credit")
+  expect tab.is_visible("The whole price was charged back, so no refund or credit can be given.")
+}

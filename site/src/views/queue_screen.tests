@@ -1,5 +1,5 @@
 import json
-import test_tabs { css, open_blank_tab, open_tab, wait }
+import test_tabs { css, open_tab, wait }
 import ../rules/case { Complaint }
 import ../rules/desk { Desk }
 import ../rules/fixtures { complaint, empty_flight, purchase, span }

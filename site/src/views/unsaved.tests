@@ -1,6 +1,6 @@
 // A change that can't be saved isn't made.
 import json
-import test_tabs { BrowserTab, css, open_blank_tab, open_tab, wait }
+import test_tabs { BrowserTab, css, open_tab, wait }
 import ../files/sample
 import ./helpers { blank_tab_with, confirm_missing_outage, drop, ledger_totals }
 
