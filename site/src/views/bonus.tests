@@ -1,7 +1,7 @@
 // The bonus for taking credit, by hand and in a settlement.
 import csv
 import test_tabs { BrowserTab, css, open_tab }
-import ./helpers { confirm_missing_outage, download, ledger_totals }
+import ./helpers { case_changed, confirm_missing_outage, download, ledger_totals, overtake }
 
 with test_tabs
 
@@ -183,8 +183,8 @@ test "a credit isn't offered once another tab has changed the room for its bonus
   other.type("Amount in dollars", "15.00")
   other.click("Pay $15.00")
   other.click("Reopen")
-  tab.store(:local, "desk", other.stored(:local, "desk"), is_heard: false)
+  overtake(tab, other)
   tab.click("Offer $10.63 credit")
-  expect tab.is_visible("This case was just changed in another tab, so nothing was done.")
+  expect tab.is_visible(case_changed)
   expect tab.stored(:local, "desk") == other.stored(:local, "desk")
 }

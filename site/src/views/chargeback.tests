@@ -1,6 +1,9 @@
 // What every screen does once a purchase is charged back.
 import test_tabs { BrowserTab, css, open_blank_tab, open_tab }
-import ./helpers { charge_back, confirm_missing_outage, drop, expect_no_payment, ledger_totals }
+import ./helpers {
+  case_changed, charge_back, confirm_missing_outage, drop, expect_no_payment, ledger_totals,
+  overtake,
+}
 
 with test_tabs
 
@@ -103,8 +106,8 @@ test "Undo takes a chargeback back" {
 
 test "a tab that hasn't heard of a chargeback can't pay on top of it" {
   (first, second) = (reopened_by_outage(), open_tab("/claims/R-1001", browser: "other"))
-  second.store(:local, "desk", first.stored(:local, "desk"), is_heard: false)
+  overtake(second, first)
   second.click("Pay $8.50")
-  expect second.is_visible("This case was just changed in another tab, so nothing was done.")
+  expect second.is_visible(case_changed)
   expect second.stored(:local, "desk") == first.stored(:local, "desk")
 }

@@ -1,6 +1,8 @@
 // Steps and questions that the page's tests share.
 import test_tabs { BrowserTab, css, open_blank_tab }
 
+pub const case_changed = "This case was just changed in another tab, so nothing was done."
+
 // A tab that has no page yet, in a browser that holds this text as its desk.
 pub fn blank_tab_with(saved: Text?, browser: Str = "tab") -> BrowserTab {
   tab = open_blank_tab(browser: browser)
@@ -64,4 +66,9 @@ pub fn expect_no_payment(tab: BrowserTab) {
   expect tab.texts(css("form [aria-pressed=true]")) == ["No change"]
   expect tab.is_disabled("Refund") and tab.is_disabled("Credit")
   expect tab.is_visible("The whole price was charged back, so no refund or credit can be given.")
+}
+
+// Gives a tab the desk that another browser's tab has saved, without the news that it has changed.
+pub fn overtake(tab: BrowserTab, other: BrowserTab) {
+  tab.store(:local, "desk", other.stored(:local, "desk"), is_heard: false)
 }

@@ -3,9 +3,7 @@ import test_tabs { BrowserTab, css, open_blank_tab, open_tab }
 import ../rules/case { Purchase }
 import ../rules/desk { Desk }
 import ../rules/fixtures { empty_flight, purchase, span }
-import ./helpers {
-  blank_tab_with, charge_back, confirm_missing_outage, drop, ledger_totals, open_saved,
-}
+import ./helpers { blank_tab_with, charge_back, confirm_missing_outage, drop, ledger_totals, open_saved }
 
 with test_tabs
 
