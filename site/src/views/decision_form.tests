@@ -34,6 +34,16 @@ test "an earlier credit counts against the price" {
   expect tab.texts(css(".shares li")) == ["Refunded $12.00", "Credited $3.00"]
 }
 
+test "a button puts back what's due, unless that's all that's left of the price" {
+  expect open_tab("/claims/R-8801").texts(css(".amount button")) == ["All $29.00"]
+
+  tab = open_tab("/claims/R-8802")
+  tab.type("Amount in dollars", "1")
+  expect tab.texts(css("form .primary")) == ["Pay $1.00"]
+  tab.click("Due $2.84")
+  expect tab.texts(css("form .primary")) == ["Pay $2.84"]
+}
+
 test "credit can be offered for another amount" {
   tab = open_tab("/")
   tab.click("Credit")

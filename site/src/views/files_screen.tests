@@ -1,5 +1,5 @@
 import test_tabs { BrowserTab, css, open_tab }
-import ./helpers { confirm_missing_outage, drop }
+import ./helpers { confirm_missing_outage, drop, empty_the_desk }
 
 with test_tabs
 
@@ -17,8 +17,7 @@ fn cut_short_at(line: Int) -> Text {
 
 fn emptied() -> BrowserTab {
   tab = open_tab("/files")
-  tab.click("Empty the desk")
-  tab.click("Empty it")
+  empty_the_desk(tab)
   tab
 }
 
@@ -159,4 +158,39 @@ test "an empty desk stays empty, says what to do, and can have the sample back" 
   tab.click("Restore")
   tab.click("Queue")
   expect tab.is_visible("Open (9)")
+}
+
+test "an emptied desk is filled a file at a time, and its one claim is paid" {
+  tab = emptied()
+  tab.click("Ledger")
+  expect tab.is_visible("Nothing has been decided yet.") and tab.is_disabled("Download all as CSV")
+
+  tab.click("Files")
+  flights = """
+    flight,number,origin,destination,takeoff,landing
+    F-1,ZQ 1,JFK,LHR,2027-01-04 22:00,2027-01-05 04:00
+    """
+
+  drop(tab, "flights.csv", flights)
+  tab.visit("/flights/F-1")
+  expect tab.is_visible("No purchases are loaded for this flight.")
+
+  tab.click("Files")
+  for (header, row) in [
+    ("flight,from,to,cause", "F-1,2027-01-04 23:30,2027-01-05 00:30,Modem reset"),
+    (
+      "receipt,flight,passenger,seat,plan,price,bought",
+      "R-1,F-1,Ann Lee,2A,hour,8.00,2027-01-04 23:10",
+    ),
+    ("claim,receipt,received,message", "C-1,R-1,2027-01-06 09:00,It was down."),
+  ] {
+    drop(tab, "file.csv", "{header}\n{row}")
+  }
+
+  tab.click("Queue")
+  expect tab.texts(css(".minutes dd")) == ["60 min", "20 min", "0 min", "40 min"]
+  expect tab.texts(css(".suggested")) == ["$5.34"]
+  tab.click("Pay $5.34")
+  expect tab.texts(css("[aria-label=Outcome] .end:not(button)")) == ["The queue is clear"]
+  expect not tab.is_visible("Next case")
 }

@@ -33,6 +33,23 @@ pub fn drop(tab: BrowserTab, name: Str, contents: [u8]) {
   tab.drop_files(css(".drop-zone"), [name])
 }
 
+// Empties the desk, in a tab that shows the Files screen.
+pub fn empty_the_desk(tab: BrowserTab) {
+  tab.click("Empty the desk")
+  tab.click("Empty it")
+}
+
+// Loads a claim that reports when the internet was down, and stays on the Files screen.
+pub fn load_report(tab: BrowserTab, id: Str, receipt: Str, from: Str, to: Str) {
+  tab.visit("/files")
+  claims = """
+    claim,receipt,received,message,down_from,down_to
+    {id},{receipt},2027-01-07 10:00,It was down.,{from},{to}
+    """
+
+  drop(tab, "{id}.csv", claims)
+}
+
 // Confirms the outage that ZQ 104's log lacks, and stays on that flight's screen.
 pub fn confirm_missing_outage(tab: BrowserTab) {
   tab.visit("/flights/ZQ104-0104?from=02:45&to=03:40")

@@ -1,9 +1,11 @@
 import json
-import test_tabs { BrowserTab, css, open_blank_tab, open_tab }
+import test_tabs { BrowserTab, css, open_blank_tab, open_tab, wait }
 import ../rules/case { Purchase }
 import ../rules/desk { Desk }
 import ../rules/fixtures { empty_flight, purchase, span }
-import ./helpers { blank_tab_with, charge_back, confirm_missing_outage, drop, ledger_totals, open_saved }
+import ./helpers {
+  blank_tab_with, charge_back, confirm_missing_outage, drop, ledger_totals, open_saved,
+}
 
 with test_tabs
 
@@ -96,6 +98,19 @@ test "she chooses credit and unticks a buyer, who stays as they were" {
     tab.visit("/claims/{receipt}")
     expect tab.texts(css(".letter"))[0].ends_with("another flight{bonus}. Sorry about your flight.")
   }
+}
+
+test "a search hides rows, and changes no tick" {
+  tab = previewing("ZQ881-0103")
+  tab.type(css("input[type=search]"), "Marcus")
+  wait(1s)
+  expect listed(tab) == ["Marcus Bell R-8803 255 $29.00 To pay"]
+  expect counts(tab) == "$74.34 in all 5 paid, 0 closed, 1 left"
+
+  tab.click("Settle R-8803, Marcus Bell")
+  tab.click("Settle 4 cases")
+  expect tab.texts(css(".settlements b")) == ["S-1, $45.34 in all"]
+  expect tab.texts(css(".settlements small"))[0].ends_with("4 paid, 0 closed, 1 left, 1 unticked")
 }
 
 test "a buyer who may deserve the whole price is left, though they never wrote" {

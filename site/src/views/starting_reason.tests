@@ -1,15 +1,11 @@
 // When a decline starts on the advertised gap. ZQ 512's gap is 19:30–21:00, and it had no outage.
 import test_tabs { BrowserTab, css, open_tab, role }
-import ./helpers { drop }
+import ./helpers { drop, load_report }
 
 with test_tabs
 
-const header = "claim,receipt,received,message,down_from,down_to"
-
-fn load_report(tab: BrowserTab, id: Str, from: Str, to: Str) {
-  tab.visit("/files")
-  row = "{id},R-5103,2027-01-07 10:00,It was down.,2027-01-02 {from},2027-01-02 {to}"
-  drop(tab, "{id}.csv", "{header}\n{row}")
+fn owen_reports(tab: BrowserTab, id: Str, from: Str, to: Str) {
+  load_report(tab, id, "R-5103", "2027-01-02 {from}", "2027-01-02 {to}")
 }
 
 fn starting_reason(tab: BrowserTab, receipt: Str) -> Text {
@@ -20,7 +16,7 @@ fn starting_reason(tab: BrowserTab, receipt: Str) -> Text {
 test "a passenger who reported another time isn't declined for the gap unless the agent picks it" {
   set_time_limit(120s)
   tab = open_tab("/")
-  load_report(tab, "C-301", "18:15", "19:00")
+  owen_reports(tab, "C-301", "18:15", "19:00")
   expect starting_reason(tab, "R-5103") == ""
   expect tab.texts(role(:alert)) == ["Choose a reason."] and tab.is_disabled("Decline and close")
   tab.press_in("Note to the passenger", "enter")
@@ -36,12 +32,12 @@ test "a passenger who reported another time isn't declined for the gap unless th
 test "a decline starts on the gap until a claim reports one minute outside it" {
   set_time_limit(120s)
   tab = open_tab("/files")
-  drop(tab, "untimed.csv", "{header}\nC-302,R-5104,2027-01-07 10:00,It was down.,,")
-  load_report(tab, "C-301", "19:30", "21:00")
+  load_report(tab, "C-302", "R-5104", "", "")
+  owen_reports(tab, "C-301", "19:30", "21:00")
   expect starting_reason(tab, "R-5103") == "advertised_gap"
   expect starting_reason(tab, "R-5104") == "advertised_gap"
 
-  load_report(tab, "C-303", "19:29", "21:00")
+  owen_reports(tab, "C-303", "19:29", "21:00")
   expect starting_reason(tab, "R-5103") == ""
 }
 
@@ -49,7 +45,7 @@ test "a decline starts on the gap until a claim reports one minute outside it" {
 test "an open form leaves the gap when the one that covered the report is undone" {
   set_time_limit(120s)
   tab = open_tab("/")
-  load_report(tab, "C-301", "21:10", "21:30")
+  owen_reports(tab, "C-301", "21:10", "21:30")
   drop(tab, "gaps.csv", "flight,from,to,area\nZQ512-0102,2027-01-02 21:10,2027-01-02 21:30,Ocean")
   tab.click("Queue")
   tab.click(css(".entry strong", text: "Owen Pritchard"))

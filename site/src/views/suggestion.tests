@@ -21,3 +21,13 @@ test "the agent is told when a session had nothing usable, but isn't refunded in
   expect open_tab("/claims/R-3701").is_visible(warning)
   expect not open_tab("/claims/R-3702").is_visible(warning)
 }
+
+test "the working says when the whole price is lost, and when nothing is" {
+  (receipt, suggested, working) = each(
+    ("R-8801", "$29.00", "A flight pass is refunded in full once 240 minutes are lost."),
+    ("R-2602", "$0.00", "The records show no lost minutes in this session."),
+  )
+
+  tab = open_tab("/claims/{receipt}")
+  expect tab.texts(css(".suggested, .working")) == [suggested, working]
+}

@@ -14,7 +14,7 @@ test "a tab that hasn't heard of a payment can't make it again" {
   first.click("Pay $8.50")
   overtake(second, first)
   second.click("Pay $8.50")
-  expect second.is_visible(case_changed)
+  expect second.is_visible(case_changed) and second.is_focused("Next case")
   expect second.texts(css(".shares li"))[0] == "Refunded $8.50"
 }
 
@@ -94,4 +94,19 @@ test "the form follows an outage that's confirmed in another tab" {
   (first, second) = (open_tab("/"), open_tab("/"))
   confirm_missing_outage(second)
   expect first.value("Amount in dollars") == "14.00"
+}
+
+test "a tab that hasn't heard of an outage can't confirm it again" {
+  form = "/flights/ZQ104-0104?from=02:45&to=03:40"
+  (first, second) = (open_tab(form, browser: "other"), open_tab(form))
+  first.click("Confirm outage")
+  overtake(second, first)
+  second.click("Confirm outage")
+  expect second.is_visible("This flight was just changed in another tab.")
+  expect second.count(css(".toast")) == 1
+  expect second.stored(:local, "desk") == first.stored(:local, "desk")
+  expect second.texts(css(".impact"))
+    == ["Every minute of that is already an outage or an advertised gap."]
+  second.click("Queue")
+  expect second.is_visible("Open (15)")
 }

@@ -1,5 +1,6 @@
 // What Undo takes back, and how far it goes.
 import test_tabs { css, open_tab }
+import ./helpers { drop, empty_the_desk }
 
 with test_tabs
 
@@ -27,4 +28,23 @@ test "Undo goes back 20 changes, and no further" {
   expect tab.is_disabled("Undo")
   expect tab.texts(css(".history b"))
     == ["Put in the queue by an agent", "Refunded $8.50", "Claim C-203 received"]
+}
+
+test "Undo takes back starting over, a load and queueing, and names each" {
+  tab = open_tab("/flights/ZQ260-0106")
+  tab.click("Queue 2 buyers who never complained")
+  tab.click("Files")
+  drop(tab, "claims.csv", "claim,receipt,received,message\nC-301,R-5103,2027-01-07 10:00,Down")
+  empty_the_desk(tab)
+
+  for (change, claims) in [
+    ("starting over", 14), ("loading 1 file", 13), ("queueing 2 cases", 13),
+  ] {
+    tab.click("Undo")
+    expect tab.is_visible("Undid {change}.")
+    expect tab.texts(css(".loaded")).last() == "{claims} loaded"
+  }
+
+  tab.click("Queue")
+  expect tab.is_visible("Open (9)") and tab.is_disabled("Undo")
 }

@@ -2,7 +2,7 @@
 import json
 import test_tabs { BrowserTab, css, open_tab, wait }
 import ../files/sample
-import ./helpers { blank_tab_with, confirm_missing_outage, drop, ledger_totals }
+import ./helpers { blank_tab_with, confirm_missing_outage, drop, empty_the_desk, ledger_totals }
 
 with test_tabs
 
@@ -148,7 +148,7 @@ fn make(tab: BrowserTab, change: Change) {
     :confirm => tab.click("Confirm outage")
     :withdraw => for label in ["Withdraw 02:45–03:40", "Withdraw"] { tab.click(label) }
     :load => drop(tab, "claims.csv", new_claim)
-    :empty => for label in ["Empty the desk", "Empty it"] { tab.click(label) }
+    :empty => empty_the_desk(tab)
     :restore => for label in ["Restore the sample", "Restore"] { tab.click(label) }
     :undo => tab.click("Undo")
   }
