@@ -56,14 +56,10 @@ view NextStep(flight: Flight, case: Case, assessment: Assessment) {
 }
 
 view NotQueued(receipt: Text) {
-  fn enqueue() {
-    state.enqueue([receipt]) catch state.NotSaved(_) { return }
-  }
-
   <section class="card stack">
     <h2>"Not in the queue"</h2>
     <p class="muted">"Queue this buyer to refund or credit them without waiting for a claim."</p>
-    <div class="row"><button on.click={enqueue()}>"Put in the queue"</button></div>
+    <div class="row"><button on.click={state.enqueue([receipt])}>"Put in the queue"</button></div>
   </section>
 }
 

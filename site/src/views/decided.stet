@@ -11,10 +11,6 @@ import ./words
 pub view Decided(flight: Flight, case: Case, decision: Decision) {
   live letter = reply.write(flight, case, decision)
 
-  fn reopen() {
-    state.enqueue([case.purchase.receipt]) catch state.NotSaved(_) { return }
-  }
-
   <section class="card stack" aria-label="Outcome">
     <div class="row">
       <h2>{words.outcome(decision.outcome)}</h2>
@@ -29,7 +25,7 @@ pub view Decided(flight: Flight, case: Case, decision: Decision) {
     <p class="letter">{@letter}</p>
     <div class="row">
       <button on.click={copy_reply(@letter)}><Icon name={icons.clipboard}/>"Copy reply"</button>
-      <button class="ghost end" on.click={reopen()}>"Reopen"</button>
+      <button class="ghost end" on.click={state.enqueue([case.purchase.receipt])}>"Reopen"</button>
     </div>
   </section>
 }

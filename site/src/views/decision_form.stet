@@ -1,5 +1,4 @@
 // The form in which an agent pays, offers credit or declines.
-import widgets/toasts
 import ../rules/case { Case, Refusal }
 import ../rules/decision { Amount, Decision, Outcome, Reason }
 import ../rules/flight { Assessment }
@@ -42,11 +41,9 @@ pub view DecisionForm(case: Case, assessment: Assessment, starting_reason: Reaso
   fn submit() {
     chosen = copy (@outcome else return)
     if @problem is not none { return }
-    state.decide(case, assessment, chosen, @note.trim()) catch problem {
-      if problem is state.NotSaved(_) { return }
-      toasts.show("This case was just changed in another tab, so nothing was done.", kind: :error)
-    }
+    state.decide(case, assessment, chosen, @note.trim())
 
+    // That link is there if the case is now decided, whether by this tab or by another.
     Window.focus("next-case")
   }
 

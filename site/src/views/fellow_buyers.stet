@@ -31,8 +31,7 @@ pub view QueueButton(receipts: [Text], ...button) {
   live buyers = receipts.size.with_noun("buyer", "buyers")
 
   fn queue_them() {
-    state.enqueue(receipts) catch state.NotSaved(_) { return }
-    toasts.show("Queued {@buyers}.", kind: :success)
+    if state.enqueue(receipts) { toasts.show("Queued {@buyers}.", kind: :success) }
   }
 
   if not receipts.is_empty() {

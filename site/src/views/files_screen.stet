@@ -41,8 +41,7 @@ view FilesScreen() at "/files" in Shell {
       }
     }
 
-    loaded = state.load(sheets) catch state.NotSaved(_) { List<Report>() }
-    @reports = loaded + unread
+    @reports = state.load(sheets) + unread
   }
 
   action start_over(question: Text, accept: Text, desk: Desk) {
@@ -50,8 +49,7 @@ view FilesScreen() at "/files" in Shell {
 
     detail = "Everything that's loaded goes, along with every decision."
     if await dialog.confirm(question, detail: detail, accept: accept, is_destructive: true) {
-      state.start_over(desk) catch state.NotSaved(_) { return }
-      @reports = []
+      if state.start_over(desk) { @reports = [] }
     }
   }
 

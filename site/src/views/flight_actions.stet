@@ -41,6 +41,6 @@ action withdraw(flight_id: Text, outage: Outage) {
   question = "Withdraw the {times.range(outage.span)} outage?"
   detail = "Cases that are waiting only because of it leave the queue. What's been paid stays paid."
   if await dialog.confirm(question, detail: detail, accept: "Withdraw", is_destructive: true) {
-    state.withdraw_outage(flight_id, outage) catch state.NotSaved(_) { return }
+    state.withdraw_outage(flight_id, outage)
   }
 }

@@ -39,11 +39,7 @@ view Details(flight: Flight, first_sketch: Sketch?) {
 
   fn confirm() {
     span = @pending?.span else return
-    state.confirm_outage(flight.id, span, @sketch?.evidence else "") catch problem {
-      if problem is state.NotSaved(_) { return }
-      return toasts.show("This flight was just changed in another tab.", kind: :error)
-    }
-
+    if not state.confirm_outage(flight.id, span, @sketch?.evidence else "") { return }
     toasts.show("Outage confirmed. The queue is up to date.", kind: :success)
     close_form()
   }

@@ -67,14 +67,7 @@ view Preview(flight: Flight) {
   }
 
   fn confirm() {
-    number = state.settle(@shown, Terms { ..@terms, note: @terms.note.trim() }) catch problem {
-      if problem is state.NotSaved(_) { return }
-      return toasts.show(
-        "This flight was changed in another tab, so nothing was done.",
-        kind: :error,
-      )
-    }
-
+    number = state.settle(@shown, Terms { ..@terms, note: @terms.note.trim() }) else return
     toasts.show("Settled as {settlement.name(number)}.", kind: :success)
     router.replace("/flights/{flight.id}")
     Window.focus("flight-title")

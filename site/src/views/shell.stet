@@ -45,7 +45,7 @@ view UndoButton() {
     class="ghost"
     disabled={not state.can_undo}
     data-tip={tip}
-    on.click={state.undo_last_change() catch state.NotSaved(_) { return }}
+    on.click={state.undo_last_change()}
   >
     <Icon name={icons.undo_2}/>"Undo"
   </button>
