@@ -1,6 +1,6 @@
-// The desk is all that the page saves: every flight, with its cases. It finds things by their ids,
-// and sees that nothing is added twice. Each `add_` returns false for a record that it already has,
-// so unless it fails, the desk then has that record, just where it was asked to put it.
+// The desk is all that the page saves: every flight, with its cases. This file has the rules that
+// every change keeps, finds things by their ids, and passes queueing and outages on to a flight.
+// The parts in desk/ add records, make decisions and save it.
 import json { Json }
 import ./case {
   Case, Complaint, Purchase, gains_only, has_chargeback, is_open, is_told, keeps_record,
@@ -14,6 +14,8 @@ import ./service { Gap, Outage, Service }
 import ./settlement { Settlement, Terms, is_fair, is_record, is_settling }
 import ./span { Minute, Span }
 import ./triage { is_ticked }
+
+part desk/adding, desk/deciding, desk/saving
 
 pub type Desk {
   pub readonly flights: List<Flight> = [],
@@ -38,21 +40,6 @@ pub type Desk {
     }
   }
 
-pub Desk is Json
-
-// A desk as it's saved, which isn't trusted to keep those claims.
-pub data SavedDesk { flights: List<Flight> = [], settlements: List<Settlement> = [] }
-pub SavedDesk is Json { omits_defaults = true }
-
-pub Desk is StandIn {
-  fn stand_in(self) -> SavedDesk { SavedDesk { flights: @flights, settlements: @settlements } }
-
-  fn from_stand_in(take saved: SavedDesk) -> Desk? {
-    if not has_no_repeats(saved.flights) { return none }
-    Desk { flights: take saved.flights, settlements: take saved.settlements }
-  }
-}
-
 pub type Mismatch =
   | unknown_flight(Text)
   | unknown_receipt(Text)
@@ -72,12 +59,6 @@ pub Mismatch is Shown {
     }
   }
 }
-
-// The records contradict the reason that the passenger would be told.
-pub type UntrueReason {}
-
-// The flight is no longer as a settlement's preview showed it.
-pub type StalePreview {}
 
 pub fn Desk.new() -> Desk { Desk {} }
 
@@ -116,214 +97,21 @@ pub fn Desk.locate_alike(self, receipt: Str) -> (Int, Int)? {
   none
 }
 
-// Whether a case is on the desk just as it was shown, with the same minutes and the same amount
-// due.
-pub fn Desk.still_has(self, shown: Case, assessment: Assessment) -> Bool {
-  claim result == any flight in @flights {
-    flight.cases.has(shown) and flight.assess(shown) == assessment
-  }
+// A load compares each row with every purchase, and most receipts differ in their last character.
+fn are_alike(a: Str, b: Str) -> Bool {
+  claim result == a.equals_no_case_ascii(b)
 
-  (i, j) = @locate(shown.purchase.receipt) else return false
-  @flights[i].cases[j] == shown and @flights[i].assess(shown) == assessment
+  if a.size != b.size { return false }
+  if a.size > 0 and a[a.size - 1].lower_ascii() != b[b.size - 1].lower_ascii() { return false }
+  a.equals_no_case_ascii(b)
 }
 
-pub fn Desk.add_flight(edit self, flight: Flight) -> Bool {
-  proved require flight.cases.is_empty()
-  claim if succeeds {
-    any known in @flights { is_same_trip(known, flight) }
-  }
+// Puts these cases in the queue, unless they're there already.
+pub fn Desk.enqueue(edit self, receipts: [Text], now: Minute) {
+  claim changes_only_cases(old self, self, receipts)
+  claim every i, flight in old @flights { is_queueing(flight, @flights[i], receipts, now) }
 
-  if @flight(flight.id) is some(known) {
-    if Flight { ..known, service: Service {}, cases: [] } == flight { return false }
-    fail Mismatch.id_taken(flight.id)
-  }
-
-  @flights.push(flight)
-  true
-}
-
-pub fn Desk.add_gap(edit self, flight_id: Str, gap: Gap) -> Bool {
-  claim changes_only_flight(old self, self, flight_id)
-  claim every i, flight in old @flights { @flights[i].cases == flight.cases }
-  claim if succeeds {
-    any flight in @flights { flight.id == flight_id and flight.service.gaps.has(gap) }
-  }
-
-  i = @find_flight(flight_id) else fail Mismatch.unknown_flight(flight_id)
-  edit flight = @flights[i]
-  if flight.airborne.overlap(gap.span) is none { fail Mismatch.not_in_flight(flight_id) }
-  if flight.service.gaps.has(gap) { return false }
-  flight.service.gaps.push(gap)
-  true
-}
-
-pub fn Desk.add_outage(edit self, flight_id: Str, down: Span, cause: Str, now: Minute) -> Bool {
-  spec line = Outage { span: down, source: :logged, cause }
-  claim changes_only_flight(old self, self, flight_id)
-  claim if fails or not result { identical(self, old self) }
-  claim if succeeds {
-    any flight in @flights { flight.id == flight_id and flight.service.outages.has(line) }
-  }
-
-  claim every i, flight in old @flights {
-    if flight.id == flight_id {
-      is_new = overlaps(down, flight.airborne) and not flight.service.outages.has(line)
-      (succeeds and result) == is_new and (not is_new or is_logging(flight, @flights[i], line, now))
-    }
-  }
-
-  i = @find_flight(flight_id) else fail Mismatch.unknown_flight(flight_id)
-  edit flight = @flights[i]
-  if flight.airborne.overlap(down) is none { fail Mismatch.not_in_flight(flight_id) }
-  if flight.service.outages.has(Outage { span: down, source: :logged, cause }) { return false }
-  flight.log_outage(down, cause, now)
-  true
-}
-
-pub fn Desk.add_purchase(edit self, flight_id: Str, purchase: Purchase, now: Minute) -> Bool {
-  claim changes_only_flight(old self, self, flight_id)
-  claim if succeeds {
-    any flight in @flights {
-      flight.id == flight_id and any case in flight.cases { case.purchase == purchase }
-    }
-  }
-
-  claim if has_receipt_in_any_capitals(old @flights, purchase.receipt) {
-    identical(self, old self) and (fails or not result)
-  } else {
-    every i, flight in old @flights {
-      if flight.id == flight_id {
-        succeeds and result and is_sale(flight, @flights[i], purchase, now)
-      }
-    }
-  }
-
-  if @locate_alike(purchase.receipt) is some((k, l)) {
-    // A saved desk may have the receipt both in these capitals and in others.
-    loaded = @flights[k].cases[l].purchase.receipt
-    exact = if loaded == purchase.receipt { some((k, l)) } else { @locate(purchase.receipt) }
-    (i, j) = exact else fail Mismatch.other_capitals(purchase.receipt, loaded)
-    if @flights[i].id == flight_id and @flights[i].cases[j].purchase == purchase { return false }
-    fail Mismatch.id_taken(purchase.receipt)
-  }
-
-  i = @find_flight(flight_id) else fail Mismatch.unknown_flight(flight_id)
-  @flights[i].add_purchase(purchase, now)
-  true
-}
-
-pub fn Desk.add_complaint(edit self, receipt: Str, complaint: Complaint) -> Bool {
-  claim changes_only_cases(old self, self, [receipt])
-  claim if fails or not result { identical(self, old self) }
-  claim if succeeds {
-    any flight in @flights {
-      any case in flight.cases {
-        case.purchase.receipt == receipt and case.history.has(:wrote(complaint))
-      }
-    }
-  }
-
-  // A new claim opens its case, and one that's loaded again doesn't.
-  claim every i, flight in old @flights {
-    every j, case in flight.cases {
-      if case.purchase.receipt == receipt {
-        after = @flights[i].cases[j]
-        is_new = (complaint.reported is not some(down) or overlaps(down, flight.airborne))
-          and every event in case.history { event is not :wrote(known) or known.id != complaint.id }
-        (succeeds and result) == is_new
-          and (not is_new or (is_open(after) and gains_only(case, after, :wrote(complaint))))
-      }
-    }
-  }
-
-  (i, j) = @locate(receipt) else fail Mismatch.unknown_receipt(receipt)
-  edit flight = @flights[i]
-  if complaint.reported is some(down) and flight.airborne.overlap(down) is none {
-    fail Mismatch.not_in_flight(flight.id)
-  }
-
-  earlier = flight.cases[j].complaints()
-  if earlier.has(complaint) { return false }
-  if earlier.any(it => it.id == complaint.id) { fail Mismatch.id_taken(complaint.id) }
-  flight.cases[j].open(:wrote(complaint))
-  true
-}
-
-// A credit's amount is given as the agent entered it, and its bonus is added here.
-pub fn Desk.decide(edit self, receipt: Str, outcome: Outcome, note: Str, now: Minute) {
-  // A decision touches only its own receipt, and one that's refused touches nothing.
-  claim changes_only_cases(old self, self, [receipt])
-  claim if fails { identical(self, old self) } else { has_receipt(old @flights, receipt) }
-
-  // That case takes it as it was given, with any bonus, and with the minutes that it has lost on
-  // its own flight.
-  claim every i, flight in old @flights {
-    every j, case in flight.cases {
-      made = Decision {
-        at: now,
-        outcome,
-        note,
-        lost: flight.service.tally(case.purchase.session).lost,
-      }
-
-      if case.purchase.receipt == receipt {
-        is_true = every reason: Reason {
-          if is_told(case, outcome, reason) { is_borne_out(reason, flight.assess(case), case) }
-        }
-
-        succeeds == (is_true and case.refusal(made) is none)
-          and (fails or gains_only(case, @flights[i].cases[j], :decided(case.with_bonus(made))))
-      }
-    }
-  }
-
-  // Nobody who's due money is sent away with neither a payment nor a reason.
-  claim every flight in old @flights {
-    every case in flight.cases {
-      if succeeds and case.purchase.receipt == receipt and flight.assess(case).due > 0 {
-        gives_or_explains(outcome, note)
-      }
-    }
-  }
-
-  (i, j) = @locate(receipt) else fail Mismatch.unknown_receipt(receipt)
-  edit flight = @flights[i]
-  assessment = flight.assess(flight.cases[j])
-  edit case = flight.cases[j]
-  if case.reason_told(outcome) is some(reason) and not reason.fits(assessment, case) {
-    fail UntrueReason {}
-  }
-
-  case.decide(case.with_bonus(Decision { at: now, outcome, note, lost: assessment.minutes.lost }))
-}
-
-// Decides the ticked cases in the preview of the flight that was `shown`, and returns the
-// settlement's number.
-pub fn Desk.settle(edit self, shown: Flight, terms: Terms, now: Minute) -> Int {
-  // It's refused just if the flight has changed or no row is ticked, and then touches nothing.
-  claim succeeds
-    == ((old @flights).has(shown)
-      and any case in shown.cases { is_ticked(shown, case, terms.unticked) })
-  claim if fails { identical(self, old self) }
-  claim changes_only_flight(old self, self, shown.id)
-
-  claim if succeeds { result == @settlements.size == old @settlements.size + 1 }
-  claim every i, flight in old @flights {
-    if succeeds and flight.id == shown.id {
-      is_settling(shown, @flights[i], terms, result, now)
-        and is_record(@settlements[result - 1], shown, @flights[i], terms, now)
-        and every j, case in shown.cases { is_fair(shown, case, @flights[i].cases[j]) }
-    }
-  }
-
-  i = @find_flight(shown.id) else fail StalePreview {}
-  if @flights[i] != shown { fail StalePreview {} }
-
-  number = @settlements.size + 1
-  (settled, record) = settlement.carry_out(@flights[i], terms, number, now)
-  @flights[i] = settled
-  @settlements.push(record)
-  number
+  for edit flight in @flights { flight.enqueue(receipts, now) }
 }
 
 pub fn Desk.confirm_outage(edit self, flight_id: Str, down: Span, cause: Str, now: Minute) {
@@ -341,14 +129,6 @@ pub fn Desk.confirm_outage(edit self, flight_id: Str, down: Span, cause: Str, no
   @flights[i].confirm_outage(down, cause, now)
 }
 
-// Puts these cases in the queue, unless they're there already.
-pub fn Desk.enqueue(edit self, receipts: [Text], now: Minute) {
-  claim changes_only_cases(old self, self, receipts)
-  claim every i, flight in old @flights { is_queueing(flight, @flights[i], receipts, now) }
-
-  for edit flight in @flights { flight.enqueue(receipts, now) }
-}
-
 pub fn Desk.withdraw_outage(edit self, flight_id: Str, outage: Outage) {
   claim changes_only_flight(old self, self, flight_id)
   claim every i, flight in old @flights {
@@ -358,49 +138,8 @@ pub fn Desk.withdraw_outage(edit self, flight_id: Str, outage: Outage) {
   if @find_flight(flight_id) is some(i) { @flights[i].withdraw_outage(outage) }
 }
 
-// A load compares each row with every purchase, and most receipts differ in their last character.
-fn are_alike(a: Str, b: Str) -> Bool {
-  claim result == a.equals_no_case_ascii(b)
+// The rest are the terms that the claims use.
 
-  if a.size != b.size { return false }
-  if a.size > 0 and a[a.size - 1].lower_ascii() != b[b.size - 1].lower_ascii() { return false }
-  a.equals_no_case_ascii(b)
-}
-
-// This runs each time that a saved desk is read, so it can't afford to compare every pair.
-fn has_no_repeats(flights: [Flight]) -> Bool {
-  claim result == (has_one_case_per_receipt(flights) and has_one_flight_per_id(flights))
-
-  var ids = Set<Text>(), receipts = Set<Text>()
-  for i, flight in flights {
-    invariant has_one_case_per_receipt(flights[..i]) and has_one_flight_per_id(flights[..i])
-    invariant every id: Text {
-      ids.has(id) == any k in 0..i { flights[k].id == id }
-    }
-
-    invariant every receipt: Text { receipts.has(receipt) == has_receipt(flights[..i], receipt) }
-
-    if not ids.add(flight.id) { return false }
-    for j, case in flight.cases {
-      invariant flight.cases[..j].all_distinct(it => it.purchase.receipt)
-      invariant every l in 0..j {
-        not has_receipt(flights[..i], flight.cases[l].purchase.receipt)
-      }
-
-      invariant every receipt: Text {
-        receipts.has(receipt)
-          == (has_receipt(flights[..i], receipt)
-            or any l in 0..j { flight.cases[l].purchase.receipt == receipt })
-      }
-
-      if not receipts.add(case.purchase.receipt) { return false }
-    }
-  }
-
-  true
-}
-
-// The rest are the terms that the claims above use.
 spec fn has_one_case_per_receipt(flights: [Flight]) -> Bool {
   every i, flight in flights {
     every j, case in flight.cases {
@@ -479,8 +218,6 @@ spec fn changes_only_flight(before: Desk, after: Desk, id: Str) -> Bool {
   after.flights.size == before.flights.size
     and every i, flight in before.flights { flight.id == id or after.flights[i] == flight }
 }
-
-spec fn overlaps(a: Span, b: Span) -> Bool { a.from < b.to and b.from < a.to }
 
 spec fn has_receipt(flights: [Flight], receipt: Str) -> Bool {
   any flight in flights {

@@ -1,0 +1,130 @@
+// How loaded records go onto the desk, so that nothing is added twice. Each `add_` returns false
+// for a record that the desk already has. So unless it fails, the desk then has that record, just
+// where it was asked to put it.
+part of desk
+
+pub fn Desk.add_flight(edit self, flight: Flight) -> Bool {
+  proved require flight.cases.is_empty()
+  claim if succeeds {
+    any known in @flights { is_same_trip(known, flight) }
+  }
+
+  if @flight(flight.id) is some(known) {
+    if Flight { ..known, service: Service {}, cases: [] } == flight { return false }
+    fail Mismatch.id_taken(flight.id)
+  }
+
+  @flights.push(flight)
+  true
+}
+
+pub fn Desk.add_gap(edit self, flight_id: Str, gap: Gap) -> Bool {
+  claim changes_only_flight(old self, self, flight_id)
+  claim every i, flight in old @flights { @flights[i].cases == flight.cases }
+  claim if succeeds {
+    any flight in @flights { flight.id == flight_id and flight.service.gaps.has(gap) }
+  }
+
+  i = @find_flight(flight_id) else fail Mismatch.unknown_flight(flight_id)
+  edit flight = @flights[i]
+  if flight.airborne.overlap(gap.span) is none { fail Mismatch.not_in_flight(flight_id) }
+  if flight.service.gaps.has(gap) { return false }
+  flight.service.gaps.push(gap)
+  true
+}
+
+pub fn Desk.add_outage(edit self, flight_id: Str, down: Span, cause: Str, now: Minute) -> Bool {
+  spec line = Outage { span: down, source: :logged, cause }
+  claim changes_only_flight(old self, self, flight_id)
+  claim if fails or not result { identical(self, old self) }
+  claim if succeeds {
+    any flight in @flights { flight.id == flight_id and flight.service.outages.has(line) }
+  }
+
+  claim every i, flight in old @flights {
+    if flight.id == flight_id {
+      is_new = overlaps(down, flight.airborne) and not flight.service.outages.has(line)
+      (succeeds and result) == is_new and (not is_new or is_logging(flight, @flights[i], line, now))
+    }
+  }
+
+  i = @find_flight(flight_id) else fail Mismatch.unknown_flight(flight_id)
+  edit flight = @flights[i]
+  if flight.airborne.overlap(down) is none { fail Mismatch.not_in_flight(flight_id) }
+  if flight.service.outages.has(Outage { span: down, source: :logged, cause }) { return false }
+  flight.log_outage(down, cause, now)
+  true
+}
+
+pub fn Desk.add_purchase(edit self, flight_id: Str, purchase: Purchase, now: Minute) -> Bool {
+  claim changes_only_flight(old self, self, flight_id)
+  claim if succeeds {
+    any flight in @flights {
+      flight.id == flight_id and any case in flight.cases { case.purchase == purchase }
+    }
+  }
+
+  claim if has_receipt_in_any_capitals(old @flights, purchase.receipt) {
+    identical(self, old self) and (fails or not result)
+  } else {
+    every i, flight in old @flights {
+      if flight.id == flight_id {
+        succeeds and result and is_sale(flight, @flights[i], purchase, now)
+      }
+    }
+  }
+
+  if @locate_alike(purchase.receipt) is some((k, l)) {
+    // A saved desk may have the receipt both in these capitals and in others.
+    loaded = @flights[k].cases[l].purchase.receipt
+    exact = if loaded == purchase.receipt { some((k, l)) } else { @locate(purchase.receipt) }
+    (i, j) = exact else fail Mismatch.other_capitals(purchase.receipt, loaded)
+    if @flights[i].id == flight_id and @flights[i].cases[j].purchase == purchase { return false }
+    fail Mismatch.id_taken(purchase.receipt)
+  }
+
+  i = @find_flight(flight_id) else fail Mismatch.unknown_flight(flight_id)
+  @flights[i].add_purchase(purchase, now)
+  true
+}
+
+pub fn Desk.add_complaint(edit self, receipt: Str, complaint: Complaint) -> Bool {
+  claim changes_only_cases(old self, self, [receipt])
+  claim if fails or not result { identical(self, old self) }
+  claim if succeeds {
+    any flight in @flights {
+      any case in flight.cases {
+        case.purchase.receipt == receipt and case.history.has(:wrote(complaint))
+      }
+    }
+  }
+
+  // A new claim opens its case, and one that's loaded again doesn't.
+  claim every i, flight in old @flights {
+    every j, case in flight.cases {
+      if case.purchase.receipt == receipt {
+        after = @flights[i].cases[j]
+        is_new = (complaint.reported is not some(down) or overlaps(down, flight.airborne))
+          and every event in case.history { event is not :wrote(known) or known.id != complaint.id }
+        (succeeds and result) == is_new
+          and (not is_new or (is_open(after) and gains_only(case, after, :wrote(complaint))))
+      }
+    }
+  }
+
+  (i, j) = @locate(receipt) else fail Mismatch.unknown_receipt(receipt)
+  edit flight = @flights[i]
+  if complaint.reported is some(down) and flight.airborne.overlap(down) is none {
+    fail Mismatch.not_in_flight(flight.id)
+  }
+
+  earlier = flight.cases[j].complaints()
+  if earlier.has(complaint) { return false }
+  if earlier.any(it => it.id == complaint.id) { fail Mismatch.id_taken(complaint.id) }
+  flight.cases[j].open(:wrote(complaint))
+  true
+}
+
+// The rest are the terms that the claims use.
+
+spec fn overlaps(a: Span, b: Span) -> Bool { a.from < b.to and b.from < a.to }
