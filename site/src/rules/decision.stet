@@ -58,20 +58,6 @@ pub fn Decision.grounds(self) -> Text {
   }
 }
 
-// The ignorable characters, such as a zero-width space, can't be seen either.
-pub spec fn is_blank(note: Str) -> Bool {
-  every c in note.chars { c.is_space() or unicode.is_default_ignorable(c) }
-}
-
-// The passenger gets some money, or else is told why not.
-pub spec fn gives_or_explains(outcome: Outcome, note: Str) -> Bool {
-  match outcome {
-    :refund(amount) | :credit(amount) => amount > 0
-    :decline(reason) => reason != :other or not is_blank(note)
-    :unchanged => not is_blank(note)
-  }
-}
-
 pub fn Decision.lacks_reason(self) -> Bool {
   claim result == (@outcome == :decline(:other) and is_blank(@note))
 
@@ -80,18 +66,6 @@ pub fn Decision.lacks_reason(self) -> Bool {
 
 pub fn Decision.has_blank_note(self) -> Bool {
   @note.chars.all(c => c.is_space() or unicode.is_default_ignorable(c))
-}
-
-// Nobody who lost time is told that they didn't, and nobody who's owed is told that they've been
-// repaid.
-pub spec fn is_borne_out(reason: Reason, assessment: Assessment, case: Case) -> Bool {
-  if assessment.minutes.lost > 0 and reason is :advertised_gap | :no_outage | :slow { return false }
-  match reason {
-    :already_repaid => assessment.suggested > 0 and is_paid_up(case, assessment.suggested)
-    :advertised_gap => assessment.minutes.advertised > 0
-    :no_outage | :slow => assessment.minutes.usable > 0
-    :charged_back | :other => true
-  }
 }
 
 // Whether the records allow this reason, so that a passenger isn't told something untrue.
@@ -104,15 +78,6 @@ pub fn Reason.fits(self, assessment: Assessment, case: Case) -> Bool {
     :advertised_gap => minutes.lost == 0 and minutes.advertised > 0
     :no_outage | :slow => minutes.lost == 0 and minutes.usable > 0
     :charged_back | :other => true
-  }
-}
-
-// Whether any of the passenger's claims reports a minute that's in none of the flight's gaps.
-spec fn reported_outside_gaps(flight: Flight, case: Case) -> Bool {
-  any event in case.history {
-    event is :wrote(complaint)
-      and complaint.reported is some(down)
-      and any minute in down.from..down.to { not is_advertised(flight.service, minute) }
   }
 }
 
@@ -142,4 +107,41 @@ pub fn Reason.from_records(flight: Flight, case: Case) -> Reason? {
   }
 
   reason
+}
+
+// The rest are the terms that the claims use.
+
+// The ignorable characters, such as a zero-width space, can't be seen either.
+pub spec fn is_blank(note: Str) -> Bool {
+  every c in note.chars { c.is_space() or unicode.is_default_ignorable(c) }
+}
+
+// The passenger gets some money, or else is told why not.
+pub spec fn gives_or_explains(outcome: Outcome, note: Str) -> Bool {
+  match outcome {
+    :refund(amount) | :credit(amount) => amount > 0
+    :decline(reason) => reason != :other or not is_blank(note)
+    :unchanged => not is_blank(note)
+  }
+}
+
+// Nobody who lost time is told that they didn't, and nobody who's owed is told that they've been
+// repaid.
+pub spec fn is_borne_out(reason: Reason, assessment: Assessment, case: Case) -> Bool {
+  if assessment.minutes.lost > 0 and reason is :advertised_gap | :no_outage | :slow { return false }
+  match reason {
+    :already_repaid => assessment.suggested > 0 and is_paid_up(case, assessment.suggested)
+    :advertised_gap => assessment.minutes.advertised > 0
+    :no_outage | :slow => assessment.minutes.usable > 0
+    :charged_back | :other => true
+  }
+}
+
+// Whether any of the passenger's claims reports a minute that's in none of the flight's gaps.
+spec fn reported_outside_gaps(flight: Flight, case: Case) -> Bool {
+  any event in case.history {
+    event is :wrote(complaint)
+      and complaint.reported is some(down)
+      and any minute in down.from..down.to { not is_advertised(flight.service, minute) }
+  }
 }

@@ -27,9 +27,6 @@ pub data Line {
 pub Line is fields.Fields
 Line is csv.Csv
 
-spec fn refunds(cases: [Case]) -> Usd { cases.sum(case => case.history.sum(refund_in)) }
-spec fn credits(cases: [Case]) -> Usd { cases.sum(case => case.history.sum(credit_in)) }
-
 // The latest comes first.
 pub fn lines(desk: Desk) -> List<Line> {
   // There are as many lines as decisions, and they add up to all that was refunded and credited.
@@ -83,3 +80,9 @@ pub fn to_csv(rows: [Line]) -> Text {
   // The second column is left unmarked, so that a spreadsheet reads it as a time.
   spreadsheet.write(rows, [:words, :general])
 }
+
+// The rest are the terms that the claims use.
+
+spec fn refunds(cases: [Case]) -> Usd { cases.sum(case => case.history.sum(refund_in)) }
+
+spec fn credits(cases: [Case]) -> Usd { cases.sum(case => case.history.sum(credit_in)) }

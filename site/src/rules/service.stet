@@ -21,22 +21,6 @@ pub data Stretch { span: Span, state: State }
 
 pub data Tally { usable: Size, lost: Size, advertised: Size }
 
-// No service was promised in an advertised gap, so an outage there loses nothing.
-pub spec fn is_lost(service: Service, minute: Int) -> Bool {
-  is_down = any outage in service.outages { outage.span.from <= minute < outage.span.to }
-  is_down and not is_advertised(service, minute)
-}
-
-pub spec fn is_advertised(service: Service, minute: Int) -> Bool {
-  any gap in service.gaps { gap.span.from <= minute < gap.span.to }
-}
-
-pub spec fn is_usable(service: Service, minute: Int) -> Bool {
-  not is_lost(service, minute) and not is_advertised(service, minute)
-}
-
-pub spec fn minutes_of(span: Span) -> [Int] { range_list(span.from, span.to) }
-
 // Sorts a session's minutes into the usable, the lost and those in an advertised gap.
 pub fn Service.tally(self, session: Span) -> Tally {
   // Each purchased minute counts once, however many outages cover it, and no other minute counts.
@@ -105,3 +89,21 @@ fn Service.first_stretch(self, span: Span) -> Stretch {
 
   Stretch { span: Span { from: span.from, to }, state }
 }
+
+// The rest are the terms that the claims use.
+
+// No service was promised in an advertised gap, so an outage there loses nothing.
+pub spec fn is_lost(service: Service, minute: Int) -> Bool {
+  is_down = any outage in service.outages { outage.span.from <= minute < outage.span.to }
+  is_down and not is_advertised(service, minute)
+}
+
+pub spec fn is_advertised(service: Service, minute: Int) -> Bool {
+  any gap in service.gaps { gap.span.from <= minute < gap.span.to }
+}
+
+pub spec fn is_usable(service: Service, minute: Int) -> Bool {
+  not is_lost(service, minute) and not is_advertised(service, minute)
+}
+
+pub spec fn minutes_of(span: Span) -> [Int] { range_list(span.from, span.to) }

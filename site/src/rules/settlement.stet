@@ -129,6 +129,8 @@ fn letter_for(flight: Flight, case: Case, decision: Decision) -> Letter {
   }
 }
 
+// The rest are the terms that the claims use.
+
 // Each ticked case gains one decision, which gives just what's due and a credit's bonus on that.
 // Nothing else changes.
 pub spec fn is_settling(

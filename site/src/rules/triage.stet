@@ -142,6 +142,7 @@ proof fn rows_add_up(flight: Flight, cases: [Case], unticked: Set<Text>, method:
 }
 
 // The rest are the terms that the claims use.
+
 spec fn is_listed(flight: Flight, case: Case) -> Bool {
   is_open(case) or (is_quiet(case) and flight.assess(case).due > 0)
 }
