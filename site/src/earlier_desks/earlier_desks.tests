@@ -123,3 +123,16 @@ test "a desk with r-1002 and R-1002 keeps both, and each is already loaded" with
   expect tab.texts(css(".reports b")) == ["again.csv: 0 added, 1 already loaded"]
   expect tab.texts(css(".reports p")) == []
 }
+
+test "on that desk, a refused row names its very receipt, or else the first that's like it" {
+  (receipt, why) = each(
+    ("rx-1", "rx-1 is already loaded, with different details"),
+    ("RX-1", "RX-1 is already loaded, with different details"),
+    ("Rx-1", "Rx-1 differs only in capitals from RX-1, which is already loaded"),
+  )
+
+  var desk =
+    json.decode<Desk>(saved_with_both().replace("R-1002", "RX-1").replace("r-1002", "rx-1"))
+  text = tomas_again.replace("r-1002", receipt).replace("31A", "31B")
+  expect loading.load(edit desk, [Sheet { name: "", text }], 0)[0].problems == ["Line 2: {why}."]
+}

@@ -1,7 +1,7 @@
 // The five kinds of CSV file, and how a row of each goes onto the desk.
 import csv
 import ../rules/case { Complaint, Purchase }
-import ../rules/desk { Desk, Mismatch }
+import ../rules/desk { Desk, Mismatch, has_receipt_in_any_capitals }
 import ../rules/flight { Flight }
 import ../rules/policy { Plan, Price }
 import ../rules/service { Gap }
@@ -136,9 +136,8 @@ fn add_purchase(edit desk: Desk, row: PurchaseRow, now: Minute) -> Bool {
   // A new receipt is added if it's dated from six hours before takeoff until landing.
   claim every flight in old desk.flights {
     is_in_time = flight.airborne.from - 6 * 60 <= row.bought.minute < flight.airborne.to
-    if flight.id == row.flight and is_in_time and old desk.locate_alike(row.receipt) is none {
-      succeeds and result
-    }
+    is_new = not has_receipt_in_any_capitals(old desk.flights, row.receipt)
+    if flight.id == row.flight and is_in_time and is_new { succeeds and result }
   }
 
   PurchaseRow { receipt, passenger, seat, plan, price, .. } = row

@@ -80,32 +80,6 @@ pub fn Desk.locate(self, receipt: Str) -> (Int, Int)? {
   none
 }
 
-// Like `locate`, but finds a receipt in any capitals.
-pub fn Desk.locate_alike(self, receipt: Str) -> (Int, Int)? {
-  claim match result {
-    some((i, j)) => @flights.get(i)?.cases.get(j) is some(case)
-      and case.purchase.receipt.equals_no_case_ascii(receipt)
-    none => not has_receipt_in_any_capitals(@flights, receipt)
-  }
-
-  for i, flight in @flights {
-    for j, case in flight.cases {
-      if are_alike(case.purchase.receipt, receipt) { return (i, j) }
-    }
-  }
-
-  none
-}
-
-// A load compares each row with every purchase, and most receipts differ in their last character.
-fn are_alike(a: Str, b: Str) -> Bool {
-  claim result == a.equals_no_case_ascii(b)
-
-  if a.size != b.size { return false }
-  if a.size > 0 and a[a.size - 1].lower_ascii() != b[b.size - 1].lower_ascii() { return false }
-  a.equals_no_case_ascii(b)
-}
-
 // Puts these cases in the queue, unless they're there already.
 pub fn Desk.enqueue(edit self, receipts: [Text], now: Minute) {
   claim changes_only_cases(old self, self, receipts)
@@ -225,7 +199,7 @@ spec fn has_receipt(flights: [Flight], receipt: Str) -> Bool {
   }
 }
 
-spec fn has_receipt_in_any_capitals(flights: [Flight], receipt: Str) -> Bool {
+pub spec fn has_receipt_in_any_capitals(flights: [Flight], receipt: Str) -> Bool {
   any flight in flights {
     any case in flight.cases { case.purchase.receipt.equals_no_case_ascii(receipt) }
   }

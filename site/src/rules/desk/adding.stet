@@ -58,11 +58,7 @@ pub fn Desk.add_outage(edit self, flight_id: Str, down: Span, cause: Str, now: M
 
 pub fn Desk.add_purchase(edit self, flight_id: Str, purchase: Purchase, now: Minute) -> Bool {
   claim changes_only_flight(old self, self, flight_id)
-  claim if succeeds {
-    any flight in @flights {
-      flight.id == flight_id and any case in flight.cases { case.purchase == purchase }
-    }
-  }
+  claim if succeeds { has_purchase(@flights, flight_id, purchase) }
 
   claim if has_receipt_in_any_capitals(old @flights, purchase.receipt) {
     identical(self, old self) and (fails or not result)
@@ -74,18 +70,49 @@ pub fn Desk.add_purchase(edit self, flight_id: Str, purchase: Purchase, now: Min
     }
   }
 
-  if @locate_alike(purchase.receipt) is some((k, l)) {
-    // A saved desk may have the receipt both in these capitals and in others.
-    loaded = @flights[k].cases[l].purchase.receipt
-    exact = if loaded == purchase.receipt { some((k, l)) } else { @locate(purchase.receipt) }
-    (i, j) = exact else fail Mismatch.other_capitals(purchase.receipt, loaded)
-    if @flights[i].id == flight_id and @flights[i].cases[j].purchase == purchase { return false }
-    fail Mismatch.id_taken(purchase.receipt)
+  if @sale_like(purchase.receipt) is some(known) {
+    if known.flight_id == flight_id and known.purchase == purchase { return false }
+    if known.purchase.receipt == purchase.receipt { fail Mismatch.id_taken(purchase.receipt) }
+    fail Mismatch.other_capitals(purchase.receipt, known.purchase.receipt)
   }
 
   i = @find_flight(flight_id) else fail Mismatch.unknown_flight(flight_id)
   @flights[i].add_purchase(purchase, now)
   true
+}
+
+data Sale { flight_id: Str, purchase: read Purchase }
+
+// Returns the sale that has this very receipt, or else the first that has it in other capitals. A
+// desk from an earlier version may have both.
+fn Desk.sale_like(self, receipt: Str) -> Sale? {
+  claim (result is not none) == has_receipt_in_any_capitals(@flights, receipt)
+  claim if result is some(sale) {
+    has_purchase(@flights, sale.flight_id, sale.purchase)
+      and sale.purchase.receipt.equals_no_case_ascii(receipt)
+  }
+
+  var closest: Sale? = none
+  for flight in @flights {
+    for case in flight.cases {
+      known = case.purchase.receipt
+      is_closer = if closest is none { are_alike(known, receipt) } else { known == receipt }
+      if not is_closer { continue }
+      closest = Sale { flight_id: flight.id, purchase: case.purchase }
+      if known == receipt { return closest }
+    }
+  }
+
+  closest
+}
+
+// A load compares each row with every purchase, and most receipts differ in their last character.
+fn are_alike(a: Str, b: Str) -> Bool {
+  claim result == a.equals_no_case_ascii(b)
+
+  if a.size != b.size { return false }
+  if a.size > 0 and a[a.size - 1].lower_ascii() != b[b.size - 1].lower_ascii() { return false }
+  a.equals_no_case_ascii(b)
 }
 
 pub fn Desk.add_complaint(edit self, receipt: Str, complaint: Complaint) -> Bool {
@@ -128,3 +155,9 @@ pub fn Desk.add_complaint(edit self, receipt: Str, complaint: Complaint) -> Bool
 // The rest are the terms that the claims use.
 
 spec fn overlaps(a: Span, b: Span) -> Bool { a.from < b.to and b.from < a.to }
+
+spec fn has_purchase(flights: [Flight], flight_id: Str, purchase: Purchase) -> Bool {
+  any flight in flights {
+    flight.id == flight_id and any case in flight.cases { case.purchase == purchase }
+  }
+}
