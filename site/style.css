@@ -2,7 +2,7 @@
 
 @palette { color: #1f5fbf; gray: cool }
 
-:root { --font-letter: Georgia, "Times New Roman", serif; }
+:root { --font-writing: Georgia, "Times New Roman", serif; }
 
 /* Violet always means something that was found here, and wasn't in the files. */
 :root {

@@ -135,13 +135,13 @@ fn prose(pieces: [Piece]) -> Text { "<{pieces.map(it => it.text).join("")}>" }
 fn quoted(text: Str) -> Text { "\"{text.replace("\"", "\"\"")}\"" }
 
 test "a quoted cell may hold anything, whatever separates the cells" (
-  letter: [Piece],
+  message: [Piece],
   heading: [Piece],
   remark: [Piece],
   position: u8,
 ) {
   var columns = columns_of(:claims)
-  columns[columns.size - 1].cell = quoted(prose(letter))
+  columns[columns.size - 1].cell = quoted(prose(message))
   extra = Column { heading: quoted(prose(heading)), cell: quoted(prose(remark)) }
   columns.insert(Int(position) % (columns.size + 1), extra)
 
@@ -149,7 +149,7 @@ test "a quoted cell may hold anything, whatever separates the cells" (
   separator = separators[each(0..separators.size)]
   text = written(columns, separator: separator)
   (desk, report) = load_as(:claims, "{text}\n{separator.repeat(columns.size - 1)}x")
-  expect desk.flights[0].cases[0].complaints().map(it => it.message) == [prose(letter)]
+  expect desk.flights[0].cases[0].complaints().map(it => it.message) == [prose(message)]
   expect report.added == 1 and report.stopped_by is none and report.ignored == [prose(heading)]
   last_line = text.split('\n').list().size + 1
   expect report.problems == ["Line {last_line}: claim must be letters, digits and dashes."]

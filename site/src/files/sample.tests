@@ -6,7 +6,7 @@ test "every row of the sample loads" {
   expect reports.map(it => it.added) == [5, 4, 8, 32, 13]
 }
 
-test "three claims begin decided, and one that was credited has been reopened by a second letter" {
+test "three claims begin decided, and one that was credited has been reopened by a second claim" {
   cases = week().flights.flat_map(it => it.cases)
   expect cases.count(it => it.status() == :decided) == 3
   expect cases.count(it => it.status() == :open) == 9

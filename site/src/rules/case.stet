@@ -19,7 +19,8 @@ pub data Purchase {
   session: Span,
 }
 
-// A passenger's claim. `reported` is when they say that the internet was down.
+// A passenger's claim, which has another name in the code since `claim` is Stet's own word.
+// `reported` is when they say that the internet was down.
 pub data Complaint { id: Text, received: Minute, message: Text, reported: Span? = none }
 
 pub type Event =
@@ -68,7 +69,7 @@ pub fn Case.has_complained(self) -> Bool {
 }
 
 // Returns the history in order of time, whatever order its files were in. Nothing moves past a
-// decision, so a letter that was loaded after one still shows as unanswered.
+// decision, so a claim that was loaded after one still shows as unanswered.
 pub fn Case.chronicle(self) -> List<Event> {
   var events = @history, start = 0
   for at, event in @history {
@@ -147,7 +148,8 @@ pub spec fn is_pending(case: Case, from: Int) -> Bool {
   every i, event in case.history { i < from or event is not :decided(_) }
 }
 
-// What people have done: the letters, the decisions, and each time that an agent queued the case.
+// What people have done: each claim that's sent in, each decision, and each time that an agent
+// queued the case.
 pub spec fn acts(case: Case) -> [Event] { case.history.filter(is_act) }
 
 spec fn is_act(event: Event) -> Bool { event is not :outage_found(_, _) }

@@ -53,29 +53,33 @@ test "a passenger who bought two passes doesn't back herself up" {
 const passengers: List<(Text, Text)> = [("Ann", "1A"), ("Ann", "2B"), ("Bo", "1A")]
 
 type Pick = Int where 0 <= it <= 2
-data Letter { who: Pick, when: Pick }
+data Testimony { who: Pick, when: Pick }
 
-fn down(letter: Letter) -> Span { Span { from: letter.when * 10, to: letter.when * 10 + 15 } }
+fn down(testimony: Testimony) -> Span {
+  Span { from: testimony.when * 10, to: testimony.when * 10 + 15 }
+}
 
-fn names_within(letters: [Letter], span: Span) -> List<Text> {
-  heard = letters.filter(it => down(it).from < span.to and span.from < down(it).to)
+fn names_within(testimonies: [Testimony], span: Span) -> List<Text> {
+  heard = testimonies.filter(it => down(it).from < span.to and span.from < down(it).to)
   [0, 1, 2].filter(who => heard.any(it => it.who == who)).map(who => passengers[who].0)
 }
 
-test "a lead rests on different passengers, however many passes each has" (letters: List<Letter>) {
+test "a lead rests on different passengers, however many passes each has" (
+  testimonies: List<Testimony>,
+) {
   var flight = empty_flight()
-  for letter in letters {
-    (name, seat) = passengers[letter.who]
-    reported(edit flight, name, [down(letter)], seat: seat)
+  for testimony in testimonies {
+    (name, seat) = passengers[testimony.who]
+    reported(edit flight, name, [down(testimony)], seat: seat)
   }
 
   found = find(flight)
   for lead in found {
-    expect lead.witnesses.sorted() == names_within(letters, lead.span)
+    expect lead.witnesses.sorted() == names_within(testimonies, lead.span)
   }
 
   for minute in 0..40 {
-    is_agreed = names_within(letters, Span { from: minute, to: minute + 1 }).size >= 2
+    is_agreed = names_within(testimonies, Span { from: minute, to: minute + 1 }).size >= 2
     expect found.any(lead => lead.span.has(minute)) == is_agreed
   }
 }

@@ -30,6 +30,6 @@ pub fn to_csv(number: Int, record: Settlement) -> Text {
     reply: letter.reply,
   })
 
-  // A seat is marked only if it's a formula, or a letter would give 35E as '35E.
+  // A seat is marked only if it's a formula, or a mail merge would give 35E as '35E.
   spreadsheet.write(lines.sorted_by(line => line.receipt[..]), [:words, :words, :words, :general])
 }

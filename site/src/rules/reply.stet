@@ -1,4 +1,4 @@
-// The letter that tells a passenger what was decided.
+// The reply that tells a passenger what was decided.
 import ./case { Case }
 import ./decision { Decision, Reason }
 import ./flight { Flight }

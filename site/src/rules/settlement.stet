@@ -14,7 +14,8 @@ pub table Method | label: Str {
 // What the agent chose in the preview. `unticked` holds receipts.
 pub data Terms { method: Method = :refund, note: Text = "", unticked: Set<Text> = Set() }
 
-// The reply is kept word for word, since one that was written again would follow the case.
+// A letter is always ours: a reply, with whom it's for and what it gave. The reply is kept word for
+// word, since one that was written again would follow the case.
 pub data Letter {
   receipt: Text,
   passenger: Text,
@@ -182,7 +183,7 @@ spec fn is_settled(
     }
 }
 
-// The harm: nobody is left short, or paid past their suggestion but for a bonus. No letter is
+// The harm: nobody is left short, or paid past their suggestion but for a bonus. No claim is
 // answered with "No change", and nobody is told again a reason that has become untrue.
 pub spec fn is_fair(flight: Flight, before: Case, after: Case) -> Bool {
   if after == before { return true }

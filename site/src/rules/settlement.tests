@@ -1,6 +1,6 @@
 import json
 import ../files/sample
-import ./desk { Desk, StalePreview }
+import ./desk { Desk, FlightChanged }
 import ./fixtures { complaint, purchase, span }
 import ./service { Gap }
 import ./triage { Row }
@@ -137,7 +137,7 @@ test "a preview is refused just if its own flight has changed" (steps: Steps) {
   if shown(desk) == preview {
     expect desk.settle(preview, Terms {}, 7000) == 1
   } else {
-    expect desk.settle(preview, Terms {}, 7000) fails StalePreview {}
+    expect desk.settle(preview, Terms {}, 7000) fails FlightChanged {}
     expect desk == before
   }
 }

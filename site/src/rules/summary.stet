@@ -1,4 +1,4 @@
-// A flight's totals.
+// What a flight's cases add up to.
 import ./flight { Flight }
 import ./policy { Usd }
 

@@ -5,7 +5,7 @@ hgroup { flex: 1; min-width: 0; }
 .portrait { flex: none; width: 2.75rem; height: 2.75rem; font-size: 1rem; }
 
 blockquote { margin: 0; padding-left: 1rem; border-left: 3px solid var(--ring); color: inherit; }
-blockquote p { font: 1.05rem/1.5 var(--font-letter); white-space: pre-line; }
+blockquote p { font: 1.05rem/1.5 var(--font-writing); white-space: pre-line; }
 
 .verdict { display: flex; flex-wrap: wrap; gap: 1rem; }
 .verdict > :global(:first-child) { flex: 2 1 16rem; }

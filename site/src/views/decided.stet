@@ -9,7 +9,7 @@ import ../state
 import ./words
 
 pub view Decided(flight: Flight, case: Case, decision: Decision) {
-  live letter = reply.write(flight, case, decision)
+  live reply_text = reply.write(flight, case, decision)
 
   <section class="card stack" aria-label="Outcome">
     <div class="row">
@@ -22,18 +22,18 @@ pub view Decided(flight: Flight, case: Case, decision: Decision) {
         <span class="status success end">"The queue is clear"</span>
       }
     </div>
-    <p class="letter">{@letter}</p>
+    <p class="letter">{@reply_text}</p>
     <div class="row">
-      <button on.click={copy_reply(@letter)}><Icon name={icons.clipboard}/>"Copy reply"</button>
+      <button on.click={copy_reply(@reply_text)}><Icon name={icons.clipboard}/>"Copy reply"</button>
       <button class="ghost end" on.click={state.enqueue([case.purchase.receipt])}>"Reopen"</button>
     </div>
   </section>
 }
 
-action copy_reply(letter: Text) {
+action copy_reply(text: Text) {
   skip if running
 
-  if await Clipboard.write(letter) {
+  if await Clipboard.write(text) {
     toasts.show("The reply is copied.")
   } else {
     toasts.show(

@@ -24,7 +24,7 @@ test "the reply to a decline gives the reason" {
   )
 }
 
-test "the history has every letter and decision, with the latest first" {
+test "the history has every claim and decision, with the latest first" {
   tab = open_tab("/claims/R-8802")
   expect tab.texts(css(".history b"))
     == ["Claim C-211 received", "Credited $3.00", "Claim C-202 received"]

@@ -2,7 +2,7 @@
 import router
 import widgets/toasts
 import ../rules/flight { Flight }
-import ../rules/preview
+import ../rules/outage_preview
 import ../rules/summary
 import ../state
 import ./buyer_lane { BuyerLane, BuyersHeading }
@@ -28,8 +28,8 @@ view FlightScreen(id: Text, from: Text? = none, to: Text = "") at "/flights/{id}
 
 view Details(flight: Flight, first_sketch: Sketch?) {
   var sketch = first_sketch
-  live trial = @sketch.map(it => preview.try_outage(flight, it.from, it.to))
-  live pending = if @trial is some(:ready(outcome)) { some(outcome) } else { none }
+  live trial = @sketch.map(it => outage_preview.try_outage(flight, it.from, it.to))
+  live pending = if @trial is some(:ready(preview)) { some(preview) } else { none }
 
   fn close_form() {
     @sketch = none
@@ -75,11 +75,11 @@ view Heading(flight: Flight) {
       <h1 id="flight-title" tabindex="-1">{flight.number}</h1>
       <p class="muted">{words.route(flight)}</p>
     </hgroup>
-    <Totals flight={flight}/>
+    <FlightSummary flight={flight}/>
   </header>
 }
 
-view Totals(flight: Flight) {
+view FlightSummary(flight: Flight) {
   live total = summary.of(flight)
 
   <dl class="totals">
@@ -97,7 +97,7 @@ view Buyers(saved: Flight, shown: Flight) {
   <BuyersHeading/>
   for i, case in shown.cases key case.purchase.receipt {
     <BuyerLane flight={shown} case={case}>
-      match preview.effect(saved.cases[i], case) {
+      match outage_preview.effect(saved.cases[i], case) {
         some(:reopened) => <span class="badge found">"Will reopen"</span>
         some(:queued) => <span class="badge found">"Will be queued"</span>
         none => <StatusBadge case={case}/>

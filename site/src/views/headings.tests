@@ -35,20 +35,20 @@ test "other headings aren't guessed at, and the report names them" {
   expect tab.texts(css(".counts")) == ["$4.67 in all 2 paid, 0 closed, 2 left"]
 }
 
-const letters: List<(Text, Text)> = [
+const messages: List<(Text, Text)> = [
   (",", "I could not:\nread my email;\njoin my call;\nsend a file;\ntext my family."),
   (",", "My speed tests:\n18:10\t0.0\n18:20\t0.0\n18:30\t0.0\n18:40\t0.0"),
   (";", "Dear Sir,\nI paid, and it never worked.\nRegards,\nOwen"),
 ]
 
-test "a letter that's full of other separators is loaded whole" {
-  (separator, letter) = letters[each(0..letters.size)]
+test "a message that's full of other separators is loaded whole" {
+  (separator, message) = messages[each(0..messages.size)]
   start = "claim,receipt,received,message\nC-301,R-5103,2027-01-07 10:00,".replace(",", separator)
-  tab = loading("{start}\"{letter}\"")
+  tab = loading("{start}\"{message}\"")
   expect report(tab) == [one_added]
   tab.visit("/claims/R-5103")
   expect tab.is_visible("Open (10)")
-  expect tab.texts(css("blockquote p")) == ["“{letter.replace("\n", " ").replace("\t", " ")}”"]
+  expect tab.texts(css("blockquote p")) == ["“{message.replace("\n", " ").replace("\t", " ")}”"]
 }
 
 const tagged = """

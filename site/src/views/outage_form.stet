@@ -1,6 +1,6 @@
 // The form and the slider with which an agent marks an outage that the log missed.
 import widgets/range_slider { Range, Slider }
-import ../rules/preview { Preview, Problem, Trial }
+import ../rules/outage_preview { OutagePreview, Problem, Trial }
 import ../rules/span { Span }
 import ../rules/times
 import ./timeline { Lane }
@@ -25,17 +25,17 @@ pub view OutageForm(edit sketch: Sketch, airborne: Span, trial: Trial, on.confir
     </div>
     <p class="impact" class.danger={trial is :refused(_)} role="status">
       match trial {
-        :ready(outcome) => "{impact(outcome)}"
+        :ready(preview) => "{impact(preview)}"
         :refused(problem) => "{explain(problem, airborne)}"
       }
     </p>
   </form>
 }
 
-fn impact(outcome: Preview) -> Text {
-  "This reopens {outcome.reopened.with_noun("claim", "claims")}, "
-    + "queues {outcome.queued.with_noun("buyer", "buyers")} who never complained, "
-    + "and adds ${outcome.added} to the suggested refunds."
+fn impact(preview: OutagePreview) -> Text {
+  "This reopens {preview.reopened.with_noun("claim", "claims")}, "
+    + "queues {preview.queued.with_noun("buyer", "buyers")} who never complained, "
+    + "and adds ${preview.added} to the suggested refunds."
 }
 
 fn explain(problem: Problem, airborne: Span) -> Text {

@@ -54,7 +54,7 @@ test "a search narrows the list, and stays while a case is opened" {
   expect tab.is_visible("No open case matches that.")
 }
 
-test "a passenger who wrote twice is quoted from their latest letter" {
+test "a passenger who wrote twice is quoted from their latest claim" {
   expect open_tab("/claims/R-8802").has_text(css("blockquote"), "Thank you for the credit")
 }
 
@@ -62,7 +62,7 @@ fn write(edit desk: Desk, receipt: Str, received: Minute) {
   _ = desk.add_complaint(receipt, Complaint { ..complaint("C-{received}"), received })
 }
 
-test "unanswered letters go by when they were received, in whatever order they were loaded" {
+test "unanswered claims go by when they were received, in whatever order they were loaded" {
   order = each([1, 3, 5], [1, 5, 3], [3, 1, 5], [3, 5, 1], [5, 1, 3], [5, 3, 1])
   is_reopened = each(false, true)
   var desk = Desk()
@@ -71,7 +71,7 @@ test "unanswered letters go by when they were received, in whatever order they w
     _ = desk.add_purchase("F-1", purchase(receipt, span(0, 600)), 0)
   }
 
-  // This letter is the newest of all, but it has had its answer.
+  // This claim is the newest of all, but it has had its answer.
   if is_reopened {
     write(edit desk, "R-2", 8)
     desk.decide("R-2", :refund(1.00), "", 9)

@@ -34,14 +34,14 @@ view SettleScreen(id: Text) at "/flights/{id}/settle" in Shell {
   <title>"Settle {id} · Lost Minutes"</title>
   <main class="flow">
     if state.desk.flight(id) is some(flight) {
-      <Preview flight={flight}/>
+      <SettlementPreview flight={flight}/>
     } else {
       <NotFound what="flight"/>
     }
   </main>
 }
 
-view Preview(flight: Flight) {
+view SettlementPreview(flight: Flight) {
   // The preview doesn't follow another tab, or it could change just as she confirms it.
   var shown = flight
   var terms = @drafts.get(flight.id) else Terms {}

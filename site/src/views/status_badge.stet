@@ -14,7 +14,7 @@ pub view StatusBadge(case: Case) {
     none => <span class="badge quiet">"No claim"</span>
     some(:decided(decision)) => {
       <span class="badge" class.success={case.given() > 0}>
-        {settlement(case, decision.outcome)}
+        {decided_label(case, decision.outcome)}
       </span>
     }
     some(_) => {
@@ -25,7 +25,7 @@ pub view StatusBadge(case: Case) {
 }
 
 // After a top-up, the latest payment alone would look like too little beside the suggestion.
-fn settlement(case: Case, latest: Outcome) -> Text {
+fn decided_label(case: Case, latest: Outcome) -> Text {
   // A total would leave out the chargeback.
   if case.is_charged_back() { return words.outcome(latest) }
   if case.given() == latest.refunded() + latest.credited() { return words.outcome(latest) }

@@ -40,7 +40,7 @@ test "a tab that hasn't heard of an outage can't tell the passenger that there w
   expect second.stored(:local, "desk") == first.stored(:local, "desk")
 }
 
-type News = payment | letter | logged_outage | confirmed_outage | gap | other_case
+type News = payment | new_claim | logged_outage | confirmed_outage | gap | other_case
 
 // Returns the sample as another tab has changed it. R-8802 is open afterward, whatever the news.
 fn sample_after(news: News) -> Desk {
@@ -53,7 +53,7 @@ fn sample_after(news: News) -> Desk {
       desk.decide("R-8802", :refund(1.00), "", 0)
       desk.enqueue(["R-8802"], 0)
     }
-    :letter => _ = desk.add_complaint("R-8802", complaint("C-1"))
+    :new_claim => _ = desk.add_complaint("R-8802", complaint("C-1"))
     :logged_outage => _ = desk.add_outage(flight_id, usable, "Modem reset", 0)
     :confirmed_outage => desk.confirm_outage(flight_id, usable, "", 0)
     :gap => _ = desk.add_gap(flight_id, Gap { span: session, area: "Ocean" })

@@ -54,7 +54,7 @@ proof fn acts_still_stand(history: [Event], on_record: [Outage]) {
 
 // The rest are the terms that the claims use.
 
-// A case stays in the queue for an unanswered letter, for an agent's request, for an outage that's
+// A case stays in the queue for an unanswered claim, for an agent's request, for an outage that's
 // still on record, or because it has lost more than it was last decided on, and for nothing else.
 pub spec fn must_stay(case: Case, on_record: [Outage], lost: Int) -> Bool {
   has_reason = any i, event in case.history {

@@ -5,7 +5,7 @@ part of desk
 pub type UntrueReason {}
 
 // The flight is no longer as a settlement's preview showed it.
-pub type StalePreview {}
+pub type FlightChanged {}
 
 // Whether a case is on the desk just as it was shown, with the same minutes and the same amount
 // due.
@@ -85,8 +85,8 @@ pub fn Desk.settle(edit self, shown: Flight, terms: Terms, now: Minute) -> Int {
     }
   }
 
-  i = @find_flight(shown.id) else fail StalePreview {}
-  if @flights[i] != shown { fail StalePreview {} }
+  i = @find_flight(shown.id) else fail FlightChanged {}
+  if @flights[i] != shown { fail FlightChanged {} }
 
   number = @settlements.size + 1
   (settled, record) = settlement.carry_out(@flights[i], terms, number, now)

@@ -10,10 +10,10 @@ import ./times
 pub type Effect = reopened | queued
 
 // `added` is how much the flight's suggestions go up by.
-pub data Preview { span: Span, after: Flight, reopened: Int, queued: Int, added: Usd }
+pub data OutagePreview { span: Span, after: Flight, reopened: Int, queued: Int, added: Usd }
 
 pub type Problem = unreadable | outside_flight | backwards | nothing_new
-pub type Trial = ready(Preview) | refused(Problem)
+pub type Trial = ready(OutagePreview) | refused(Problem)
 
 // `from` and `to` are times of day, as they were typed.
 pub fn try_outage(flight: Flight, from: Str, to: Str) -> Trial {
@@ -28,7 +28,7 @@ pub fn try_outage(flight: Flight, from: Str, to: Str) -> Trial {
   }
 
   effects = List.filled_by(flight.cases.size, i => effect(flight.cases[i], after.cases[i]))
-  :ready(Preview {
+  :ready(OutagePreview {
     span,
     reopened: effects.count(it => it == :reopened),
     queued: effects.count(it => it == :queued),
