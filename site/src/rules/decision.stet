@@ -49,6 +49,9 @@ pub fn Outcome.credited(self) -> Usd {
   if self is :credit(amount) { amount } else { 0 }
 }
 
+// What it gives the passenger, whether as a refund or as credit.
+pub fn Outcome.given(self) -> Usd { @refunded() + @credited() }
+
 // Returns the reason, if there is one, and then the note.
 pub fn Decision.grounds(self) -> Text {
   if @outcome is :decline(reason) and reason != :other {

@@ -26,7 +26,7 @@ pub fn to_csv(number: Int, record: Settlement) -> Text {
     seat: letter.seat,
     outcome: letter.outcome.title(),
     minutes_lost: letter.lost,
-    amount: letter.outcome.refunded() + letter.outcome.credited(),
+    amount: letter.outcome.given(),
     reply: letter.reply,
   })
 

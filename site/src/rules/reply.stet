@@ -14,12 +14,7 @@ table explain(reason: Reason) -> Str {
 
 // `decision` is the case's latest.
 pub fn write(flight: Flight, case: Case, decision: Decision) -> Text {
-  sentences = [
-    opening(flight, case),
-    verdict(decision),
-    running_total(case, decision),
-    decision.note,
-  ]
+  sentences = [opening(flight, case), verdict(decision), in_all(case, decision), decision.note]
   "Dear {case.purchase.passenger},\n{sentences.filter(it => not it.is_empty()).join(" ")}"
 }
 
@@ -50,9 +45,7 @@ fn verdict(decision: Decision) -> Text {
   }
 }
 
-fn running_total(case: Case, decision: Decision) -> Text {
-  // Our own payments aren't all that the passenger has had back.
-  if case.is_charged_back() { return "" }
-  if case.given() == decision.outcome.refunded() + decision.outcome.credited() { return "" }
-  "In all, you've had ${case.given()} back of the ${case.purchase.price} that you paid."
+fn in_all(case: Case, decision: Decision) -> Text {
+  total = case.running_total(decision.outcome) else return ""
+  "In all, you've had ${total} back of the ${case.purchase.price} that you paid."
 }

@@ -26,8 +26,6 @@ pub view StatusBadge(case: Case) {
 
 // After a top-up, the latest payment alone would look like too little beside the suggestion.
 fn decided_label(case: Case, latest: Outcome) -> Text {
-  // A total would leave out the chargeback.
-  if case.is_charged_back() { return words.outcome(latest) }
-  if case.given() == latest.refunded() + latest.credited() { return words.outcome(latest) }
-  "${case.given()} in all"
+  total = case.running_total(latest) else return words.outcome(latest)
+  "${total} in all"
 }

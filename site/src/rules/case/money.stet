@@ -8,6 +8,12 @@ pub fn Case.given(self) -> Usd {
   @history.sum(given_by)
 }
 
+// Returns the total to tell the passenger beside their `latest` outcome. There's none if that's all
+// that they've had, or after a chargeback, which a total of our own payments would leave out.
+pub fn Case.running_total(self, latest: Outcome) -> Usd? {
+  if @is_charged_back() or @given() == latest.given() { none } else { @given() }
+}
+
 // Whether the card's issuer has returned the whole price.
 pub fn Case.is_charged_back(self) -> Bool {
   claim result == has_chargeback(self)
@@ -71,6 +77,7 @@ pub fn Case.with_bonus(self, entered: Decision) -> Decision {
   Decision { ..entered, outcome: :credit(amount + bonus), bonus }
 }
 
+// A saved case is checked with this as it's read, so a change to it is a change to what's saved.
 fn given_by(event: Event) -> Usd {
   :decided(decision) = event else return 0
   match decision.outcome {
