@@ -45,7 +45,7 @@ fn Header.nearest_kind(self) -> Kind {
   Kind.all.min_by(kind => @missing(kind).size) else panic("there are kinds")
 }
 
-fn Header.missing(self, kind: Kind) -> List<Text> {
+fn Header.missing(self, kind: Kind) -> List<Str> {
   kind.needed_columns().filter(column => not @names.has(column))
 }
 
@@ -66,7 +66,7 @@ pub fn Header.why_no_kind(self) -> Text {
   "To load as {nearest.name}, it needs a column for {missing.join(" and ")}."
 }
 
-pub fn Header.repeated(self, kind: Kind) -> List<Text> {
+pub fn Header.repeated(self, kind: Kind) -> List<Str> {
   kind.used_columns().filter(column => @names.count(name => name == column) > 1)
 }
 

@@ -118,10 +118,10 @@ test "a file that fits two kinds is refused, even if it repeats a column" {
 }
 
 // Returns a file of one row, with a column for each of these names that it lacks.
-fn widened(text: Str, names: Str) -> Text {
+fn widened(text: Str, names: [Str]) -> Text {
   [header, row] = text.replace(";", ",").lines() else panic("it has one row")
   known = header.lower_ascii().replace(" ", "").split(',').list().map(name => "{name}")
-  extra = names.split(' ').list().filter(name => not known.has(name))
+  extra = names.filter(name => not known.has(name))
   "{header}{extra.map(name => ",{name}").join("")}\n{row}{",x".repeat(extra.size)}"
 }
 
@@ -132,7 +132,8 @@ test "whatever other columns a file has, it's loaded as its own kind or is refus
   _ = load_texts(edit before, files[..own].map(it => it[..]))
   var plain = copy before, wide = copy before
   _ = load_texts(edit plain, [files[own]])
-  report = load_texts(edit wide, [widened(files[own], "{Kind.all[other].columns} remark")])[0]
+  text = widened(files[own], Kind.all[other].needed_columns() + ["remark"])
+  report = load_texts(edit wide, [text])[0]
 
   if own == other {
     expect wide == plain and report.problems.is_empty()

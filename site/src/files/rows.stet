@@ -8,23 +8,30 @@ import ../rules/service { Gap }
 import ../rules/span { Minute, Span }
 import ../rules/times { Stamp }
 
-// A kind comes after those that its rows refer to. A file's kind is told from its columns.
-pub table Kind | title: Str      | columns: Str {
-  flights      | "Flights"       | "flight number origin destination takeoff landing"
-  gaps         | "Coverage gaps" | "flight from to area"
-  outages      | "Outage log"    | "flight from to cause"
-  purchases    | "Purchases"     | "receipt flight passenger seat plan price bought"
-  claims       | "Claims"        | "claim receipt received message"
+// A kind comes after those that its rows refer to.
+pub table Kind | title: Str {
+  flights      | "Flights"
+  gaps         | "Coverage gaps"
+  outages      | "Outage log"
+  purchases    | "Purchases"
+  claims       | "Claims"
 }
 
-// A claim may leave these out.
-const reported_times: [Str] = ["down_from", "down_to"]
-
-pub fn Kind.needed_columns(self) -> List<Text> { @columns.split(' ').list().map(it => "{it}") }
-
-pub fn Kind.used_columns(self) -> List<Text> {
-  @needed_columns() + if self == :claims { reported_times.map(it => "{it}") } else { [] }
+// A file's kind is told from these.
+pub table Kind.needed_columns(self) -> [Str] {
+  :flights   => ["flight", "number", "origin", "destination", "takeoff", "landing"]
+  :gaps      => ["flight", "from", "to", "area"]
+  :outages   => ["flight", "from", "to", "cause"]
+  :purchases => ["receipt", "flight", "passenger", "seat", "plan", "price", "bought"]
+  :claims    => ["claim", "receipt", "received", "message"]
 }
+
+table Kind.optional_columns(self) -> [Str] {
+  :claims => ["down_from", "down_to"]
+  else    => []
+}
+
+pub fn Kind.used_columns(self) -> List<Str> { @needed_columns() + @optional_columns() }
 
 // A pass with the wrong date would start at takeoff, and be judged on the wrong minutes.
 const max_hours_before_takeoff = 6
@@ -90,10 +97,9 @@ OutageRow is csv.Csv
 PurchaseRow is csv.Csv
 ClaimRow is csv.Csv { id as "claim" }
 
-const options = csv.RecordOptions { allow_missing: reported_times, trim_cells: true }
-
 // Adds the reader's current row. Returns false if the desk already had it.
 pub fn add(edit desk: Desk, kind: Kind, reader: csv.Reader, now: Minute) -> Bool {
+  options = csv.RecordOptions { allow_missing: kind.optional_columns(), trim_cells: true }
   match kind {
     :flights => add_flight(edit desk, reader.decode<FlightRow>(options))
     :gaps => {

@@ -112,7 +112,7 @@ view KindRow(kind: Kind) {
     <div>
       <b>{kind.title}</b>
       <small>{advice(kind)}</small>
-      <code>{kind.columns.replace(" ", ", ")}</code>
+      <code>{kind.needed_columns().join(", ")}</code>
     </div>
     <span class="loaded number">
       "{state.desk.flights.sum(flight => count(flight, kind))} loaded"

@@ -33,6 +33,16 @@ test "the sample files can be downloaded, and dropped on an empty desk in any or
   expect tab.is_visible("Open (12)")
 }
 
+test "each kind of file is listed with the columns that it needs" {
+  expect open_tab("/files").texts(css(".kinds code")) == [
+    "flight, number, origin, destination, takeoff, landing",
+    "flight, from, to, area",
+    "flight, from, to, cause",
+    "receipt, flight, passenger, seat, plan, price, bought",
+    "claim, receipt, received, message",
+  ]
+}
+
 test "loading the claims again reopens nothing" {
   tab = open_tab("/files")
   drop(tab, "again.csv", sample.sheet(:claims).text)
