@@ -14,7 +14,7 @@ pub type Header {
 }
 
 // The separator is the one by which the header comes nearest to a kind, so no other row has a say.
-pub fn of(text: Str) -> Header {
+pub fn Header.of(text: Str) -> Header {
   best = separators.min_by(separator => {
     header = split(text, separator) catch _ { return Int.max_value() }
     header.missing(header.nearest_kind()).size

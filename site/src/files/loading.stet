@@ -2,7 +2,7 @@
 import csv
 import ../rules/desk { Desk }
 import ../rules/span { Minute }
-import ./header
+import ./header { Header }
 import ./rows { Kind }
 
 pub data Sheet { name: Text, text: Text }
@@ -19,33 +19,45 @@ pub data Report {
   stopped_by: Text? = none,
 }
 
+// A file whose header has been read, with its report so far. It has no header if that's broken CSV.
+data Opened { text: Str, header: Header?, report: Report }
+
 // The files may be in any order. A bad row is left out, and the good ones round it still load.
 pub fn load(edit desk: Desk, sheets: [Sheet], now: Minute) -> List<Report> {
-  var reports = List<Report>()
-  for sheet in sheets.sorted_by(it => kind_of(it).map(kind => Int(kind)) else 0) {
-    var report = Report { name: sheet.name, kind: kind_of(sheet) }
-    load_rows(edit desk, sheet, now, edit report) catch problem { report.stopped_by = "{problem}" }
-
-    reports.push(report)
+  var files = sheets.map(open)
+  files.sort_by(file => file.report.kind.map(kind => Int(kind)) else 0)
+  for edit file in files {
+    header = file.header else continue
+    load_rows(edit desk, file.text, header, now, edit file.report) catch problem {
+      file.report.stopped_by = "{problem}"
+    }
   }
 
-  reports
+  files.map(file => file.report)
 }
 
-fn kind_of(sheet: Sheet) -> Kind? {
-  header.of(sheet.text).kind() catch _ { none }
+fn open(sheet: Sheet) -> Opened {
+  Sheet { name, text } = sheet
+  header = Header.of(text) catch problem {
+    return Opened {
+      text,
+      header: none,
+      report: Report { name, kind: none, stopped_by: "{problem}" },
+    }
+  }
+
+  Opened { text, header, report: Report { name, kind: header.kind() } }
 }
 
-fn load_rows(edit desk: Desk, sheet: Sheet, now: Minute, edit report: Report) {
-  columns = header.of(sheet.text)
-  kind = report.kind else return report.problems.push(columns.why_no_kind())
+fn load_rows(edit desk: Desk, text: Str, header: Header, now: Minute, edit report: Report) {
+  kind = report.kind else return report.problems.push(header.why_no_kind())
   report.problems =
-    columns.repeated(kind).map(it => "The {it} column is repeated, so keep just one.")
+    header.repeated(kind).map(it => "The {it} column is repeated, so keep just one.")
   if not report.problems.is_empty() { return }
 
-  report.ignored = columns.ignored(kind)
-  text = columns.rewrite(sheet.text, kind)
-  var reader = csv.named_reader(text, columns.separator)
+  report.ignored = header.ignored(kind)
+  rewritten = header.rewrite(text, kind)
+  var reader = csv.named_reader(rewritten, header.separator)
   while reader.next() {
     is_new = rows.add(edit desk, kind, reader, now) catch problem {
       why = match problem {

@@ -148,6 +148,14 @@ test "broken CSV says where reading stopped" {
   expect report.added == 1 and report.problems.is_empty()
 }
 
+test "a file whose header is broken CSV says so, and the others still load" {
+  var desk = Desk()
+  reports = load_texts(edit desk, [purchases, "\"flight,from", flights])
+  expect reports.map(it => (it.kind, it.added))
+    == [(none, 0), (some(Kind.flights), 1), (some(Kind.purchases), 1)]
+  expect reports[0].problems == [] and reports[0].stopped_by == "a quote isn't closed, on line 1"
+}
+
 test "no text can make loading panic" (text: Text) {
   _ = report_on("{each("", flights, purchases, claims)}\n{text}")
 }
