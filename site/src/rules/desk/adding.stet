@@ -94,12 +94,13 @@ fn Desk.sale_like(self, receipt: Str) -> Sale? {
 
   var closest: Sale? = none
   for flight in @flights {
-    for case in flight.cases {
-      known = case.purchase.receipt
-      is_closer = if closest is none { are_alike(known, receipt) } else { known == receipt }
-      if not is_closer { continue }
-      closest = Sale { flight_id: flight.id, purchase: case.purchase }
-      if known == receipt { return closest }
+    if closest is none {
+      alike = flight.cases.first_where(it => are_alike(it.purchase.receipt, receipt)) else continue
+      closest = Sale { flight_id: flight.id, purchase: alike.purchase }
+    }
+
+    if flight.cases.first_where(it => it.purchase.receipt == receipt) is some(exact) {
+      return Sale { flight_id: flight.id, purchase: exact.purchase }
     }
   }
 
