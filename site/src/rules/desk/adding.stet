@@ -97,6 +97,7 @@ fn Desk.sale_like(self, receipt: Str) -> Sale? {
     if closest is none {
       alike = flight.cases.first_where(it => are_alike(it.purchase.receipt, receipt)) else continue
       closest = Sale { flight_id: flight.id, purchase: alike.purchase }
+      if alike.purchase.receipt == receipt { break }
     }
 
     if flight.cases.first_where(it => it.purchase.receipt == receipt) is some(exact) {
